@@ -1,0 +1,63 @@
+// Points and straight segments. The questions about sides and touching are answered exactly, since
+// one rounding error there would put a dot's lines in the wrong order.
+
+import math
+import vectors { Vec2 }
+
+pub type Point = Vec2<F64>
+
+pub data Segment { from: Point, to: Point }
+
+// Within these sizes, the product of two coordinates neither overflows nor loses its last bits.
+const smallest_coordinate = 1e-100
+const largest_coordinate = 1e100
+
+pub fn point(x: F64, y: F64) -> Point { Point { x, y } }
+
+// Whether the exact tests below can be trusted with this point.
+pub fn is_in_range(p: Point) -> Bool {
+  [p.x, p.y].all(n => n == 0.0 or smallest_coordinate <= n.abs() <= largest_coordinate)
+}
+
+// Returns 1 if c is to the left of the way from a to b, -1 if it's to the right, and 0 if the three
+// are in line. Left is the side that the y axis is on, seen along the x axis.
+pub fn side_of(a: Point, b: Point, c: Point) -> Int {
+  left = (b.x - a.x) * (c.y - a.y)
+  right = (b.y - a.y) * (c.x - a.x)
+  rounding = 4.0 * F64.epsilon() * (left.abs() + right.abs())
+  area = if (left - right).abs() > rounding {
+    left - right
+  } else {
+    math.exact_dot([a.x, -a.y, b.x, -b.y, c.x, -c.y], [b.y, b.x, c.y, c.x, a.y, a.x])
+  }
+
+  if area > 0.0 { 1 } else if area < 0.0 { -1 } else { 0 }
+}
+
+// Whether a comes before b when turning left around the center, starting along the x axis.
+pub fn comes_before(center: Point, a: Point, b: Point) -> Bool {
+  a_is_early = is_in_first_half_turn(center, a)
+  if a_is_early != is_in_first_half_turn(center, b) { return a_is_early }
+  side_of(center, a, b) > 0
+}
+
+fn is_in_first_half_turn(center: Point, p: Point) -> Bool {
+  p.y > center.y or (p.y == center.y and p.x > center.x)
+}
+
+// Whether p lies on the segment, which includes its ends.
+pub fn Segment.has(self, p: Point) -> Bool {
+  min(@from.x, @to.x) <= p.x <= max(@from.x, @to.x)
+    and min(@from.y, @to.y) <= p.y <= max(@from.y, @to.y)
+    and side_of(@from, @to, p) == 0
+}
+
+// Whether the two have any point in common.
+pub fn Segment.touches(self, other: Segment) -> Bool {
+  if @has(other.from) or @has(other.to) or other.has(@from) or other.has(@to) { return true }
+  @separates(other.from, other.to) and other.separates(@from, @to)
+}
+
+fn Segment.separates(self, a: Point, b: Point) -> Bool {
+  side_of(@from, @to, a) * side_of(@from, @to, b) < 0
+}
