@@ -61,3 +61,5 @@ pub fn Segment.touches(self, other: Segment) -> Bool {
 fn Segment.separates(self, a: Point, b: Point) -> Bool {
   side_of(@from, @to, a) * side_of(@from, @to, b) < 0
 }
+
+pub fn Segment.middle(self) -> Point { (@from + @to) / 2.0 }

@@ -1,0 +1,119 @@
+// The dots and lines that a knot is grown from.
+
+import ./geometry/box_tree { Bounds, BoxTree }
+import ./geometry/plane { Point, Segment }
+
+// What the two ribbons that come to the middle of a line do there. Walls and cuts are the barriers.
+pub type Kind =
+  // They cross each other.
+  | crossing
+  // They can't get through the line, so one runs along each side of it.
+  | wall
+  // They can't get past the middle, so each goes through the line and back around its own dot.
+  | cut
+
+// `from` and `to` are positions in the list of dots. A merge never changes a line that's locked.
+pub data Line { from: Size, to: Size, kind: Kind = :crossing, is_locked: Bool = false }
+
+pub data Framework { dots: List<Point> = [], lines: List<Line> = [] }
+
+// Why a framework can't be woven. The numbers are positions in its lists.
+pub type Flaw =
+  | dot_out_of_range(Size)
+  | missing_dot(Size)
+  | no_length(Size)
+  | lines_touch(Size, Size)
+
+Flaw is Shown {
+  fn text(self) -> Text {
+    match self {
+      :dot_out_of_range(dot) => "dot {dot} needs coordinates that are 0, or 1e-100 to 1e100 in size"
+      :missing_dot(line) => "line {line} ends at a dot that doesn't exist"
+      :no_length(line) => "line {line} starts and ends at the same place"
+      :lines_touch(a, b) => "lines {a} and {b} touch somewhere other than at a dot that they share"
+    }
+  }
+}
+
+// Returns a rectangle of unit squares, with its dots in rows from (0, 0) to (columns, rows).
+pub fn Framework.grid(columns: Size, rows: Size) -> Framework {
+  var grid = Framework {}
+  for y in 0..=rows {
+    for x in 0..=columns {
+      dot = grid.add_dot(F64(x), F64(y))
+      if x > 0 { grid.lines.push(Line { from: dot - 1, to: dot }) }
+      if y > 0 { grid.lines.push(Line { from: dot - columns - 1, to: dot }) }
+    }
+  }
+
+  grid
+}
+
+// Returns the new dot's position in the list, for lines to use.
+pub fn Framework.add_dot(edit self, x: F64, y: F64) -> Size {
+  @dots.push(Point { x, y })
+  @dots.size - 1
+}
+
+// Sets the kind and the lock of the line whose middle is at (x, y), or is nearest to it.
+pub fn Framework.mark(edit self, x: F64, y: F64, kind: Kind, is_locked: Bool = false) fails Flaw {
+  require not @lines.is_empty() and x.is_finite() and y.is_finite()
+
+  @check_ends()
+  distances = @segments().map(segment => (segment.middle() - Point { x, y }).length())
+  nearest = distances.find_min_by(distance => distance) else panic("there's at least one line")
+  @lines[nearest].kind = kind
+  @lines[nearest].is_locked = is_locked
+}
+
+// Returns where each line is. Every line's dots have to exist.
+internal fn Framework.segments(self) -> List<Segment> {
+  @lines.map(line => Segment { from: @dots[line.from], to: @dots[line.to] })
+}
+
+// Fails unless the framework is planar as it's drawn.
+internal fn Framework.check(self) fails Flaw {
+  if @dots.find_where(dot => not plane.is_in_range(dot)) is some(dot) {
+    fail :dot_out_of_range(dot)
+  }
+
+  @check_ends()
+  segments = @segments()
+  if segments.find_where(segment => segment.from == segment.to) is some(line) {
+    fail :no_length(line)
+  }
+
+  tree = BoxTree(segments.map(Bounds.of))
+  for line, segment in segments {
+    nearby = tree.touching(Bounds.of(segment))
+    if nearby.filter(other => other > line and @clash(line, other)).min() is some(other) {
+      fail :lines_touch(line, other)
+    }
+  }
+}
+
+fn Framework.check_ends(self) fails Flaw {
+  if @lines.find_where(line => max(line.from, line.to) >= @dots.size) is some(line) {
+    fail :missing_dot(line)
+  }
+}
+
+// Whether two lines have a point in common, apart from a dot that both of them name.
+fn Framework.clash(self, first: Size, second: Size) -> Bool {
+  a = @lines[first]
+  b = @lines[second]
+  for (a_near, a_far) in [(a.from, a.to), (a.to, a.from)] {
+    for (b_near, b_far) in [(b.from, b.to), (b.to, b.from)] {
+      if a_near == b_near {
+        return @between(a_near, a_far).has(@dots[b_far])
+          or @between(b_near, b_far).has(@dots[a_far])
+      }
+    }
+  }
+
+  @between(a.from, a.to).touches(@between(b.from, b.to))
+}
+
+fn Framework.between(self, from: Size, to: Size) -> Segment {
+  Segment { from: @dots[from], to: @dots[to] }
+}

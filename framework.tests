@@ -1,0 +1,85 @@
+fn framework(dots: [(Int, Int)], lines: [(Size, Size)]) -> Framework {
+  Framework {
+    dots: dots.map(((x, y)) => Point { x: F64(x), y: F64(y) }),
+    lines: lines.map(((from, to)) => Line { from, to }),
+  }
+}
+
+test "a grid has a line along each side of each square" {
+  grid = Framework.grid(3, 2)
+  grid.check()
+  expect grid.dots.size == 12 and grid.lines.size == 17
+  expect grid.segments().all(segment => (segment.to - segment.from).length() == 1.0)
+  expect Framework.grid(0, 0).lines.is_empty() and Framework.grid(2, 0).lines.size == 2
+}
+
+test "mark changes the nearest line, and no other" {
+  var grid = Framework.grid(2, 1)
+  grid.mark(1.1, 0.4, :wall, is_locked: true)
+  marked = grid.lines.filter(line => line.kind != :crossing or line.is_locked)
+  expect marked == [Line { from: 1, to: 4, kind: :wall, is_locked: true }]
+
+  var broken = framework([(0, 0)], [(0, 1)])
+  expect broken.mark(0.0, 0.0, :cut) fails :missing_dot(0)
+}
+
+test "a line needs two real dots in different places" {
+  expect framework([(0, 0), (1, 0)], [(0, 1), (1, 2)]).check() fails :missing_dot(1)
+  expect framework([(0, 0), (1, 0)], [(0, 1), (1, 1)]).check() fails :no_length(1)
+  expect framework([(0, 0), (0, 0)], [(0, 1)]).check() fails :no_length(0)
+
+  var grid = Framework.grid(1, 1)
+  grid.dots[2].y = each(F64.nan(), F64.infinity(), 1e200, 1e-200)
+  expect grid.check() fails :dot_out_of_range(2)
+}
+
+test "lines may only meet at a dot that they share" {
+  dots = [(0, 0), (2, 0), (1, -1), (1, 1), (1, 0), (2, 0)]
+  crossed = (2, 3)
+  repeated = (1, 0)
+  overlapping = (0, 4)
+  ending_on_it = (3, 4)
+  ending_at_a_twin_dot = (3, 5)
+  second = each(crossed, repeated, overlapping, ending_on_it, ending_at_a_twin_dot)
+  expect framework(dots, [(0, 1), second]).check() fails :lines_touch(0, 1)
+}
+
+test "a dot with no lines is in nobody's way" {
+  framework([(0, 0), (2, 0), (1, 0), (2, 0)], [(0, 1)]).check()
+}
+
+// On a 3 by 3 lattice, two lines can only meet at a multiple of 1/60 of the way along.
+fn points_along(line: (Size, Size)) -> Set<(Int, Int)> {
+  (from, to) = line
+  Set.of(
+    List.filled_by(
+      61,
+      step => (
+        (60 - step) * (from % 3) + step * (to % 3),
+        (60 - step) * (from / 3) + step * (to / 3),
+      ),
+    )
+  )
+}
+
+test "every pair of lines on a small lattice is judged by the points that they have in common" {
+  dots = List.filled_by(9, dot => (dot % 3, dot / 3))
+  var lines = List<(Size, Size)>()
+  for from in 0..9 {
+    for to in 0..9 {
+      if from != to { lines.push((from, to)) }
+    }
+  }
+
+  points = lines.map(points_along)
+  for i, a in lines {
+    for j, b in lines {
+      allowed = if [a.0, a.1].any(dot => dot == b.0 or dot == b.1) { 1 } else { 0 }
+      if points[i].intersection(points[j]).size > allowed {
+        expect framework(dots, [a, b]).check() fails :lines_touch(0, 1)
+      } else {
+        framework(dots, [a, b]).check()
+      }
+    }
+  }
+}
