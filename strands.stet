@@ -20,6 +20,9 @@ pub data Tracing { strands: List<Strand>, places: List<Place> }
 // The left arms cross on top. Going around a corner changes sides, and so does a barrier, but a
 // crossing doesn't. So a strand comes to each crossing on the other side from the one before.
 pub fn pass_from(lines: [Line], entry: Size) -> Pass {
+  require entry < 4 * lines.size
+  claim never panics
+
   kind = lines[line_of(entry)].kind
   level: Level = if kind != :crossing { :turned } else if is_left(entry) { :over } else { :under }
   Pass { line: line_of(entry), level, entry, exit: through(kind, entry) }

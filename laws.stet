@@ -1,0 +1,91 @@
+// What SPEC.md promises of every knot, stated in terms of the strands that a caller sees.
+
+part of knotwork
+
+pub proof fn every_strand_closes(knot: Knot, strand: Size) {
+  require strand < knot.strands().size
+
+  spec passes = knot.strands()[strand].passes
+
+  claim passes.size > 0 and knot.leads(passes[passes.size - 1], passes[0])
+  claim every i in 1..passes.size { knot.leads(passes[i - 1], passes[i]) }
+}
+
+pub proof fn every_arm_is_used_once(knot: Knot, arm: Size) {
+  require arm < 4 * knot.framework.lines.size
+  claim knot.strands().sum(strand => strand.passes.count(pass => pass.uses(arm))) == 1
+
+  spec place = knot.tracing.places[arm]
+  prove knot.tracing.finds(arm)
+  prove every s, strand in knot.strands() {
+    strand.passes.count(pass => pass.uses(arm)) == if s == place.strand { 1 } else { 0 }
+  } by {
+    prove every i, pass in strand.passes {
+      pass.uses(arm) == (s == place.strand and i == place.pass)
+    }
+  }
+}
+
+// Leaving out its barriers, a strand never has the same level twice running, even across its end.
+pub proof fn every_strand_alternates(knot: Knot, strand: Size) {
+  require strand < knot.strands().size
+
+  spec levels = crossing_levels(knot.strands()[strand].passes)
+
+  claim every i in 1..levels.size { levels[i - 1] != levels[i] }
+  claim if levels.size > 0 { levels[levels.size - 1] != levels[0] }
+
+  levels_so_far(knot, strand, knot.strands()[strand].passes.size)
+}
+
+pub proof fn every_crossing_has_one_upper_and_one_lower_pass(knot: Knot, line: Size) {
+  require line < knot.framework.lines.size
+
+  spec expected = if knot.framework.lines[line].kind == :crossing { 1 } else { 0 }
+
+  claim count_passes(knot, line, :over) == expected
+  claim count_passes(knot, line, :under) == expected
+
+  every_arm_is_used_once(knot, 4 * line)
+  every_arm_is_used_once(knot, 4 * line + 1)
+  prove every strand in knot.strands() {
+    every pass in strand.passes {
+      (pass.line == line and pass.level == :over) == (expected == 1 and pass.uses(4 * line))
+        and (pass.line == line and pass.level == :under)
+          == (expected == 1 and pass.uses(4 * line + 1))
+    }
+  }
+}
+
+pub spec fn crossing_levels(passes: [Pass]) -> [Level] {
+  passes.filter(pass => pass.level != :turned).map(pass => pass.level)
+}
+
+pub spec fn count_passes(knot: Knot, line: Int, level: Level) -> Int {
+  knot.strands()
+    .sum(strand => strand.passes.count(pass => pass.line == line and pass.level == level))
+}
+
+// A strand is back on the side that it started on after each even number of crossings.
+proof fn levels_so_far(knot: Knot, strand: Size, done: Size) {
+  require strand < knot.strands().size and done <= knot.strands()[strand].passes.size
+
+  spec passes = knot.strands()[strand].passes
+  spec levels = crossing_levels(passes[..done])
+  spec next = passes[if done == passes.size { 0 } else { done }]
+
+  claim every i, level in levels {
+    level == if (passes[0].entry + i) % 2 == 0 { :over } else { :under }
+  }
+
+  claim next.entry % 2 == (passes[0].entry + levels.size) % 2
+
+  if done > 0 {
+    levels_so_far(knot, strand, done - 1)
+    spec last = passes[done - 1]
+    prove passes[..done] == passes[..done - 1] + [last]
+    prove levels
+      == crossing_levels(passes[..done - 1]) + if last.level == :turned { [] } else { [last.level] }
+    prove (next.entry % 2 == last.entry % 2) == (last.level == :turned)
+  }
+}

@@ -1,0 +1,51 @@
+// Counts a framework's strands without following any, or looking at where its dots are.
+//
+// By a theorem of Rosenstiehl and Read, the count is the nullity, modulo 2, of the graph's
+// Laplacian matrix. A cut is a line that's left out, and a wall is one whose dots are made one.
+
+import ./framework { Framework, Line }
+
+pub fn strand_count(framework: Framework) -> Int {
+  walls = framework.lines.filter(line => line.kind == :wall)
+  group = groups(framework.dots.size, walls)
+  group_count = Set.of(group).size
+
+  // Each face that walls close in has a loop of its own.
+  walled_faces = walls.size - (framework.dots.size - group_count)
+
+  // Each row is a set of bits, so there can be 64 dots at most.
+  var rows = List.filled(framework.dots.size, u64(0))
+  for line in framework.lines.filter(line => line.kind == :crossing) {
+    ends = (u64(1) << group[line.from]) ^ (u64(1) << group[line.to])
+    rows[group[line.from]] ^= ends
+    rows[group[line.to]] ^= ends
+  }
+
+  group_count - rank(rows) + walled_faces - lone_dot_count(framework)
+}
+
+// Labels each dot, so that two have the same label if these lines connect them.
+fn groups(dot_count: Size, lines: [Line]) -> List<Int> {
+  var labels = List.filled_by(dot_count, dot => Int(dot))
+  for line in lines {
+    (from, to) = (labels[line.from], labels[line.to])
+    labels = labels.map(label => if label == from { to } else { label })
+  }
+
+  labels
+}
+
+fn lone_dot_count(framework: Framework) -> Int {
+  framework.dots.size - Set.of(framework.lines.flat_map(line => [line.from, line.to])).size
+}
+
+fn rank(rows: [u64]) -> Int {
+  var basis = List<u64>()
+  for row in rows {
+    var rest = row
+    for known in basis { rest = min(rest, rest ^ known) }
+    if rest != 0 { basis.push(rest) }
+  }
+
+  basis.size
+}
