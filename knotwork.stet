@@ -7,6 +7,7 @@ part laws
 import ./arms { Corners }
 import ./framework
 import ./geometry/plane
+import ./merges
 import ./strands { Tracing }
 
 pub type Point = plane.Point
@@ -17,6 +18,8 @@ pub type Flaw = framework.Flaw
 pub type Level = strands.Level
 pub type Pass = strands.Pass
 pub type Strand = strands.Strand
+pub type Merge = merges.Merge
+pub type Refusal = merges.Refusal
 
 // A planar framework, and the strands that are woven around it.
 pub type Knot { pub readonly framework: Framework, corners: Corners, tracing: Tracing }
@@ -34,6 +37,35 @@ pub fn Knot.new(take framework: Framework) -> Knot fails Flaw {
 
 // Returns the closed loops, in the order of the first line that each comes to.
 pub fn Knot.strands(self) -> [Strand] { @tracing.strands }
+
+// Returns each change of one unlocked line that would merge two strands, starting with those that
+// remove a barrier. They're alternatives, so making one may stop another from being a merge.
+pub fn Knot.merges(self) -> List<Merge> {
+  claim every merge: Merge { result.has(merge) == @can_apply(merge) }
+
+  merges.all(@framework.lines, @tracing)
+}
+
+// Makes a merge, or fails and changes nothing if it isn't one of those that `merges` would return.
+pub fn Knot.apply(edit self, merge: Merge) fails Refusal {
+  claim succeeds == (old self).can_apply(merge)
+  claim if fails { identical(self, old self) }
+  claim if succeeds {
+    @strands().size == (old self).strands().size - 1
+      and not (old @framework.lines)[merge.line].is_locked
+      and @framework.lines == merges.changed(old @framework.lines, merge)
+      and identical(@framework.dots, old @framework.dots)
+  }
+
+  if merges.refusal(@framework.lines, @tracing, merge) is some(reason) { fail reason }
+  @framework.lines[merge.line].kind = merge.kind
+  @tracing = strands.trace(@framework.lines, @corners)
+  proof merges.one_strand_fewer(old @framework.lines, @corners, old @tracing, merge, @tracing)
+}
+
+pub spec fn Knot.can_apply(self, merge: Merge) -> Bool {
+  merges.refusal(@framework.lines, @tracing, merge) is none
+}
 
 // Whether a ribbon that leaves by one pass goes around a corner and straight on into the other.
 pub spec fn Knot.leads(self, pass: Pass, next: Pass) -> Bool {

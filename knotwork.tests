@@ -13,3 +13,49 @@ test "a knot has as many strands as the algebra says" (recipe: Recipe) {
   sample = recipe.framework()
   expect Knot(sample).strands().size == model.strand_count(sample)
 }
+
+test "the merges are just the changes to unlocked lines that lower the count" (recipe: Recipe) {
+  sample = recipe.framework()
+  knot = Knot(sample)
+  suggested = knot.merges()
+  expect Set.of(suggested).size == suggested.size
+  for line in 0..sample.lines.size {
+    for kind in Kind.all {
+      var changed = copy sample
+      changed.lines[line].kind = kind
+      is_fewer = model.strand_count(changed) < knot.strands().size
+      expect suggested.has(Merge { line, kind }) == (is_fewer and not sample.lines[line].is_locked)
+    }
+  }
+}
+
+test "a merge changes one line, and leaves one strand fewer" (recipe: Recipe) {
+  before = Knot(recipe.framework())
+  for merge in before.merges() {
+    var knot = copy before, expected = copy before.framework
+    knot.apply(merge)
+    expected.lines[merge.line].kind = merge.kind
+    expect knot.framework == expected and knot.strands().size == before.strands().size - 1
+  }
+}
+
+test "removing a barrier is suggested first" {
+  var row = Framework.grid(2, 0)
+  row.lines[1].kind = :cut
+  expect Knot(row).merges() == [Merge { line: 1, kind: :crossing }, Merge { line: 1, kind: :wall }]
+}
+
+test "a change that isn't a merge is refused, even if it was one before" {
+  var square = Framework.grid(1, 1)
+  square.lines[0].is_locked = true
+  var knot = Knot(square)
+  expect knot.apply(Merge { line: 4, kind: :wall }) fails :no_such_line
+  expect knot.apply(Merge { line: 0, kind: :wall }) fails :locked
+  expect knot.apply(Merge { line: 1, kind: :crossing }) fails :unchanged
+  expect knot.framework == square
+
+  stale = Merge { line: 2, kind: :wall }
+  expect knot.merges().has(stale)
+  knot.apply(Merge { line: 1, kind: :wall })
+  expect knot.apply(stale) fails :same_strand
+}

@@ -1,0 +1,259 @@
+// Why a merge lowers the number of strands by exactly one.
+//
+// Labels on the arms *fit* a framework if tied arms have the same label. Then each strand has one
+// label all along it. The old strands' numbers fit the new framework once the two that meet are
+// given one number, and the new strands' numbers fit the old framework. So the new strands pair off
+// with all but one of the old ones.
+
+part of merges
+
+pub spec fn fit_corners(labels: [Int], corners: Corners) -> Bool {
+  labels.size == corners.partners.size
+    and every arm, partner in corners.partners { labels.get(partner) == labels[arm] }
+}
+
+pub spec fn fit_pass(labels: [Int], lines: [Line], arm: Size) -> Bool {
+  arm < labels.size == 4 * lines.size
+    and labels[through(lines[line_of(arm)].kind, arm)] == labels[arm]
+}
+
+pub spec fn fit(labels: [Int], lines: [Line], corners: Corners) -> Bool {
+  fit_corners(labels, corners)
+    and every arm in 0..corners.partners.size { fit_pass(labels, lines, arm) }
+}
+
+pub spec fn numbers(tracing: Tracing) -> [Int] { tracing.places.map(place => Int(place.strand)) }
+
+spec fn first_arm(tracing: Tracing, strand: Int) -> Int {
+  found = tracing.strands.get(strand) else return 0
+  found.passes.first()?.entry else 0
+}
+
+pub proof fn numbers_fit(lines: [Line], corners: Corners, tracing: Tracing) {
+  require tracing.is_right(lines, corners)
+  claim fit(numbers(tracing), lines, corners)
+
+  prove every arm, partner in corners.partners {
+    tracing.places[partner].strand == tracing.places[arm].strand
+      and fit_pass(numbers(tracing), lines, arm)
+  } by {
+    prove tracing.finds(arm)
+    spec place = tracing.places[arm]
+    spec strand = tracing.strands[place.strand]
+    spec before = if place.pass == 0 { strand.passes.size - 1 } else { place.pass - 1 }
+    prove corners.partners[strand.passes[before].exit] == strand.passes[place.pass].entry
+    prove corners.partners[strand.passes[place.pass].exit]
+      == strand.passes[strand.after(place.pass)].entry
+  }
+}
+
+// A label is carried along a strand, from the entry of one pass to the entry of a later one.
+proof fn carried(
+  labels: [Int],
+  lines: [Line],
+  corners: Corners,
+  tracing: Tracing,
+  strand: Size,
+  from: Size,
+  to: Size,
+) {
+  require tracing.is_right(lines, corners) and fit_corners(labels, corners)
+  require strand < tracing.strands.size and from <= to < tracing.strands[strand].passes.size
+
+  spec passes = tracing.strands[strand].passes
+
+  require every i in from..to { fit_pass(labels, lines, passes[i].entry) }
+
+  claim labels[passes[to].entry] == labels[passes[from].entry]
+
+  if from < to {
+    carried(labels, lines, corners, tracing, strand, from, to - 1)
+    prove corners.partners[passes[to - 1].exit] == passes[to].entry
+  }
+}
+
+pub proof fn one_label_for_each_strand(
+  labels: [Int],
+  lines: [Line],
+  corners: Corners,
+  tracing: Tracing,
+  a: Size,
+  b: Size,
+) {
+  require tracing.is_right(lines, corners) and fit(labels, lines, corners)
+  require a < labels.size and b < labels.size
+  require tracing.places[a].strand == tracing.places[b].strand
+  claim labels[a] == labels[b]
+
+  prove tracing.finds(a) and tracing.finds(b)
+
+  carried(labels, lines, corners, tracing, tracing.places[a].strand, 0, tracing.places[a].pass)
+  carried(labels, lines, corners, tracing, tracing.places[b].strand, 0, tracing.places[b].pass)
+}
+
+// If a strand comes to a line only once, a label gets from one arm of that pass to the other by
+// going the long way round.
+proof fn the_long_way_round(
+  labels: [Int],
+  lines: [Line],
+  corners: Corners,
+  tracing: Tracing,
+  arm: Size,
+) {
+  require tracing.is_right(lines, corners) and fit_corners(labels, corners) and arm < labels.size
+  require strands_at(tracing, line_of(arm)).0 != strands_at(tracing, line_of(arm)).1
+  require every other in 0..labels.size {
+    if line_of(other) != line_of(arm) { fit_pass(labels, lines, other) }
+  }
+
+  claim fit_pass(labels, lines, arm)
+
+  prove tracing.finds(arm)
+
+  spec place = tracing.places[arm]
+  spec passes = tracing.strands[place.strand].passes
+  spec last = passes.size - 1
+  prove every i, pass in passes {
+    if i != place.pass { line_of(pass.entry) != line_of(arm) }
+  }
+
+  carried(labels, lines, corners, tracing, place.strand, 0, place.pass)
+  prove corners.partners[passes[last].exit] == passes[0].entry
+  if place.pass < last {
+    carried(labels, lines, corners, tracing, place.strand, place.pass + 1, last)
+    prove corners.partners[passes[place.pass].exit] == passes[place.pass + 1].entry
+  }
+}
+
+// After a merge, all four arms of the line belong to one strand.
+proof fn new_numbers_fit_old_lines(
+  lines: [Line],
+  corners: Corners,
+  before: Tracing,
+  merge: Merge,
+  after: Tracing,
+) {
+  require before.is_right(lines, corners) and refusal(lines, before, merge) is none
+  require after.is_right(changed(lines, merge), corners)
+  claim fit(numbers(after), lines, corners)
+  claim every arm in 4 * merge.line..4 * merge.line + 4 {
+    numbers(after)[arm] == numbers(after)[4 * merge.line]
+  }
+
+  spec labels = numbers(after)
+  numbers_fit(changed(lines, merge), corners, after)
+  prove every arm in 0..labels.size {
+    if line_of(arm) != merge.line { fit_pass(labels, lines, arm) }
+  } by {
+    prove fit_pass(labels, changed(lines, merge), arm)
+  }
+
+  prove every arm in 4 * merge.line..4 * merge.line + 4 { fit_pass(labels, lines, arm) } by {
+    the_long_way_round(labels, lines, corners, before, arm)
+  }
+
+  prove every k in 0..4 {
+    fit_pass(labels, lines, 4 * merge.line + k)
+      and fit_pass(labels, changed(lines, merge), 4 * merge.line + k)
+  }
+}
+
+// The number that a strand has when `gone` is made part of `kept`, and the later ones move down.
+spec fn renumbered(strand: Int, kept: Int, gone: Int) -> Int {
+  number = if strand == gone { kept } else { strand }
+  if number > gone { number - 1 } else { number }
+}
+
+// Labels still fit after a change to a line whose four arms have the same one.
+pub proof fn still_fit(labels: [Int], lines: [Line], corners: Corners, merge: Merge) {
+  require fit(labels, lines, corners) and merge.line < lines.size and labels.size == 4 * lines.size
+  require every arm in 4 * merge.line..4 * merge.line + 4 { labels[arm] == labels[4 * merge.line] }
+  claim fit(labels, changed(lines, merge), corners)
+
+  prove every arm in 0..labels.size { fit_pass(labels, changed(lines, merge), arm) } by {
+    prove fit_pass(labels, lines, arm)
+  }
+}
+
+pub proof fn two_strands_at_most(lines: [Line], corners: Corners, tracing: Tracing, line: Size) {
+  require tracing.is_right(lines, corners) and line < lines.size
+  claim every arm in 4 * line..4 * line + 4 {
+    tracing.places[arm].strand == strands_at(tracing, line).0
+      or tracing.places[arm].strand == strands_at(tracing, line).1
+  }
+
+  claim strands_at(tracing, line).0 < tracing.strands.size
+    and strands_at(tracing, line).1 < tracing.strands.size
+
+  numbers_fit(lines, corners, tracing)
+  prove every k in 0..4 {
+    fit_pass(numbers(tracing), lines, 4 * line + k) and tracing.finds(4 * line + k)
+  }
+}
+
+pub proof fn one_strand_fewer(
+  lines: [Line],
+  corners: Corners,
+  before: Tracing,
+  merge: Merge,
+  after: Tracing,
+) {
+  require before.is_right(lines, corners) and refusal(lines, before, merge) is none
+  require after.is_right(changed(lines, merge), corners)
+  claim after.strands.size == before.strands.size - 1
+
+  spec kept = strands_at(before, merge.line).0
+  spec gone = strands_at(before, merge.line).1
+  spec merged = numbers(before).map(strand => renumbered(strand, kept, gone))
+  numbers_fit(lines, corners, before)
+  two_strands_at_most(lines, corners, before, merge.line)
+  prove fit(merged, lines, corners) by {
+    prove every arm in 0..merged.size { fit_pass(merged, lines, arm) } by {
+      prove fit_pass(numbers(before), lines, arm)
+    }
+  }
+
+  still_fit(merged, lines, corners, merge)
+  new_numbers_fit_old_lines(lines, corners, before, merge, after)
+
+  prove every a in 0..merged.size {
+    every b in 0..merged.size {
+      (merged[a] == merged[b]) == (numbers(after)[a] == numbers(after)[b])
+    }
+  } by {
+    if numbers(after)[a] == numbers(after)[b] {
+      one_label_for_each_strand(merged, changed(lines, merge), corners, after, a, b)
+    }
+
+    prove every c in 0..merged.size {
+      every d in 0..merged.size {
+        if before.places[c].strand == before.places[d].strand {
+          numbers(after)[c] == numbers(after)[d]
+        }
+      }
+    } by {
+      one_label_for_each_strand(numbers(after), lines, corners, before, c, d)
+    }
+  }
+
+  every_strand_has_an_arm(lines, corners, before)
+  every_strand_has_an_arm(changed(lines, merge), corners, after)
+  spec old_arms = range_list(0, before.strands.size - 1)
+    .map(n => first_arm(before, if n < gone { n } else { n + 1 }))
+  spec new_arms = range_list(0, after.strands.size).map(n => first_arm(after, n))
+  prove every n, arm in old_arms { merged.get(arm) == n }
+  prove every n, arm in new_arms { numbers(after).get(arm) == n }
+  pigeonhole_in_range(old_arms, arm => numbers(after).get(arm) else 0, 0, after.strands.size)
+  pigeonhole_in_range(new_arms, arm => merged.get(arm) else 0, 0, before.strands.size - 1)
+}
+
+proof fn every_strand_has_an_arm(lines: [Line], corners: Corners, tracing: Tracing) {
+  require tracing.is_right(lines, corners)
+  claim every strand in 0..tracing.strands.size {
+    numbers(tracing).get(first_arm(tracing, strand)) == strand
+  }
+
+  claim every place in tracing.places { place.strand < tracing.strands.size }
+
+  prove every arm in 0..tracing.places.size { tracing.finds(arm) }
+}
