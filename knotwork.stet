@@ -24,6 +24,7 @@ pub type Refusal = merges.Refusal
 // A planar framework, and the strands that are woven around it.
 pub type Knot { pub readonly framework: Framework, corners: Corners, tracing: Tracing }
   claim @tracing.is_right(@framework.lines, @corners)
+  claim @tracing == strands.trace(@framework.lines, @corners)
 
 // Weaves a knot, or fails if the framework isn't planar as it's drawn.
 pub fn Knot.new(take framework: Framework) -> Knot fails Flaw {
@@ -61,6 +62,34 @@ pub fn Knot.apply(edit self, merge: Merge) fails Refusal {
   @framework.lines[merge.line].kind = merge.kind
   @tracing = strands.trace(@framework.lines, @corners)
   proof merges.one_strand_fewer(old @framework.lines, @corners, old @tracing, merge, @tracing)
+}
+
+// Makes merges until there are none left, and returns them in order. That leaves one loop, unless
+// the framework is in separate parts, or locked lines keep strands apart.
+pub fn Knot.join(edit self) -> List<Merge> {
+  claim @framework.lines == merges.all_changed(old @framework.lines, result)
+  claim identical(@framework.dots, old @framework.dots)
+  claim every i, line in old @framework.lines {
+    if line.is_locked { @framework.lines[i] == line }
+  }
+
+  claim @strands().size == (old self).strands().size - result.size
+  claim every made in 0..=result.size {
+    merges.count(merges.all_changed(old @framework.lines, result[..made]), @corners)
+      == (old self).strands().size - made
+  }
+
+  claim every merge: Merge { not @can_apply(merge) }
+
+  plan = merges.plan(@framework.lines, @corners, @tracing)
+  for at, merge in plan {
+    invariant @framework.lines == merges.all_changed(old @framework.lines, plan[..at])
+
+    @framework.lines[merge.line].kind = merge.kind
+  }
+
+  @tracing = strands.trace(@framework.lines, @corners)
+  plan
 }
 
 pub spec fn Knot.can_apply(self, merge: Merge) -> Bool {

@@ -59,3 +59,45 @@ test "a change that isn't a merge is refused, even if it was one before" {
   knot.apply(Merge { line: 1, kind: :wall })
   expect knot.apply(stale) fails :same_strand
 }
+
+test "joining is the same as making its merges one by one" (recipe: Recipe) {
+  var joined = Knot(recipe.framework()), stepped = copy joined
+  for merge in joined.join() {
+    count = model.strand_count(stepped.framework)
+    stepped.apply(merge)
+    expect model.strand_count(stepped.framework) == count - 1
+  }
+
+  expect joined.framework == stepped.framework and joined.strands() == stepped.strands()
+  expect joined.merges().is_empty()
+}
+
+test "with no locks, joining leaves one loop for each separate part" (recipe: Recipe) {
+  var knot = Knot(Recipe { ..recipe, has_locks: false }.framework())
+  _ = knot.join()
+  expect knot.strands().size == model.part_count(knot.framework)
+}
+
+test "no setting of the unlocked lines has fewer strands than joining leaves" (recipe: Recipe) {
+  var sample = recipe.framework()
+  free = min(sample.lines.size, 3)
+  for index, edit line in sample.lines { line.is_locked = index >= free }
+
+  var knot = Knot(sample)
+  _ = knot.join()
+  for setting in 0..Int(3).pow(free) {
+    for line in 0..free {
+      sample.lines[line].kind = Kind.all[setting / Int(3).pow(line) % 3]
+    }
+
+    expect model.strand_count(sample) >= knot.strands().size
+  }
+}
+
+test "a ring that's fenced off by a locked line stays apart" {
+  var row = Framework.grid(2, 0)
+  row.mark(0.5, 0.0, :cut, is_locked: true)
+  row.mark(1.5, 0.0, :cut)
+  var knot = Knot(row)
+  expect knot.join() == [Merge { line: 1, kind: :crossing }] and knot.strands().size == 2
+}

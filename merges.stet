@@ -5,9 +5,10 @@
 
 part proofs/merges
 
+import graph { UnionFind }
 import ./arms { Corners, line_of, through }
 import ./framework { Kind, Line }
-import ./strands { Tracing }
+import ./strands { Tracing, trace }
 
 // A change of one line to another kind.
 pub data Merge { line: Size, kind: Kind }
@@ -77,6 +78,62 @@ fn of_kind(lines: [Line], tracing: Tracing, kind: Kind) -> List<Merge> {
   }
 
   found
+}
+
+// Returns merges that can be made one after another, and leave none to make.
+pub fn plan(lines: [Line], corners: Corners, tracing: Tracing) -> List<Merge> {
+  proved require tracing.is_right(lines, corners)
+  proved require tracing == trace(lines, corners)
+  spec finished = all_changed(lines, result)
+
+  claim every merge in result { merge.line < lines.size and not lines[merge.line].is_locked }
+  claim every made in 0..=result.size {
+    count(all_changed(lines, result[..made]), corners) == tracing.strands.size - made
+  }
+
+  claim every merge: Merge {
+    refusal(finished, trace(finished, corners), merge) is not none
+  }
+
+  // The strands aren't traced again after each merge. It's enough to know which have been joined.
+  var joined = UnionFind(), chosen = List<Merge>()
+  options = all(lines, tracing)
+  for at, merge in options {
+    invariant mirrors(joined, lines, corners, tracing, chosen)
+    invariant every made in chosen { made.line < lines.size and not lines[made.line].is_locked }
+    invariant every made in chosen { is_settled(roots(tracing, joined), made.line) }
+    invariant every tried in options[..at] { is_settled(roots(tracing, joined), tried.line) }
+    invariant every made in 0..=chosen.size {
+      count(all_changed(lines, chosen[..made]), corners) == tracing.strands.size - made
+    }
+
+    spec before = joined
+    prove refusal(lines, tracing, merge) is none
+    proof two_strands_at_most(lines, corners, tracing, merge.line)
+    (first, second) = strands_at(tracing, merge.line)
+    if joined.union(first, second) {
+      proof plan_grows(lines, corners, tracing, chosen, merge, before, joined)
+      chosen.push(merge)
+    }
+  }
+
+  chosen
+}
+
+pub spec fn count(lines: [Line], corners: Corners) -> Int {
+  if corners.partners.size == 4 * lines.size { trace(lines, corners).strands.size } else { 0 }
+}
+
+// The lines after a series of changes.
+pub spec fn all_changed(lines: [Line], plan: [Merge]) -> [Line] {
+  claim result.size == lines.size
+  claim every i, line in lines {
+    result[i] == Line { ..line, kind: result[i].kind }
+      and (result[i] == line or any merge in plan { merge.line == i })
+  }
+
+  last = plan.last() else return lines
+  changed(all_changed(lines, plan[..plan.size - 1]), last)
 }
 
 // The lines after a change.

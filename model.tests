@@ -24,6 +24,11 @@ pub fn strand_count(framework: Framework) -> Int {
   group_count - rank(rows) + walled_faces - lone_dot_count(framework)
 }
 
+// How many separate parts the lines make.
+pub fn part_count(framework: Framework) -> Int {
+  Set.of(groups(framework.dots.size, framework.lines)).size - lone_dot_count(framework)
+}
+
 // Labels each dot, so that two have the same label if these lines connect them.
 fn groups(dot_count: Size, lines: [Line]) -> List<Int> {
   var labels = List.filled_by(dot_count, dot => Int(dot))

@@ -32,6 +32,8 @@ pub fn pass_from(lines: [Line], entry: Size) -> Pass {
 pub fn trace(lines: [Line], corners: Corners) -> Tracing {
   require corners.partners.size == 4 * lines.size
   claim result.is_right(lines, corners)
+  claim never panics
+  claim terminates
 
   arm_count = corners.partners.size
   var tracing = Tracing {
@@ -43,6 +45,7 @@ pub fn trace(lines: [Line], corners: Corners) -> Tracing {
   for start in 0..arm_count {
     invariant tracing.is_right_so_far(lines, corners, is_used)
     invariant every arm in 0..start { is_used[arm] }
+    invariant tracing.strands.size <= start
 
     if not is_used[start] { tracing.add_strand(lines, corners, start, edit is_used) }
   }
@@ -58,8 +61,8 @@ fn Tracing.add_strand(
   edit is_used: [Bool],
 ) {
   proved require @is_right_so_far(lines, corners, is_used)
-  proved require start < is_used.size and not is_used[start]
-  claim @is_right_so_far(lines, corners, is_used)
+  require @strands.size <= start < is_used.size and not is_used[start]
+  claim @is_right_so_far(lines, corners, is_used) and @strands.size == old @strands.size + 1
   claim every arm in 0..is_used.size {
     if arm == start or (old is_used)[arm] { is_used[arm] }
   }
@@ -102,6 +105,7 @@ fn Tracing.add_strand(
     }
 
     invariant is_used[start] == (passes.size > 0)
+    invariant passes.size < is_used.size and passes.size <= is_used.count(used => used)
     decreases is_used.count(used => not used)
 
     pass = pass_from(lines, entry)

@@ -24,6 +24,13 @@ pub spec fn fit(labels: [Int], lines: [Line], corners: Corners) -> Bool {
 
 pub spec fn numbers(tracing: Tracing) -> [Int] { tracing.places.map(place => Int(place.strand)) }
 
+// Whether arms have the same label in one list just when they do in the other.
+spec fn group_alike(these: [Int], those: [Int]) -> Bool {
+  these.size == those.size and every a in 0..these.size {
+    every b in 0..these.size { (these[a] == these[b]) == (those[a] == those[b]) }
+  }
+}
+
 spec fn first_arm(tracing: Tracing, strand: Int) -> Int {
   found = tracing.strands.get(strand) else return 0
   found.passes.first()?.entry else 0
@@ -200,11 +207,14 @@ pub proof fn one_strand_fewer(
 ) {
   require before.is_right(lines, corners) and refusal(lines, before, merge) is none
   require after.is_right(changed(lines, merge), corners)
-  claim after.strands.size == before.strands.size - 1
 
   spec kept = strands_at(before, merge.line).0
   spec gone = strands_at(before, merge.line).1
   spec merged = numbers(before).map(strand => renumbered(strand, kept, gone))
+
+  claim after.strands.size == before.strands.size - 1
+  claim group_alike(merged, numbers(after))
+
   numbers_fit(lines, corners, before)
   two_strands_at_most(lines, corners, before, merge.line)
   prove fit(merged, lines, corners) by {
@@ -241,10 +251,17 @@ pub proof fn one_strand_fewer(
   spec old_arms = range_list(0, before.strands.size - 1)
     .map(n => first_arm(before, if n < gone { n } else { n + 1 }))
   spec new_arms = range_list(0, after.strands.size).map(n => first_arm(after, n))
-  prove every n, arm in old_arms { merged.get(arm) == n }
-  prove every n, arm in new_arms { numbers(after).get(arm) == n }
-  pigeonhole_in_range(old_arms, arm => numbers(after).get(arm) else 0, 0, after.strands.size)
-  pigeonhole_in_range(new_arms, arm => merged.get(arm) else 0, 0, before.strands.size - 1)
+  no_more_groups(merged, old_arms, numbers(after), after.strands.size)
+  no_more_groups(numbers(after), new_arms, merged, before.strands.size - 1)
+}
+
+// Arms with different labels in one list need as many different labels in a list that groups alike.
+proof fn no_more_groups(these: [Int], arms: [Int], those: [Int], limit: Int) {
+  require group_alike(these, those) and every n, arm in arms { these.get(arm) == n }
+  require limit >= 0 and every label in those { 0 <= label < limit }
+  claim arms.size <= limit
+
+  pigeonhole_in_range(arms, arm => those.get(arm) else 0, 0, limit)
 }
 
 proof fn every_strand_has_an_arm(lines: [Line], corners: Corners, tracing: Tracing) {
@@ -256,4 +273,79 @@ proof fn every_strand_has_an_arm(lines: [Line], corners: Corners, tracing: Traci
   claim every place in tracing.places { place.strand < tracing.strands.size }
 
   prove every arm in 0..tracing.places.size { tracing.finds(arm) }
+}
+
+spec fn roots(tracing: Tracing, joined: UnionFind) -> [Int] {
+  tracing.places.map(place => joined.smallest_in_set(place.strand))
+}
+
+// Whether the plan's sets of strands are the strands that there are after making the plan.
+spec fn mirrors(
+  joined: UnionFind,
+  lines: [Line],
+  corners: Corners,
+  tracing: Tracing,
+  plan: [Merge],
+) -> Bool {
+  group_alike(roots(tracing, joined), numbers(trace(all_changed(lines, plan), corners)))
+}
+
+// Whether all four arms of a line have the same label.
+spec fn is_settled(labels: [Int], line: Int) -> Bool {
+  0 <= line
+    and 4 * line + 4 <= labels.size
+    and labels[4 * line] == labels[4 * line + 1] == labels[4 * line + 2] == labels[4 * line + 3]
+}
+
+// Adding a merge of two different sets to the plan keeps the sets true to the strands.
+proof fn plan_grows(
+  lines: [Line],
+  corners: Corners,
+  tracing: Tracing,
+  plan: [Merge],
+  merge: Merge,
+  before: UnionFind,
+  after: UnionFind,
+) {
+  require tracing.is_right(lines, corners) and refusal(lines, tracing, merge) is none
+  require mirrors(before, lines, corners, tracing, plan)
+  require every made in plan { made.line != merge.line }
+
+  spec first = before.smallest_in_set(strands_at(tracing, merge.line).0)
+  spec second = before.smallest_in_set(strands_at(tracing, merge.line).1)
+
+  require first != second
+  require every k: Int {
+    after.smallest_in_set(k)
+      == if before.smallest_in_set(k) == max(first, second) {
+        min(first, second)
+      } else {
+        before.smallest_in_set(k)
+      }
+  }
+
+  claim mirrors(after, lines, corners, tracing, plan + [merge])
+  claim count(all_changed(lines, plan + [merge]), corners)
+    == count(all_changed(lines, plan), corners) - 1
+
+  spec now = all_changed(lines, plan)
+  spec traced = trace(now, corners)
+  prove all_changed(lines, plan + [merge]) == changed(now, merge)
+  two_strands_at_most(lines, corners, tracing, merge.line)
+  two_strands_at_most(now, corners, traced, merge.line)
+  prove not is_settled(roots(tracing, before), merge.line)
+  prove not is_settled(numbers(traced), merge.line)
+  prove refusal(now, traced, merge) is none
+  one_strand_fewer(now, corners, traced, merge, trace(changed(now, merge), corners))
+  spec kept = strands_at(traced, merge.line).0
+  spec gone = strands_at(traced, merge.line).1
+  prove every arm in 0..tracing.places.size {
+    (roots(tracing, before)[arm] == first or roots(tracing, before)[arm] == second)
+      == (numbers(traced)[arm] == kept or numbers(traced)[arm] == gone)
+  }
+
+  prove group_alike(
+    roots(tracing, after),
+    numbers(traced).map(strand => renumbered(strand, kept, gone)),
+  )
 }
