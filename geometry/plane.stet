@@ -63,3 +63,22 @@ fn Segment.separates(self, a: Point, b: Point) -> Bool {
 }
 
 pub fn Segment.middle(self) -> Point { (@from + @to) / 2.0 }
+
+pub fn Segment.length(self) -> F64 { (@to - @from).length() }
+
+pub fn Segment.distance_to(self, p: Point) -> F64 {
+  along = @to - @from
+  reach = (p - @from).dot(along)
+  if reach <= 0.0 { return (p - @from).length() }
+  if reach >= along.length_squared() { return (p - @to).length() }
+  along.cross(p - @from).abs() / along.length()
+}
+
+// The distance between the nearest points of the two.
+pub fn Segment.gap_to(self, other: Segment) -> F64 {
+  if @separates(other.from, other.to) and other.separates(@from, @to) { return 0.0 }
+  min(
+    min(@distance_to(other.from), @distance_to(other.to)),
+    min(other.distance_to(@from), other.distance_to(@to)),
+  )
+}

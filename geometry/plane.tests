@@ -40,3 +40,13 @@ test "segments touch if they cross, meet or overlap" {
 expect is_in_range(point(0.0, -1e100)) and is_in_range(point(1e-100, 3.0))
 expect not is_in_range(point(F64.nan(), 0.0)) and not is_in_range(point(0.0, F64.infinity()))
 expect not is_in_range(point(1e101, 0.0)) and not is_in_range(point(0.0, -1e-101))
+
+test "a distance is to the nearest point of a segment, which may be an end" {
+  base = segment(0.0, 0.0, 4.0, 0.0)
+  expect base.distance_to(point(1.0, -2.0)) == 2.0
+  expect base.distance_to(point(-3.0, 4.0)) == 5.0 and base.distance_to(point(7.0, 4.0)) == 5.0
+  expect segment(1.0, 1.0, 1.0, 1.0).distance_to(point(1.0, 3.0)) == 2.0
+  expect base.gap_to(segment(1.0, -1.0, 1.0, 1.0)) == 0.0
+  expect base.gap_to(segment(1.0, 3.0, 2.0, 0.5)) == 0.5
+  expect base.gap_to(segment(6.0, -9.0, 6.0, 9.0)) == 2.0
+}

@@ -1,0 +1,150 @@
+// Cubic Bézier curves, and paths that are made of them end to end.
+
+import ./plane { Point, Segment }
+
+// The curve leaves `from` toward `first_control`, and comes to `to` from `second_control`.
+pub data Curve { from: Point, first_control: Point, second_control: Point, to: Point }
+
+// A place on a path, and the way that the path goes there. The heading has a length of 1.
+pub data Pose { at: Point, heading: Point }
+
+// A curve is stood in for by this many chords wherever distances are measured.
+const chords_per_curve = 8
+
+pub fn Curve.straight(from: Point, to: Point) -> Curve {
+  Curve {
+    from,
+    first_control: from.mix(to, 1.0 / 3.0),
+    second_control: to.mix(from, 1.0 / 3.0),
+    to,
+  }
+}
+
+// Returns the parabola that rounds off the corner between two points.
+pub fn Curve.rounding(from: Point, corner: Point, to: Point) -> Curve {
+  Curve {
+    from,
+    first_control: corner.mix(from, 1.0 / 3.0),
+    second_control: corner.mix(to, 1.0 / 3.0),
+    to,
+  }
+}
+
+// Returns Hobby's curve between two poses, which is close to an arc of a circle where one fits.
+// Neither control is further than `longest_handle` from its end.
+pub fn Curve.between(start: Pose, end: Pose, longest_handle: F64) -> Curve {
+  chord = end.at - start.at
+  length = chord.length()
+  leaving = Point { x: chord.dot(start.heading), y: chord.cross(start.heading) } / length
+  arriving = Point { x: chord.dot(end.heading), y: end.heading.cross(chord) } / length
+  Curve {
+    from: start.at,
+    first_control: start.at
+      + start.heading * min(length * hobby(leaving, arriving), longest_handle),
+    second_control: end.at - end.heading * min(length * hobby(arriving, leaving), longest_handle),
+    to: end.at,
+  }
+}
+
+// A handle's share of the chord, from the cosine and sine of the angle to the chord at each end.
+fn hobby(near: Point, far: Point) -> F64 {
+  skew = F64(2).sqrt() * (near.y - far.y / 16.0) * (far.y - near.y / 16.0) * (near.x - far.x)
+  (2.0 + skew) / (3.0 * (1.0 + 0.618034 * near.x + 0.381966 * far.x))
+}
+
+// Returns the point at t, which goes from 0 to 1 along the curve.
+pub fn Curve.point_at(self, t: F64) -> Point { @split(t).0.to }
+
+internal fn Curve.split(self, t: F64) -> (Curve, Curve) {
+  a = @from.mix(@first_control, t)
+  b = @first_control.mix(@second_control, t)
+  c = @second_control.mix(@to, t)
+  (before, after) = (a.mix(b, t), b.mix(c, t))
+  middle = before.mix(after, t)
+  (
+    Curve { from: @from, first_control: a, second_control: before, to: middle },
+    Curve { from: middle, first_control: after, second_control: c, to: @to },
+  )
+}
+
+pub fn Curve.reversed(self) -> Curve {
+  Curve { from: @to, first_control: @second_control, second_control: @first_control, to: @from }
+}
+
+pub fn backward(path: [Curve]) -> List<Curve> { path.reversed().map(curve => curve.reversed()) }
+
+// Returns short straight steps that follow the path from end to end.
+pub fn chords(path: [Curve]) -> List<Segment> {
+  var steps = List<Segment>()
+  for curve in path {
+    var from = curve.from
+    for step in 1..=chords_per_curve {
+      to = if step == chords_per_curve {
+        curve.to
+      } else {
+        curve.point_at(F64(step) / F64(chords_per_curve))
+      }
+
+      steps.push(Segment { from, to })
+      from = to
+    }
+  }
+
+  steps
+}
+
+// Splits a path at the first pose that passes the test, or returns none if it finds no such pose.
+// The path's start isn't tested.
+pub fn split_where(path: [Curve], is_far_enough: fn(Pose) -> Bool) -> (List<Curve>, List<Curve>)? {
+  for index, curve in path {
+    for step in 1..=chords_per_curve {
+      var high = F64(step) / F64(chords_per_curve)
+      if not is_far_enough(curve.pose_at(high)) { continue }
+
+      var low = F64(step - 1) / F64(chords_per_curve)
+      for _ in 0..10 {
+        middle = (low + high) / 2.0
+        if is_far_enough(curve.pose_at(middle)) { high = middle } else { low = middle }
+      }
+
+      // Splitting at the very end would leave a curve with no length, and so no heading.
+      if high == 1.0 {
+        if index + 1 == path.size { return none }
+        return (copy path[..index + 1], copy path[index + 1..])
+      }
+
+      (before, after) = curve.split(high)
+      return (path[..index] + [before], [after] + path[index + 1..])
+    }
+  }
+
+  none
+}
+
+fn Curve.pose_at(self, t: F64) -> Pose {
+  (before, after) = @split(t)
+  Pose { at: before.to, heading: (after.first_control - before.second_control).normalize_or_zero() }
+}
+
+// Returns a smooth path from the first point to the last, by rounding off each corner between them.
+// The rounding reaches about `radius` back along the legs, and takes up the first and last legs.
+pub fn rounded(points: [Point], radius: F64) -> List<Curve> {
+  require points.size >= 3
+
+  var path = List<Curve>(), from = points[0]
+  for i in 1..points.size - 2 {
+    leg = Segment { from: points[i], to: points[i + 1] }
+    share = radius / leg.length()
+    if share > 0.42 {
+      path.push(Curve.rounding(from, leg.from, leg.middle()))
+      from = leg.middle()
+    } else {
+      straight = Curve.straight(leg.from.mix(leg.to, share), leg.to.mix(leg.from, share))
+      path.extend([Curve.rounding(from, leg.from, straight.from), straight])
+      from = straight.to
+    }
+  }
+
+  path.push(Curve.rounding(from, points[points.size - 2], points[points.size - 1]))
+  path
+}
