@@ -1,0 +1,105 @@
+// Measures how much room there is around each line, and places the arms in it.
+//
+// Each half of a line belongs to the dot at its end. A ribbon that goes around a dot stays nearer
+// to that dot's halves than to any other's, and that's what keeps ribbons from running into each
+// other, however uneven the framework is.
+
+import ../arms { dots_of, is_left, line_of }
+import ../framework { Framework, Kind }
+import ../geometry/box_tree { Bounds, BoxTree }
+import ../geometry/curves { Pose }
+import ../geometry/plane { Point, Segment }
+
+// A ribbon that hugs a line is this share of the line's room away from it. It's far enough under a
+// half that the ribbon can be rounded at its corners, and still stay on its own half of the room.
+const offset_share = 0.38
+
+// Half of a line, from its dot to its middle.
+pub data Half { line: Size, dot: Size, span: Segment }
+
+pub type Layout {
+  pub readonly framework: Framework,
+  // For each line, the least distance from one of its halves to a half that belongs to another dot,
+  // not counting its own other half. It's never more than half of the line's length.
+  pub readonly rooms: List<F64>,
+  halves: List<Half>,
+  tree: BoxTree,
+}
+
+// Where an arm is. `outward` and `sideways` have a length of 1, and point from the dot to the
+// middle of the line, and from the line to the arm's side of it.
+pub data Arm { half: Half, kind: Kind, outward: Point, sideways: Point, offset: F64 }
+
+// The framework has to have passed its check.
+pub fn Layout.new(take framework: Framework) -> Layout {
+  halves = halves_of(framework)
+  tree = BoxTree(halves.map(half => Bounds.of(half.span)))
+  rooms = List.filled_by(
+    framework.lines.size,
+    line => min(
+      room_around(halves[2 * line], halves, tree),
+      room_around(halves[2 * line + 1], halves, tree),
+    ),
+  )
+
+  Layout { framework, rooms, halves, tree }
+}
+
+fn halves_of(framework: Framework) -> List<Half> {
+  var halves = List<Half>()
+  for line, segment in framework.segments() {
+    for dot in [framework.lines[line].from, framework.lines[line].to] {
+      halves.push(Half {
+        line,
+        dot,
+        span: Segment { from: framework.dots[dot], to: segment.middle() },
+      })
+    }
+  }
+
+  halves
+}
+
+fn room_around(half: Half, halves: [Half], tree: BoxTree) -> F64 {
+  var room = half.span.length()
+  for index in tree.touching(Bounds.of(half.span).grown(room)) {
+    other = halves[index]
+    if other.dot != half.dot and other.line != half.line {
+      room = min(room, half.span.gap_to(other.span))
+    }
+  }
+
+  room
+}
+
+// Returns the halves that may be in an area, and perhaps some others.
+pub fn Layout.halves_near(self, area: Bounds) -> List<Half> {
+  @tree.touching(area).map(index => @halves[index])
+}
+
+pub fn Layout.arm(self, arm: Size) -> Arm {
+  half = @halves[arm / 2]
+  along = @framework.dots[dots_of(@framework.lines, arm).1] - half.span.from
+  outward = along / along.length()
+  Arm {
+    half,
+    kind: @framework.lines[line_of(arm)].kind,
+    outward,
+    sideways: if is_left(arm) { outward.perpendicular() } else { -outward.perpendicular() },
+    offset: offset_share * @rooms[line_of(arm)],
+  }
+}
+
+// Where the arm starts, heading for its corner. The arm that it's tied to at the middle of the line
+// starts at the same point and heads the opposite way, so the ribbon is smooth there.
+pub fn Arm.gate(self) -> Pose {
+  middle = @half.span.to
+  match @kind {
+    :crossing => Pose { at: middle, heading: (@sideways - @outward) / F64(2).sqrt() }
+    :wall => Pose { at: middle + @sideways * @offset, heading: -@outward }
+    :cut => Pose { at: middle - @outward * @offset, heading: @sideways }
+  }
+}
+
+// The point that the arm heads for from its gate, whatever the line's kind.
+pub fn Arm.shoulder(self) -> Point { @half.span.to + (@sideways - @outward) * @offset }
