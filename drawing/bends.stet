@@ -1,0 +1,142 @@
+// Shapes the ribbon that goes around each corner, from the middle of one line to the next.
+//
+// A free, round curve is tried first, and then tighter ones. If none of them stays in the corner's
+// own space, the ribbon hugs the two lines, where there's always room.
+
+import math { pi, tau }
+import ../arms { Corners, is_left }
+import ../geometry/box_tree { Bounds }
+import ../geometry/curves { Curve, Pose }
+import ../geometry/plane { Point, Segment }
+import ./layout { Arm, Layout }
+
+// A corner that's wider than this, in radians, needs two curves to get around its dot. It's not a
+// round angle, so that rounding errors don't treat a regular figure's corners differently.
+const wide_angle = 3.5
+
+// A free curve's distance to its own lines is at most this share of its distance to any other.
+const nearness = 0.85
+
+// The space between two lines at a dot. Turning left by `angle` leads from the first to the second.
+type Corner { first: Arm, second: Arm, angle: F64 }
+
+// For each left arm, the path from its gate to the gate of the arm that it's tied to at a corner.
+pub type Bends { pub readonly paths: List<List<Curve>> }
+
+pub fn Bends.new(layout: Layout, corners: Corners) -> Bends {
+  paths = List.filled_by(corners.partners.size / 2, half => {
+    Corner(layout.arm(2 * half), layout.arm(corners.partners[2 * half])).bend(layout)
+  })
+
+  Bends { paths }
+}
+
+// Returns the path from any arm's gate around its corner.
+pub fn Bends.leaving(self, corners: Corners, arm: Size) -> List<Curve> {
+  if is_left(arm) { @paths[arm / 2] } else { curves.backward(@paths[corners.partners[arm] / 2]) }
+}
+
+fn Corner.new(first: Arm, second: Arm) -> Corner {
+  turn = first.outward.cross(second.outward).atan2(first.outward.dot(second.outward))
+  Corner { first, second, angle: if turn > 0.0 { turn } else { turn + tau } }
+}
+
+fn Corner.bend(self, layout: Layout) -> List<Curve> {
+  // A free curve would give the outside of a walled corner an ear.
+  if @first.kind == :wall and @second.kind == :wall and @angle >= wide_angle {
+    return @hugging_path()
+  }
+
+  for fullness in [1.0, 0.7, 0.5, 0.35] {
+    path = @free_path(fullness)
+    steps = curves.chords(path)
+    if @keeps_off_own_lines(steps) and @keeps_off_other_lines(steps, layout) { return path }
+  }
+
+  @hugging_path()
+}
+
+fn Corner.dot(self) -> Point { @first.half.span.from }
+
+// The direction that's this far around from the first line.
+fn Corner.direction(self, angle: F64) -> Point {
+  @first.outward.rotate(Point { x: angle.cos(), y: angle.sin() })
+}
+
+fn Corner.free_path(self, fullness: F64) -> List<Curve> {
+  start = @first.gate()
+  end = Pose { at: @second.gate().at, heading: -@second.gate().heading }
+  longest_handle = fullness * (@first.half.span.length() + @second.half.span.length()) / 2.0
+  if @angle < wide_angle { return [Curve.between(start, end, longest_handle)] }
+
+  outward = @direction(@angle / 2.0)
+  reach = fullness * (loop_size(@first) + loop_size(@second)) / 2.0
+  tip = Pose { at: @dot() + outward * reach, heading: outward.perpendicular() }
+  [Curve.between(start, tip, longest_handle), Curve.between(tip, end, longest_handle)]
+}
+
+// How far past its dot an arm would go, if nothing were in the way.
+fn loop_size(arm: Arm) -> F64 {
+  match arm.kind {
+    :crossing => 0.6 * arm.half.span.length()
+    :wall => arm.offset
+    :cut => arm.half.span.length() - arm.offset
+  }
+}
+
+fn Corner.hugging_path(self) -> List<Curve> {
+  offset = min(@first.offset, @second.offset)
+
+  // The path's sides are all `offset` from the dot. One turn won't do for a very wide corner.
+  turn_count = if @angle < 1.55 * pi { 1 } else { 2 }
+  turn = (@angle - pi) / F64(turn_count)
+  var points: List<Point> = [@first.gate().at, @first.shoulder()]
+  for i in 0..turn_count {
+    outward = @direction(pi / 2.0 + (F64(i) + 0.5) * turn)
+    points.push(@dot() + outward * (offset / (turn / 2.0).cos()))
+  }
+
+  points.extend([@second.shoulder(), @second.gate().at])
+  curves.rounded(points, offset)
+}
+
+fn Corner.distance_to(self, p: Point) -> F64 {
+  min(@first.half.span.distance_to(p), @second.half.span.distance_to(p))
+}
+
+// A path that keeps turning left around the dot can't cross itself, or either of its lines.
+fn Corner.keeps_off_own_lines(self, steps: [Segment]) -> Bool {
+  steps.all(step => (step.from - @dot()).cross(step.to - step.from) > 0.0)
+    and steps.all(step => is_clear_of(@first, step.to) and is_clear_of(@second, step.to))
+}
+
+// Away from its gate, a ribbon has to leave room for the one on the line's other side.
+fn is_clear_of(arm: Arm, p: Point) -> Bool {
+  arm.half.span.distance_to(p) >= 0.5 * min(arm.offset, (p - arm.gate().at).length())
+}
+
+fn Corner.keeps_off_other_lines(self, steps: [Segment], layout: Layout) -> Bool {
+  strays = steps.map(step => max(@distance_to(step.from), @distance_to(step.to)))
+  var area = Bounds.of(steps[0])
+  for i, step in steps {
+    area = area.joined(Bounds.of(step).grown(strays[i] / nearness))
+  }
+
+  for other in layout.halves_near(area) {
+    if other.dot == @first.half.dot { continue }
+
+    // The ribbon starts level with the far half of each of its own lines, so there's no margin.
+    is_own_line = other.line == @first.half.line or other.line == @second.half.line
+    for i, step in steps {
+      is_too_near = if is_own_line {
+        i > 0 and other.span.distance_to(step.from) <= @distance_to(step.from)
+      } else {
+        nearness * other.span.gap_to(step) <= strays[i]
+      }
+
+      if is_too_near { return false }
+    }
+  }
+
+  true
+}
