@@ -23,7 +23,8 @@ type Corner { first: Arm, second: Arm, angle: F64 }
 // For each left arm, the path from its gate to the gate of the arm that it's tied to at a corner.
 pub type Bends { pub readonly paths: List<List<Curve>> }
 
-pub fn Bends.new(layout: Layout, corners: Corners) -> Bends {
+pub fn Bends.new(layout: Layout) -> Bends {
+  corners = layout.corners
   paths = List.filled_by(corners.partners.size / 2, half => {
     Corner(layout.arm(2 * half), layout.arm(corners.partners[2 * half])).bend(layout)
   })
@@ -112,7 +113,7 @@ fn Corner.keeps_off_own_lines(self, steps: [Segment]) -> Bool {
 
 // Away from its gate, a ribbon has to leave room for the one on the line's other side.
 fn is_clear_of(arm: Arm, p: Point) -> Bool {
-  arm.half.span.distance_to(p) >= 0.5 * min(arm.offset, (p - arm.gate().at).length())
+  arm.half.span.distance_to(p) >= min(arm.offset / 2.0, (p - arm.gate().at).length() / 3.0)
 }
 
 fn Corner.keeps_off_other_lines(self, steps: [Segment], layout: Layout) -> Bool {

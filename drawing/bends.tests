@@ -2,13 +2,13 @@ import ../framework { Framework }
 import ../samples { Recipe }
 import ./inspection
 
-fn bends_of(framework: Framework) -> Bends { Bends(Layout(framework), Corners.of(framework)) }
+fn bends_of(framework: Framework) -> Bends { Bends(Layout(framework, Corners.of(framework))) }
 
 test "each bend goes smoothly from one gate to the next" (recipe: Recipe) {
   sample = recipe.framework()
-  layout = Layout(sample)
   corners = Corners.of(sample)
-  bends = Bends(layout, corners)
+  layout = Layout(sample, corners)
+  bends = Bends(layout)
   for arm, partner in corners.partners {
     path = bends.leaving(corners, arm)
     (start, end) = (layout.arm(arm).gate(), layout.arm(partner).gate())
@@ -34,11 +34,20 @@ test "bends never cross each other or themselves, or any line" (recipe: Recipe) 
   expect not inspection.any_cross(inner_steps, sample.segments())
 }
 
-test "the inside of a square grid is a plait of straight diagonals" {
-  straight = bends_of(Framework.grid(3, 2)).paths.filter(path => {
-    chord = Segment { from: path[0].from, to: path[path.size - 1].to }
-    inspection.fine_steps(path).all(step => chord.distance_to(step.to) < 1e-9)
-  })
+fn is_straight(path: List<Curve>) -> Bool {
+  chord = Segment { from: path[0].from, to: path[path.size - 1].to }
+  inspection.fine_steps(path).all(step => chord.distance_to(step.to) < 1e-9)
+}
 
-  expect straight.size == 4 * 3 * 2
+test "the inside of a square grid is a plait of straight diagonals" {
+  expect bends_of(Framework.grid(3, 2)).paths.count(is_straight) == 4 * 3 * 2
+}
+
+test "the diagonals are still straight in the middle of a stretched grid" {
+  var grid = Framework.grid(3, 3)
+  for edit dot in grid.dots { dot.x *= 2.0 }
+  middle_square = Bounds { low: Point { x: 2.0, y: 1.0 }, high: Point { x: 4.0, y: 2.0 } }
+  inside = bends_of(grid).paths
+    .filter(path => middle_square.touches(Bounds.around([path[0].point_at(0.5)])))
+  expect inside.size == 4 and inside.all(is_straight)
 }

@@ -4,7 +4,8 @@
 // to that dot's halves than to any other's, and that's what keeps ribbons from running into each
 // other, however uneven the framework is.
 
-import ../arms { dots_of, is_left, line_of }
+import math { pi }
+import ../arms { Corners, dots_of, is_left, line_of, through }
 import ../framework { Framework, Kind }
 import ../geometry/box_tree { Bounds, BoxTree }
 import ../geometry/curves { Pose }
@@ -14,11 +15,15 @@ import ../geometry/plane { Point, Segment }
 // half that the ribbon can be rounded at its corners, and still stay on its own half of the room.
 const offset_share = 0.38
 
+// A ribbon crosses its line at half a right angle, give or take this many radians.
+const greatest_lean = 0.35
+
 // Half of a line, from its dot to its middle.
 pub data Half { line: Size, dot: Size, span: Segment }
 
 pub type Layout {
   pub readonly framework: Framework,
+  pub readonly corners: Corners,
   // For each line, the least distance from one of its halves to a half that belongs to another dot,
   // not counting its own other half. It's never more than half of the line's length.
   pub readonly rooms: List<F64>,
@@ -27,11 +32,12 @@ pub type Layout {
 }
 
 // Where an arm is. `outward` and `sideways` have a length of 1, and point from the dot to the
-// middle of the line, and from the line to the arm's side of it.
-pub data Arm { half: Half, kind: Kind, outward: Point, sideways: Point, offset: F64 }
+// middle of the line, and from the line to the arm's side of it. At a crossing, `slant` is the
+// angle between the ribbon and the line.
+pub data Arm { half: Half, kind: Kind, outward: Point, sideways: Point, offset: F64, slant: F64 }
 
 // The framework has to have passed its check.
-pub fn Layout.new(take framework: Framework) -> Layout {
+pub fn Layout.new(take framework: Framework, take corners: Corners) -> Layout {
   halves = halves_of(framework)
   tree = BoxTree(halves.map(half => Bounds.of(half.span)))
   rooms = List.filled_by(
@@ -42,7 +48,7 @@ pub fn Layout.new(take framework: Framework) -> Layout {
     ),
   )
 
-  Layout { framework, rooms, halves, tree }
+  Layout { framework, corners, rooms, halves, tree }
 }
 
 fn halves_of(framework: Framework) -> List<Half> {
@@ -79,15 +85,34 @@ pub fn Layout.halves_near(self, area: Bounds) -> List<Half> {
 
 pub fn Layout.arm(self, arm: Size) -> Arm {
   half = @halves[arm / 2]
-  along = @framework.dots[dots_of(@framework.lines, arm).1] - half.span.from
-  outward = along / along.length()
+  outward = @along(arm) / @along(arm).length()
   Arm {
     half,
     kind: @framework.lines[line_of(arm)].kind,
     outward,
     sideways: if is_left(arm) { outward.perpendicular() } else { -outward.perpendicular() },
     offset: offset_share * @rooms[line_of(arm)],
+    slant: pi / 4.0 + (@lean(arm) + @lean(through(:crossing, arm))) / 2.0,
   }
+}
+
+// The way from an arm's dot to the other end of its line.
+fn Layout.along(self, arm: Size) -> Point {
+  (near, far) = dots_of(@framework.lines, arm)
+  @framework.dots[far] - @framework.dots[near]
+}
+
+// How much more steeply an arm would like to leave its line, given that the next line is longer or
+// shorter. It's half the difference between the angles at the two ends of the chord that joins
+// their middles, by the law of tangents. Without it, a stretched grid would have wobbly diagonals.
+fn Layout.lean(self, arm: Size) -> F64 {
+  (own, next) = (@along(arm), @along(@corners.partners[arm]))
+  sine = if is_left(arm) { own.cross(next) } else { next.cross(own) }
+  if sine <= 0.0 { return 0.0 }
+
+  half_angle = sine.atan2(own.dot(next)) / 2.0
+  unevenness = (next.length() - own.length()) / (next.length() + own.length())
+  (unevenness / half_angle.tan()).atan().clamp(-greatest_lean, greatest_lean)
 }
 
 // Where the arm starts, heading for its corner. The arm that it's tied to at the middle of the line
@@ -95,11 +120,15 @@ pub fn Layout.arm(self, arm: Size) -> Arm {
 pub fn Arm.gate(self) -> Pose {
   middle = @half.span.to
   match @kind {
-    :crossing => Pose { at: middle, heading: (@sideways - @outward) / F64(2).sqrt() }
+    :crossing => Pose { at: middle, heading: @sideways * @slant.sin() - @outward * @slant.cos() }
     :wall => Pose { at: middle + @sideways * @offset, heading: -@outward }
     :cut => Pose { at: middle - @outward * @offset, heading: @sideways }
   }
 }
 
-// The point that the arm heads for from its gate, whatever the line's kind.
-pub fn Arm.shoulder(self) -> Point { @half.span.to + (@sideways - @outward) * @offset }
+// The point that the arm heads for from its gate. It's `offset` from the line or from its middle.
+pub fn Arm.shoulder(self) -> Point {
+  gate = @gate()
+  stretch = if @kind == :crossing { max(@slant.sin(), @slant.cos()) } else { 1.0 }
+  gate.at + gate.heading * (@offset / stretch)
+}
