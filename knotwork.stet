@@ -5,7 +5,10 @@ pub module
 part laws
 
 import ./arms { Corners }
+import ./drawing/layout { Layout }
+import ./drawing/ribbons
 import ./framework
+import ./geometry/curves
 import ./geometry/plane
 import ./merges
 import ./strands { Tracing }
@@ -20,6 +23,10 @@ pub type Pass = strands.Pass
 pub type Strand = strands.Strand
 pub type Merge = merges.Merge
 pub type Refusal = merges.Refusal
+pub type Curve = curves.Curve
+pub type Piece = ribbons.Piece
+pub type Ribbons = ribbons.Ribbons
+pub type Misfit = ribbons.Misfit
 
 // A planar framework, and the strands that are woven around it.
 pub type Knot { pub readonly framework: Framework, corners: Corners, tracing: Tracing }
@@ -90,6 +97,12 @@ pub fn Knot.join(edit self) -> List<Merge> {
 
   @tracing = strands.trace(@framework.lines, @corners)
   plan
+}
+
+// Returns the ribbon as smooth pieces, with a gap at each underpass. Sizes are in the framework's
+// own units, and the gap is a quarter of the width unless it's given.
+pub fn Knot.ribbons(self, width: F64, gap: F64? = none) -> Ribbons fails Misfit {
+  ribbons.draw(Layout(@framework, @corners), @strands(), width, gap)
 }
 
 pub spec fn Knot.can_apply(self, merge: Merge) -> Bool {

@@ -68,12 +68,12 @@ fn Corner.free_path(self, fullness: F64) -> List<Curve> {
   start = @first.gate()
   end = Pose { at: @second.gate().at, heading: -@second.gate().heading }
   longest_handle = fullness * (@first.half.span.length() + @second.half.span.length()) / 2.0
-  if @angle < wide_angle { return [Curve.between(start, end, longest_handle)] }
+  if @angle < wide_angle { return [curves.between(start, end, longest_handle)] }
 
   outward = @direction(@angle / 2.0)
   reach = fullness * (loop_size(@first) + loop_size(@second)) / 2.0
   tip = Pose { at: @dot() + outward * reach, heading: outward.perpendicular() }
-  [Curve.between(start, tip, longest_handle), Curve.between(tip, end, longest_handle)]
+  [curves.between(start, tip, longest_handle), curves.between(tip, end, longest_handle)]
 }
 
 // How far past its dot an arm would go, if nothing were in the way.

@@ -21,7 +21,7 @@ pub fn Curve.straight(from: Point, to: Point) -> Curve {
 }
 
 // Returns the parabola that rounds off the corner between two points.
-pub fn Curve.rounding(from: Point, corner: Point, to: Point) -> Curve {
+fn Curve.rounding(from: Point, corner: Point, to: Point) -> Curve {
   Curve {
     from,
     first_control: corner.mix(from, 1.0 / 3.0),
@@ -32,7 +32,7 @@ pub fn Curve.rounding(from: Point, corner: Point, to: Point) -> Curve {
 
 // Returns Hobby's curve between two poses, which is close to an arc of a circle where one fits.
 // Neither control is further than `longest_handle` from its end.
-pub fn Curve.between(start: Pose, end: Pose, longest_handle: F64) -> Curve {
+pub fn between(start: Pose, end: Pose, longest_handle: F64) -> Curve {
   chord = end.at - start.at
   length = chord.length()
   leaving = Point { x: chord.dot(start.heading), y: chord.cross(start.heading) } / length

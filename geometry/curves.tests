@@ -4,7 +4,7 @@ fn is_near(a: Point, b: Point) -> Bool { (a - b).length() < 1e-3 }
 
 fn quarter_turn(longest_handle: F64) -> Curve {
   start = Pose { at: point(1.0, 0.0), heading: point(0.0, 1.0) }
-  Curve.between(start, Pose { at: point(0.0, 1.0), heading: point(-1.0, 0.0) }, longest_handle)
+  between(start, Pose { at: point(0.0, 1.0), heading: point(-1.0, 0.0) }, longest_handle)
 }
 
 test "the curve between two poses on a circle follows the circle" {

@@ -1,0 +1,107 @@
+// Strings each strand's bends together, and cuts a gap at every underpass.
+
+import ../geometry/curves { Curve }
+import ../geometry/plane { Segment }
+import ../strands { Strand }
+import ./bends { Bends }
+import ./layout { Layout }
+
+// A line whose room is a smaller share than this of its coordinates can't be drawn with floats.
+const least_room_share = 1e-9
+
+// The middle of a stretch of ribbon. Stroke it with square-cut ("butt") ends. It runs from one
+// underpass to the next, and goes over one crossing on the way, at `over_line`. A strand with no
+// crossings is one closed piece, whose `over_line` is none.
+pub data Piece { strand: Size, over_line: Size?, curves: List<Curve> }
+
+pub fn Piece.is_closed(self) -> Bool { @over_line is none }
+
+// The pieces are listed strand by strand, in order along each. `gap` is the space that's left
+// between the edge of an upper ribbon and each end of the lower one.
+pub data Ribbons { width: F64, gap: F64, pieces: List<Piece> }
+
+// Why ribbons can't be drawn. The numbers are lines.
+pub type Misfit = bad_width | bad_gap | too_wide(Size) | too_cramped(Size)
+
+Misfit is Shown {
+  fn text(self) -> Text {
+    match self {
+      :bad_width => "the width has to be a finite number above 0"
+      :bad_gap => "the gap has to be a finite number, and not negative"
+      :too_wide(line) => "at this width and gap, the gap at line {line} reaches the next crossing"
+      :too_cramped(line) => "line {line} has too little room around it to draw a ribbon in"
+    }
+  }
+}
+
+// Holds what every piece is cut from.
+type Cutter { layout: read Layout, bends: read Bends, width: F64, gap: F64 }
+
+pub fn draw(layout: Layout, strands: [Strand], width: F64, gap: F64?) -> Ribbons fails Misfit {
+  if not (width > 0.0 and width.is_finite()) { fail :bad_width }
+  if gap is some(given) and not (given >= 0.0 and given.is_finite()) { fail :bad_gap }
+  for line, segment in layout.framework.segments() {
+    size = max(segment.from.max_abs_component(), segment.to.max_abs_component())
+    if layout.rooms[line] < least_room_share * size { fail :too_cramped(line) }
+  }
+
+  bends = Bends(layout)
+  cutter = Cutter { layout, bends, width, gap: gap else width / 4.0 }
+  var pieces = List<Piece>()
+  for number, strand in strands { pieces.append(cutter.pieces(number, strand)) }
+  Ribbons { width: cutter.width, gap: cutter.gap, pieces }
+}
+
+fn Cutter.pieces(self, number: Size, strand: Strand) -> List<Piece> fails Misfit {
+  passes = strand.passes
+  start = passes.find_where(pass => pass.level == :under) else {
+    path = passes.flat_map(pass => @bends.leaving(@layout.corners, pass.exit))
+    return [Piece { strand: number, over_line: none, curves: path }]
+  }
+
+  // `path` is the way from the last crossing. At an overpass, it's trimmed and kept as `rise`.
+  var pieces = List<Piece>(), path = List<Curve>(), rise = List<Curve>()
+  var last_line = passes[start].line
+  for i in start..start + passes.size {
+    path.append(@bends.leaving(@layout.corners, passes[i % passes.size].exit))
+    next = passes[(i + 1) % passes.size]
+    match next.level {
+      :turned => continue
+      :over => rise = @after_gap(path, last_line)
+      :under => {
+        fall = curves.backward(@after_gap(curves.backward(path), next.line))
+        pieces.push(Piece { strand: number, over_line: last_line, curves: rise + fall })
+      }
+    }
+
+    path.clear()
+    last_line = next.line
+  }
+
+  pieces
+}
+
+// Takes a path that starts under a line's crossing, and returns it from where the whole of its
+// square end is clear of the upper ribbon. That's further along at a shallow crossing.
+fn Cutter.after_gap(self, path: [Curve], line: Size) -> List<Curve> fails Misfit {
+  clearance = @width / 2.0 + @gap
+  upper = @stub(4 * line, 2.0 * clearance) + @stub(4 * line + 2, 2.0 * clearance)
+  (_, rest) = curves.split_where(path, pose => {
+    to_edge = pose.heading.perpendicular() * (@width / 2.0)
+    end = Segment { from: pose.at - to_edge, to: pose.at + to_edge }
+
+    // The middle is tested first, since the end of an absurdly wide ribbon would overflow.
+    upper.all(step => step.distance_to(pose.at) >= clearance)
+      and upper.all(step => step.gap_to(end) >= clearance)
+  }) else fail :too_wide(line)
+
+  rest
+}
+
+// The part of an arm's bend that's within reach of its gate. The rest is left out because, at a
+// loose end, it comes back around as the lower ribbon.
+fn Cutter.stub(self, arm: Size, reach: F64) -> List<Segment> {
+  bend = @bends.leaving(@layout.corners, arm)
+  parts = curves.split_where(bend, pose => (pose.at - bend[0].from).length() >= reach)
+  if parts is some((near, _)) { curves.chords(near) } else { curves.chords(bend) }
+}
