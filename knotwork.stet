@@ -100,8 +100,9 @@ pub fn Knot.join(edit self) -> List<Merge> {
 }
 
 // Returns the ribbon as smooth pieces, with a gap at each underpass. Sizes are in the framework's
-// own units, and the gap is a quarter of the width unless it's given.
-pub fn Knot.ribbons(self, width: F64, gap: F64? = none) -> Ribbons fails Misfit {
+// own units. The default width keeps ribbons apart even in the tightest place, and the default gap
+// is a quarter of the width. A width that you give is used even if it makes neighbors overlap.
+pub fn Knot.ribbons(self, width: F64? = none, gap: F64? = none) -> Ribbons fails Misfit {
   ribbons.draw(Layout(@framework, @corners), @strands(), width, gap)
 }
 

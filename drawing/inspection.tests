@@ -8,13 +8,12 @@ const steps_per_curve = 20
 
 pub fn fine_steps(path: [Curve]) -> List<Segment> {
   path.flat_map(curve => List.filled_by(steps_per_curve, step => Segment {
-    from: point_on(curve, step),
-    to: point_on(curve, step + 1),
+    from: point_on(curve, F64(step) / F64(steps_per_curve)),
+    to: point_on(curve, F64(step + 1) / F64(steps_per_curve)),
   }))
 }
 
-fn point_on(curve: Curve, step: Int) -> Point {
-  t = F64(step) / F64(steps_per_curve)
+fn point_on(curve: Curve, t: F64) -> Point {
   s = 1.0 - t
   curve.from * (s * s * s)
     + curve.first_control * (3.0 * s * s * t)
@@ -43,4 +42,51 @@ pub fn any_cross(these: [Segment], those: [Segment]) -> Bool {
 
 fn straddles(a: Segment, b: Segment) -> Bool {
   side_of(b.from, b.to, a.from) * side_of(b.from, b.to, a.to) < 0
+}
+
+// The edge of the area that stroking a path with square ends would paint.
+pub fn outline(path: [Curve], width: F64) -> List<Segment> {
+  var left = List<Point>(), right = List<Point>()
+  for curve in path {
+    steps = max(steps_per_curve, steps_to_stay_within(curve, width / 50.0))
+    for step in 0..=steps {
+      t = F64(step) / F64(steps)
+      to_edge = heading_on(curve, t).perpendicular() * (width / 2.0)
+      left.push(point_on(curve, t) + to_edge)
+      right.push(point_on(curve, t) - to_edge)
+    }
+  }
+
+  corners = left + right.reversed()
+  List.filled_by(corners.size, i => Segment {
+    from: corners[i],
+    to: corners[(i + 1) % corners.size],
+  })
+}
+
+// A long curve with a thin ribbon needs many steps, or they'd stray further than the gap is wide.
+fn steps_to_stay_within(curve: Curve, error: F64) -> Int {
+  bending = max(
+    (curve.from - curve.first_control * 2.0 + curve.second_control).length(),
+    (curve.first_control - curve.second_control * 2.0 + curve.to).length(),
+  )
+
+  (0.75 * bending / error).sqrt().ceil().to_int() else panic("the curve isn't finite")
+}
+
+fn heading_on(curve: Curve, t: F64) -> Point {
+  s = 1.0 - t
+  velocity = (curve.first_control - curve.from) * (s * s)
+    + (curve.second_control - curve.first_control) * (2.0 * s * t)
+    + (curve.to - curve.second_control) * (t * t)
+  velocity / velocity.length()
+}
+
+// Whether steps of two different outlines come within this distance of each other.
+pub fn any_within(outlines: [List<Segment>], distance: F64) -> Bool {
+  var steps = List<(Size, Segment)>()
+  for owner, outline in outlines { steps.append(outline.map(step => (Size(owner), step))) }
+  tree = BoxTree(steps.map(((_, step)) => Bounds.of(step)))
+  steps.any(((owner, step)) => tree.touching(Bounds.of(step).grown(distance))
+    .any(i => { steps[i].0 > owner and step.gap_to(steps[i].1) <= distance }))
 }

@@ -5,6 +5,7 @@ import ../geometry/plane { Segment }
 import ../strands { Strand }
 import ./bends { Bends }
 import ./layout { Layout }
+import ./spacing
 
 // A line whose room is a smaller share than this of its coordinates can't be drawn with floats.
 const least_room_share = 1e-9
@@ -37,8 +38,8 @@ Misfit is Shown {
 // Holds what every piece is cut from.
 type Cutter { layout: read Layout, bends: read Bends, width: F64, gap: F64 }
 
-pub fn draw(layout: Layout, strands: [Strand], width: F64, gap: F64?) -> Ribbons fails Misfit {
-  if not (width > 0.0 and width.is_finite()) { fail :bad_width }
+pub fn draw(layout: Layout, strands: [Strand], width: F64?, gap: F64?) -> Ribbons fails Misfit {
+  if width is some(given) and not (given > 0.0 and given.is_finite()) { fail :bad_width }
   if gap is some(given) and not (given >= 0.0 and given.is_finite()) { fail :bad_gap }
   for line, segment in layout.framework.segments() {
     size = max(segment.from.max_abs_component(), segment.to.max_abs_component())
@@ -46,7 +47,8 @@ pub fn draw(layout: Layout, strands: [Strand], width: F64, gap: F64?) -> Ribbons
   }
 
   bends = Bends(layout)
-  cutter = Cutter { layout, bends, width, gap: gap else width / 4.0 }
+  chosen = width else spacing.fitting_width(layout, bends)
+  cutter = Cutter { layout, bends, width: chosen, gap: gap else chosen / 4.0 }
   var pieces = List<Piece>()
   for number, strand in strands { pieces.append(cutter.pieces(number, strand)) }
   Ribbons { width: cutter.width, gap: cutter.gap, pieces }
@@ -86,7 +88,7 @@ fn Cutter.pieces(self, number: Size, strand: Strand) -> List<Piece> fails Misfit
 fn Cutter.after_gap(self, path: [Curve], line: Size) -> List<Curve> fails Misfit {
   clearance = @width / 2.0 + @gap
   upper = @stub(4 * line, 2.0 * clearance) + @stub(4 * line + 2, 2.0 * clearance)
-  (_, rest) = curves.split_where(path, pose => {
+  (_, rest) = curves.split_where(path, clearance / 200.0, pose => {
     to_edge = pose.heading.perpendicular() * (@width / 2.0)
     end = Segment { from: pose.at - to_edge, to: pose.at + to_edge }
 
@@ -102,6 +104,6 @@ fn Cutter.after_gap(self, path: [Curve], line: Size) -> List<Curve> fails Misfit
 // loose end, it comes back around as the lower ribbon.
 fn Cutter.stub(self, arm: Size, reach: F64) -> List<Segment> {
   bend = @bends.leaving(@layout.corners, arm)
-  parts = curves.split_where(bend, pose => (pose.at - bend[0].from).length() >= reach)
+  parts = curves.split_where(bend, reach / 10.0, pose => (pose.at - bend[0].from).length() >= reach)
   if parts is some((near, _)) { curves.chords(near) } else { curves.chords(bend) }
 }

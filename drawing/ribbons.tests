@@ -1,6 +1,7 @@
 import ../framework { Framework, Line }
 import ../geometry/plane { Point }
 import ../knotwork { Knot }
+import ../samples { Recipe }
 import ./inspection
 
 fn ends(piece: Piece) -> List<Point> {
@@ -49,3 +50,58 @@ test "a near miss that's too fine for floats is woven, but isn't drawn" {
   expect knot.strands().size == 2
   expect knot.ribbons(0.1) fails :too_cramped(0)
 }
+
+test "pieces are smooth, and each goes from underpass to underpass over one crossing" (
+  recipe: Recipe,
+) {
+  knot = Knot(recipe.framework())
+  ribbons = knot.ribbons()
+  middles = knot.framework.segments().map(segment => segment.middle())
+  expect ribbons.pieces.all(piece => inspection.is_smooth(piece.curves))
+  for number, strand in knot.strands() {
+    pieces = ribbons.pieces.filter(piece => piece.strand == number)
+    crossings = strand.passes.filter(pass => pass.level != :turned)
+    expect pieces.size == max(crossings.size / 2, 1)
+    for i, pass in crossings {
+      if pass.level != :over { continue }
+      piece =
+        pieces.first_where(piece => piece.over_line == pass.line) else panic("no piece goes over")
+      before = crossings[(i + crossings.size - 1) % crossings.size]
+      after = crossings[(i + 1) % crossings.size]
+      expect piece.curves.any(curve => curve.to == middles[pass.line])
+      expect (ends(piece)[0] - middles[before.line]).length() < 2.0 * ribbons.width
+      expect (ends(piece)[1] - middles[after.line]).length() < 2.0 * ribbons.width
+    }
+  }
+}
+
+fn are_apart(ribbons: Ribbons) -> Bool {
+  outlines = ribbons.pieces.map(piece => inspection.outline(piece.curves, ribbons.width))
+  not inspection.any_within(outlines, ribbons.gap / 2.0)
+}
+
+test "at the default width, there's clear space between any two pieces" (recipe: Recipe) {
+  expect are_apart(Knot(recipe.framework()).ribbons())
+}
+
+test "pieces are apart in the rare frameworks that once brought them too near" {
+  hairpin_by_a_gap = Recipe { seed: 2453, layout: :lattice, has_barriers: false, has_locks: true }
+  long_curve_by_a_loop = Recipe {
+    seed: 1304,
+    layout: :scattered,
+    has_barriers: true,
+    has_locks: true,
+  }
+
+  expect are_apart(Knot(each(hairpin_by_a_gap, long_curve_by_a_loop).framework()).ribbons())
+}
+
+test "the default width is bold on a grid, whatever its scale" {
+  scale = each(1e-99, 1.0, 1e99)
+  var grid = Framework.grid(3, 2)
+  for edit dot in grid.dots { dot *= scale }
+  ribbons = Knot(grid).ribbons()
+  expect (ribbons.width / scale).is_near(0.275, 1e-9) and ribbons.gap == ribbons.width / 4.0
+}
+
+expect Knot(Framework {}).ribbons().pieces.is_empty()

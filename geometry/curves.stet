@@ -8,8 +8,12 @@ pub data Curve { from: Point, first_control: Point, second_control: Point, to: P
 // A place on a path, and the way that the path goes there. The heading has a length of 1.
 pub data Pose { at: Point, heading: Point }
 
-// A curve is stood in for by this many chords wherever distances are measured.
+// Wherever distances are measured, a curve is stood in for by a number of chords in this range.
 const chords_per_curve = 8
+const most_chords = 48
+
+// Halving a range more times than this doesn't narrow it.
+const float_bits = 53
 
 pub fn Curve.straight(from: Point, to: Point) -> Curve {
   Curve {
@@ -73,18 +77,15 @@ pub fn Curve.reversed(self) -> Curve {
 
 pub fn backward(path: [Curve]) -> List<Curve> { path.reversed().map(curve => curve.reversed()) }
 
-// Returns short straight steps that follow the path from end to end.
-pub fn chords(path: [Curve]) -> List<Segment> {
+// Returns short straight steps that follow the path from end to end. If a tolerance is given, it
+// takes more of them, up to a point, on a curve that they'd otherwise stray further from.
+pub fn chords(path: [Curve], tolerance: F64 = F64.infinity()) -> List<Segment> {
   var steps = List<Segment>()
   for curve in path {
+    count = (curve.sag() / tolerance).sqrt().ceil().to_int_clamped(chords_per_curve, most_chords)
     var from = curve.from
-    for step in 1..=chords_per_curve {
-      to = if step == chords_per_curve {
-        curve.to
-      } else {
-        curve.point_at(F64(step) / F64(chords_per_curve))
-      }
-
+    for step in 1..=count {
+      to = if step == count { curve.to } else { curve.point_at(F64(step) / F64(count)) }
       steps.push(Segment { from, to })
       from = to
     }
@@ -93,16 +94,27 @@ pub fn chords(path: [Curve]) -> List<Segment> {
   steps
 }
 
-// Splits a path at the first pose that passes the test, or returns none if it finds no such pose.
-// The path's start isn't tested.
-pub fn split_where(path: [Curve], is_far_enough: fn(Pose) -> Bool) -> (List<Curve>, List<Curve>)? {
+// A bound on how far the curve strays from one chord. With n chords, it's this over n squared.
+fn Curve.sag(self) -> F64 {
+  middle = @second_control - @first_control
+  0.75 * max((@first_control - @from - middle).length(), (@to - @second_control - middle).length())
+}
+
+// Splits a path at the first pose that passes the test, or up to `tolerance` after it. Returns none
+// if it finds no such pose. The path's start isn't tested.
+pub fn split_where(
+  path: [Curve],
+  tolerance: F64,
+  is_far_enough: fn(Pose) -> Bool,
+) -> (List<Curve>, List<Curve>)? {
   for index, curve in path {
     for step in 1..=chords_per_curve {
       var high = F64(step) / F64(chords_per_curve)
       if not is_far_enough(curve.pose_at(high)) { continue }
 
       var low = F64(step - 1) / F64(chords_per_curve)
-      for _ in 0..10 {
+      for _ in 0..float_bits {
+        if (curve.point_at(high) - curve.point_at(low)).length() <= tolerance { break }
         middle = (low + high) / 2.0
         if is_far_enough(curve.pose_at(middle)) { high = middle } else { low = middle }
       }

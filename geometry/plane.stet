@@ -74,6 +74,11 @@ pub fn Segment.distance_to(self, p: Point) -> F64 {
   along.cross(p - @from).abs() / along.length()
 }
 
+// How far along the segment its nearest point to p is.
+pub fn Segment.distance_along(self, p: Point) -> F64 {
+  (p - @from).dot((@to - @from).normalize_or_zero()).clamp(0.0, @length())
+}
+
 // The distance between the nearest points of the two.
 pub fn Segment.gap_to(self, other: Segment) -> F64 {
   if @separates(other.from, other.to) and other.separates(@from, @to) { return 0.0 }

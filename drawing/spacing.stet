@@ -1,0 +1,120 @@
+// Finds a width at which no ribbon touches another, by measuring how near the bends come.
+
+import ../arms { line_of, through }
+import ../geometry/box_tree { Bounds, BoxTree }
+import ../geometry/curves { Curve }
+import ../geometry/plane { Segment }
+import ./bends { Bends }
+import ./layout { Layout }
+
+// The width is at most this share of any line's room, which leaves space for the gaps.
+const room_share = 0.55
+
+// The width is at most this share of the distance between two ribbons' middles.
+const distance_share = 0.75
+
+// Ribbon is bound to be near the ribbon that it leads on to, or crosses. So two points don't count
+// if the distance between them is at least this share of the way from one to the other by ribbon.
+// It's a little under the sine of the least slant.
+const direct_share = 0.38
+
+// A gap is cut within about this many widths of its crossing, so the ribbon shouldn't turn by more
+// than an eighth of a circle before then.
+const straight_widths = 1.5
+
+// A bend as straight steps, and the gates at its start and end.
+type Track { steps: List<Segment>, length: F64, bounds: Bounds, gates: [Int; 2] }
+
+pub fn fitting_width(layout: Layout, bends: Bends) -> F64 {
+  // With no lines there's nothing to fit, and any width will do.
+  least_room = layout.rooms.min() else return 1.0
+
+  tracks = List.filled_by(bends.paths.size, half => Track(layout, bends, half))
+  tree = BoxTree(tracks.map(track => track.bounds))
+  var width = least_room * room_share
+  for arm in 0..layout.corners.partners.size {
+    if layout.framework.lines[line_of(arm)].kind == :crossing {
+      width = min(width, straight_run(bends.leaving(layout.corners, arm)) / straight_widths)
+    }
+  }
+
+  var nearest = width / distance_share
+  for index, track in tracks {
+    for other in tree.touching(track.bounds.grown(nearest)) {
+      // A hairpin bend may touch itself. That only fills in its tip.
+      if other != index { nearest = track.nearest_approach(tracks[other], nearest) }
+    }
+  }
+
+  nearest * distance_share
+}
+
+// How far from its start a path has turned by an eighth of a circle.
+fn straight_run(path: [Curve]) -> F64 {
+  start = path[0].from
+  heading = (path[0].first_control - start).normalize_or_zero()
+  for step in curves.chords(path) {
+    way = step.to - step.from
+    if way.dot(heading) < way.cross(heading).abs() { return (step.middle() - start).length() }
+  }
+
+  F64.infinity()
+}
+
+fn Track.new(layout: Layout, bends: Bends, half: Size) -> Track {
+  (arm, partner) = (2 * half, layout.corners.partners[2 * half])
+  room = min(layout.rooms[line_of(arm)], layout.rooms[line_of(partner)])
+  steps = curves.chords(bends.paths[half], tolerance: room / 100.0)
+  var length = 0.0, bounds = Bounds.of(steps[0])
+  for step in steps {
+    length += step.length()
+    bounds = bounds.joined(Bounds.of(step))
+  }
+
+  Track { steps, length, bounds, gates: [gate_number(layout, arm), gate_number(layout, partner)] }
+}
+
+// Arms that start at the same point have the same number.
+fn gate_number(layout: Layout, arm: Size) -> Int {
+  kind = layout.framework.lines[line_of(arm)].kind
+  if kind == :crossing { 4 * line_of(arm) } else { min(arm, through(kind, arm)) }
+}
+
+// The least distance that counts from this track's points to the other track, or else the limit.
+fn Track.nearest_approach(self, other: Track, limit: F64) -> F64 {
+  var nearest = limit, along = 0.0
+  for step in @steps {
+    along += step.length()
+    if not other.bounds.grown(nearest).touches(Bounds { low: step.to, high: step.to }) { continue }
+
+    var other_along = 0.0
+    for other_step in other.steps {
+      distance = other_step.distance_to(step.to)
+      is_next_to_it = other_step.from == step.to or other_step.to == step.to
+      if distance < nearest and not is_next_to_it {
+        way = @way_to(along, other, other_along + other_step.distance_along(step.to))
+        if distance < direct_share * way { nearest = distance }
+      }
+
+      other_along += other_step.length()
+    }
+  }
+
+  nearest
+}
+
+// How far it is by ribbon between two points, without going along any third track.
+fn Track.way_to(self, along: F64, other: Track, other_along: F64) -> F64 {
+  var way = F64.infinity()
+  for (gate, distance) in @ways_out(along) {
+    for (other_gate, other_distance) in other.ways_out(other_along) {
+      if gate == other_gate { way = min(way, distance + other_distance) }
+    }
+  }
+
+  way
+}
+
+fn Track.ways_out(self, along: F64) -> [(Int, F64); 2] {
+  [(@gates[0], along), (@gates[1], @length - along)]
+}
