@@ -7,6 +7,7 @@ part laws
 import ./arms { Corners }
 import ./drawing/layout { Layout }
 import ./drawing/ribbons
+import ./drawing/svg as picture
 import ./framework
 import ./geometry/curves
 import ./geometry/plane
@@ -27,6 +28,7 @@ pub type Curve = curves.Curve
 pub type Piece = ribbons.Piece
 pub type Ribbons = ribbons.Ribbons
 pub type Misfit = ribbons.Misfit
+pub type Paint = picture.Paint
 
 // A planar framework, and the strands that are woven around it.
 pub type Knot { pub readonly framework: Framework, corners: Corners, tracing: Tracing }
@@ -105,6 +107,9 @@ pub fn Knot.join(edit self) -> List<Merge> {
 pub fn Knot.ribbons(self, width: F64? = none, gap: F64? = none) -> Ribbons fails Misfit {
   ribbons.draw(Layout(@framework, @corners), @strands(), width, gap)
 }
+
+// Returns a whole SVG file, 1,000 pixels on its longer side, with x to the right and y downward.
+pub fn svg(drawn: Ribbons, paint: Paint = Paint {}) -> Text { picture.svg(drawn, paint) }
 
 pub spec fn Knot.can_apply(self, merge: Merge) -> Bool {
   merges.refusal(@framework.lines, @tracing, merge) is none

@@ -49,12 +49,17 @@ fn Corner.bend(self, layout: Layout) -> List<Curve> {
   }
 
   for fullness in [1.0, 0.7, 0.5, 0.35] {
-    path = @free_path(fullness)
-    steps = curves.chords(path)
-    if @keeps_off_own_lines(steps) and @keeps_off_other_lines(steps, layout) { return path }
+    free = @free_path(fullness)
+    if @has_room_for(free, layout) { return free }
+    if @tucked_path(fullness) is some(tucked) and @has_room_for(tucked, layout) { return tucked }
   }
 
   @hugging_path()
+}
+
+fn Corner.has_room_for(self, path: [Curve], layout: Layout) -> Bool {
+  steps = curves.chords(path)
+  @keeps_off_own_lines(steps) and @keeps_off_other_lines(steps, layout)
 }
 
 fn Corner.dot(self) -> Point { @first.half.span.from }
@@ -74,6 +79,32 @@ fn Corner.free_path(self, fullness: F64) -> List<Curve> {
   reach = fullness * (loop_size(@first) + loop_size(@second)) / 2.0
   tip = Pose { at: @dot() + outward * reach, heading: outward.perpendicular() }
   [curves.between(start, tip, longest_handle), curves.between(tip, end, longest_handle)]
+}
+
+// Between a short line and a long one, a free curve strays toward the short line's far half. This
+// path turns in beside the long line first, and then runs along it.
+fn Corner.tucked_path(self, fullness: F64) -> List<Curve>? {
+  is_outward = @first.half.span.length() < @second.half.span.length()
+  (short, long) = if is_outward { (@first, @second) } else { (@second, @first) }
+  from_dot = short.gate().at - @dot()
+  turn_radius = from_dot.dot(long.sideways) - long.offset
+  along = from_dot.dot(long.outward) + turn_radius
+  if @angle >= pi or turn_radius <= 0.0 or along >= long.half.span.length() - 2.0 * long.offset {
+    return none
+  }
+
+  beside = Pose {
+    at: @dot() + long.outward * along + long.sideways * long.offset,
+    heading: long.outward,
+  }
+
+  end = Pose { at: long.gate().at, heading: -long.gate().heading }
+  path: List<Curve> = [
+    curves.between(short.gate(), beside, short.half.span.length()),
+    curves.between(beside, end, fullness * (end.at - beside.at).length() / 3.0),
+  ]
+
+  if is_outward { path } else { curves.backward(path) }
 }
 
 // How far past its dot an arm would go, if nothing were in the way.

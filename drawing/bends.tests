@@ -1,4 +1,4 @@
-import ../framework { Framework }
+import ../framework { Framework, Line }
 import ../samples { Recipe }
 import ./inspection
 
@@ -50,4 +50,17 @@ test "the diagonals are still straight in the middle of a stretched grid" {
   inside = bends_of(grid).paths
     .filter(path => middle_square.touches(Bounds.around([path[0].point_at(0.5)])))
   expect inside.size == 4 and inside.all(is_straight)
+}
+
+test "a ribbon from a short line turns in beside a long one, and doesn't double back" {
+  var hook = Framework {}
+  hub = hook.add_dot(0.0, 0.0)
+  hook.lines = [
+    Line { from: hub, to: hook.add_dot(12.0, 0.0) },
+    Line { from: hub, to: hook.add_dot(1.0, 1.0) },
+  ]
+  steps = inspection.fine_steps(bends_of(hook).paths[0])
+  short_middle = Point { x: 0.5, y: 0.5 }
+  expect steps[steps.size - 1].to == short_middle
+  expect steps.all(step => step.from.x > 0.48)
 }

@@ -93,7 +93,9 @@ test "pieces are apart in the rare frameworks that once brought them too near" {
     has_locks: true,
   }
 
-  expect are_apart(Knot(each(hairpin_by_a_gap, long_curve_by_a_loop).framework()).ribbons())
+  short_handle = Recipe { seed: 15, layout: :mixed_scales, has_barriers: false, has_locks: true }
+  recipe = each(hairpin_by_a_gap, long_curve_by_a_loop, short_handle)
+  expect are_apart(Knot(recipe.framework()).ribbons())
 }
 
 test "the default width is bold on a grid, whatever its scale" {
