@@ -28,6 +28,7 @@ pub type Curve = curves.Curve
 pub type Piece = ribbons.Piece
 pub type Ribbons = ribbons.Ribbons
 pub type Misfit = ribbons.Misfit
+pub type Color = picture.Color
 pub type Paint = picture.Paint
 
 // A planar framework, and the strands that are woven around it.

@@ -1,16 +1,21 @@
 // Writes ribbons as a picture.
+//
+// It's built as plain text, since a package that used Html for it would have to be trusted by its
+// users. That's safe as long as only numbers go into it, which is why a color isn't a string.
 
-import markup
 import ../geometry/box_tree { Bounds }
 import ../geometry/curves
 import ../geometry/plane { Point }
 import ./ribbons { Piece, Ribbons }
 
-// Strands take the colors in turn. Any color that SVG knows will do, and "none" is transparent.
+// Red, green and blue, as in 0xd9a441.
+pub type Color = Int where 0 <= it <= 0xffffff
+
+// Strands take the colors in turn. With no background, the picture is transparent.
 pub data Paint {
-  colors: List<Text> = ["#2f7f6f", "#d9a441", "#b5483a", "#3f6fae", "#8a5a9e", "#7f9c3f"],
-  edge: Text = "#1f2624",
-  background: Text = "none",
+  colors: List<Color> = [0x2f7f6f, 0xd9a441, 0xb5483a, 0x3f6fae, 0x8a5a9e, 0x7f9c3f],
+  edge: Color = 0x1f2624,
+  background: Color? = none,
 } where not colors.is_empty()
 
 // The picture's longer side, in pixels.
@@ -30,25 +35,25 @@ pub fn svg(ribbons: Ribbons, paint: Paint) -> Text {
   places = (2.0 - (ribbons.width * scale).log10()).ceil().to_int_clamped(1, 17)
   frame = Frame { origin: bounds.low, scale, places }
 
-  var paths = List<Html>()
-  for strand in ribbons.pieces.chunks_by(piece => piece.strand) {
-    outline = strand.map(piece => frame.path_data(piece)).join("")
-    color = paint.colors[strand[0].strand % paint.colors.size]
-    paths.push(stroke(outline, paint.edge, frame.length(ribbons.width)))
-    paths.push(stroke(outline, color, frame.length(ribbons.width * inner_share)))
+  (width, height) = (frame.length(size.x), frame.length(size.y))
+  var text = `<svg xmlns="http://www.w3.org/2000/svg"`
+  text.add(" width=\"{width}\" height=\"{height}\" viewBox=\"0 0 {width} {height}\">\n")
+  if paint.background is some(color) {
+    text.add("<rect width=\"100%\" height=\"100%\" fill=\"#{color.hex(6)}\"/>\n")
   }
 
-  (width, height) = (frame.length(size.x), frame.length(size.y))
-  picture: Html = """
-    <svg xmlns="http://www.w3.org/2000/svg" width="{width}" height="{height}" viewBox="0 0 {width} {height}">
-    <rect width="100%" height="100%" fill="{paint.background}"/>
-    {paths}</svg>
-    """
-  picture.xml()
+  for strand in ribbons.pieces.chunks_by(piece => piece.strand) {
+    path = strand.map(piece => frame.path_data(piece)).join("")
+    color = paint.colors[strand[0].strand % paint.colors.size]
+    text.add(frame.stroke(path, paint.edge, ribbons.width))
+    text.add(frame.stroke(path, color, ribbons.width * inner_share))
+  }
+
+  text + "</svg>"
 }
 
-fn stroke(outline: Str, color: Str, width: Str) -> Html {
-  "<path d=\"{outline}\" fill=\"none\" stroke=\"{color}\" stroke-width=\"{width}\"/>\n"
+fn Frame.stroke(self, path: Str, color: Color, width: F64) -> Text {
+  "<path d=\"{path}\" fill=\"none\" stroke=\"#{color.hex(6)}\" stroke-width=\"{@length(width)}\"/>\n"
 }
 
 fn bounds_of(ribbons: Ribbons) -> Bounds {

@@ -7,26 +7,19 @@ fn stick(strand: Size, y: F64, over_line: Size?) -> Piece {
 test "a picture is scaled to fit, and each strand is stroked with its edge and then its color" {
   ribbons = Ribbons { width: 2.0 / 3.0, gap: 0.1, pieces: [stick(0, 5.0, 0), stick(0, 7.0, 1)] }
   outline = "M125.0,125.0C375.0,125.0 625.0,125.0 875.0,125.0M125.0,375.0C375.0,375.0 625.0,375.0 875.0,375.0"
-  expect svg(ribbons, Paint { colors: ["gold"], edge: "black", background: "ivory" }) == """
+  expect svg(ribbons, Paint { colors: [0xffd700], edge: 0, background: 0xfffff0 }) == """
     <svg xmlns="http://www.w3.org/2000/svg" width="1000.0" height="500.0" viewBox="0 0 1000.0 500.0">
-    <rect width="100%" height="100%" fill="ivory"/>
-    <path d="{outline}" fill="none" stroke="black" stroke-width="83.3"/>
-    <path d="{outline}" fill="none" stroke="gold" stroke-width="60.0"/>
+    <rect width="100%" height="100%" fill="#fffff0"/>
+    <path d="{outline}" fill="none" stroke="#000000" stroke-width="83.3"/>
+    <path d="{outline}" fill="none" stroke="#ffd700" stroke-width="60.0"/>
     </svg>
     """
 }
 
 test "colors repeat, and only a closed piece is closed" {
   pieces: List<Piece> = [stick(0, 0.0, 0), stick(1, 1.0, none), stick(2, 2.0, 1)]
-  picture = svg(Ribbons { width: 0.5, gap: 0.1, pieces }, Paint { colors: ["red", "blue"] })
-  expect picture.count("red") == 2 and picture.count("blue") == 1 and picture.count("Z") == 2
-}
-
-test "a color can't add markup to the picture" {
-  ribbons = Ribbons { width: 0.5, gap: 0.1, pieces: [stick(0, 0.0, 0)] }
-  attack = "\"/><script>alert(1)</script>"
-  expect not svg(ribbons, Paint { colors: [attack], edge: attack, background: attack })
-    .contains("<script")
+  picture = svg(Ribbons { width: 0.5, gap: 0.1, pieces }, Paint { colors: [0xff0000, 0x0000ff] })
+  expect picture.count("#ff0000") == 2 and picture.count("#0000ff") == 1 and picture.count("Z") == 2
 }
 
 test "a thin ribbon is written with enough digits to see" {
