@@ -59,7 +59,7 @@ pub fn Framework.add_dot(edit self, x: F64, y: F64) -> Size {
 pub fn Framework.mark(edit self, x: F64, y: F64, kind: Kind, is_locked: Bool = false) fails Flaw {
   require not @lines.is_empty() and x.is_finite() and y.is_finite()
 
-  @check_ends()
+  @check_dots()
   distances = @segments().map(segment => (segment.middle() - Point { x, y }).length())
   nearest = distances.find_min_by(distance => distance) else panic("there's at least one line")
   @lines[nearest].kind = kind
@@ -73,11 +73,7 @@ internal fn Framework.segments(self) -> List<Segment> {
 
 // Fails unless the framework is planar as it's drawn.
 internal fn Framework.check(self) fails Flaw {
-  if @dots.find_where(dot => not plane.is_in_range(dot)) is some(dot) {
-    fail :dot_out_of_range(dot)
-  }
-
-  @check_ends()
+  @check_dots()
   segments = @segments()
   if segments.find_where(segment => segment.from == segment.to) is some(line) {
     fail :no_length(line)
@@ -92,7 +88,11 @@ internal fn Framework.check(self) fails Flaw {
   }
 }
 
-fn Framework.check_ends(self) fails Flaw {
+fn Framework.check_dots(self) fails Flaw {
+  if @dots.find_where(dot => not plane.is_in_range(dot)) is some(dot) {
+    fail :dot_out_of_range(dot)
+  }
+
   if @lines.find_where(line => max(line.from, line.to) >= @dots.size) is some(line) {
     fail :missing_dot(line)
   }

@@ -83,3 +83,9 @@ test "every pair of lines on a small lattice is judged by the points that they h
     }
   }
 }
+
+test "marking a line by a dot that isn't a number is refused" {
+  var grid = Framework.grid(1, 1)
+  grid.dots[0].x = F64.nan()
+  expect grid.mark(0.5, 0.0, :wall) fails :dot_out_of_range(0)
+}

@@ -13,13 +13,13 @@ const least_room_share = 1e-9
 // The middle of a stretch of ribbon. Stroke it with square-cut ("butt") ends. It runs from one
 // underpass to the next, and goes over one crossing on the way, at `over_line`. A strand with no
 // crossings is one closed piece, whose `over_line` is none.
-pub data Piece { strand: Size, over_line: Size?, curves: List<Curve> }
+pub data Piece { strand: Size, over_line: Size?, curves: List<Curve> } where not curves.is_empty()
 
 pub fn Piece.is_closed(self) -> Bool { @over_line is none }
 
 // The pieces are listed strand by strand, in order along each. `gap` is the space that's left
 // between the edge of an upper ribbon and each end of the lower one.
-pub data Ribbons { width: F64, gap: F64, pieces: List<Piece> }
+pub data Ribbons { width: F64, gap: F64, pieces: List<Piece> } where width > 0.0
 
 // Why ribbons can't be drawn. The numbers are lines.
 pub type Misfit = bad_width | bad_gap | too_wide(Size) | too_cramped(Size)

@@ -1,4 +1,4 @@
-import ../framework { Framework, Line }
+import ../framework { Framework, Kind, Line }
 import ../geometry/plane { Point }
 import ../knotwork { Knot }
 import ../samples { Recipe }
@@ -107,3 +107,26 @@ test "the default width is bold on a grid, whatever its scale" {
 }
 
 expect Knot(Framework {}).ribbons().pieces.is_empty()
+
+test "a near miss or a sliver that floats can hold is drawn, with its ribbons apart" {
+  miss = each(1e-2, 1e-5, 1e-8)
+  var shape = Framework.grid(1, 0)
+  tip = shape.add_dot(0.3, miss)
+  shape.lines.push(Line { from: each(0, shape.add_dot(0.3, 1.0)), to: tip })
+  shape.lines[0].kind = each(Kind.all)
+  ribbons = Knot(shape).ribbons()
+  expect ribbons.width > miss / 20.0 and are_apart(ribbons)
+  expect ribbons.pieces.all(piece => inspection.is_smooth(piece.curves))
+}
+
+test "a knot far from the origin is drawn as it would be near it" {
+  var grid = Framework.grid(2, 2)
+  for edit dot in grid.dots { dot += Point { x: 1e7, y: -1e7 } }
+  ribbons = Knot(grid).ribbons()
+  expect ribbons.width.is_near(0.275, 1e-6) and are_apart(ribbons)
+}
+
+test "a hairline's pieces are still smooth" {
+  pieces = Knot(Framework.grid(1, 1)).ribbons(width: each(1e-9, 1e-300)).pieces
+  expect pieces.size == 4 and pieces.all(piece => inspection.is_smooth(piece.curves))
+}
