@@ -46,13 +46,7 @@ pub fn Corners.of(framework: Framework) -> Corners {
   arm_count = 4 * framework.lines.size
   var corners = Corners { partners: List.filled_by(arm_count, arm => Size(through(:cut, arm))) }
   for fan in fans(framework) {
-    invariant corners.partners.size == arm_count
-
-    for i in 1..fan.size {
-      invariant corners.partners.size == arm_count
-
-      corners.swap_partners(fan[i - 1], fan[i])
-    }
+    for i in 1..fan.size { corners.swap_partners(fan[i - 1], fan[i]) }
   }
 
   corners

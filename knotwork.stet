@@ -92,11 +92,7 @@ pub fn Knot.join(edit self) -> List<Merge> {
   claim every merge: Merge { not @can_apply(merge) }
 
   plan = merges.plan(@framework.lines, @corners, @tracing)
-  for at, merge in plan {
-    invariant @framework.lines == merges.all_changed(old @framework.lines, plan[..at])
-
-    @framework.lines[merge.line].kind = merge.kind
-  }
+  for merge in plan { @framework.lines[merge.line].kind = merge.kind }
 
   @tracing = strands.trace(@framework.lines, @corners)
   plan

@@ -16,13 +16,8 @@ pub proof fn every_arm_is_used_once(knot: Knot, arm: Size) {
   claim knot.strands().sum(strand => strand.passes.count(pass => pass.uses(arm))) == 1
 
   spec place = knot.tracing.places[arm]
-  prove knot.tracing.finds(arm)
   prove every s, strand in knot.strands() {
     strand.passes.count(pass => pass.uses(arm)) == if s == place.strand { 1 } else { 0 }
-  } by {
-    prove every i, pass in strand.passes {
-      pass.uses(arm) == (s == place.strand and i == place.pass)
-    }
   }
 }
 
@@ -83,9 +78,6 @@ proof fn levels_so_far(knot: Knot, strand: Size, done: Size) {
   if done > 0 {
     levels_so_far(knot, strand, done - 1)
     spec last = passes[done - 1]
-    prove passes[..done] == passes[..done - 1] + [last]
-    prove levels
-      == crossing_levels(passes[..done - 1]) + if last.level == :turned { [] } else { [last.level] }
     prove (next.entry % 2 == last.entry % 2) == (last.level == :turned)
   }
 }

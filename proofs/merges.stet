@@ -44,13 +44,10 @@ pub proof fn numbers_fit(lines: [Line], corners: Corners, tracing: Tracing) {
     tracing.places[partner].strand == tracing.places[arm].strand
       and fit_pass(numbers(tracing), lines, arm)
   } by {
-    prove tracing.finds(arm)
     spec place = tracing.places[arm]
     spec strand = tracing.strands[place.strand]
     spec before = if place.pass == 0 { strand.passes.size - 1 } else { place.pass - 1 }
     prove corners.partners[strand.passes[before].exit] == strand.passes[place.pass].entry
-    prove corners.partners[strand.passes[place.pass].exit]
-      == strand.passes[strand.after(place.pass)].entry
   }
 }
 
@@ -75,7 +72,6 @@ proof fn carried(
 
   if from < to {
     carried(labels, lines, corners, tracing, strand, from, to - 1)
-    prove corners.partners[passes[to - 1].exit] == passes[to].entry
   }
 }
 
@@ -149,19 +145,9 @@ proof fn new_numbers_fit_old_lines(
 
   spec labels = numbers(after)
   numbers_fit(changed(lines, merge), corners, after)
-  prove every arm in 0..labels.size {
-    if line_of(arm) != merge.line { fit_pass(labels, lines, arm) }
-  } by {
-    prove fit_pass(labels, changed(lines, merge), arm)
-  }
 
   prove every arm in 4 * merge.line..4 * merge.line + 4 { fit_pass(labels, lines, arm) } by {
     the_long_way_round(labels, lines, corners, before, arm)
-  }
-
-  prove every k in 0..4 {
-    fit_pass(labels, lines, 4 * merge.line + k)
-      and fit_pass(labels, changed(lines, merge), 4 * merge.line + k)
   }
 }
 
@@ -176,10 +162,6 @@ pub proof fn still_fit(labels: [Int], lines: [Line], corners: Corners, merge: Me
   require fit(labels, lines, corners) and merge.line < lines.size and labels.size == 4 * lines.size
   require every arm in 4 * merge.line..4 * merge.line + 4 { labels[arm] == labels[4 * merge.line] }
   claim fit(labels, changed(lines, merge), corners)
-
-  prove every arm in 0..labels.size { fit_pass(labels, changed(lines, merge), arm) } by {
-    prove fit_pass(labels, lines, arm)
-  }
 }
 
 pub proof fn two_strands_at_most(lines: [Line], corners: Corners, tracing: Tracing, line: Size) {
@@ -193,9 +175,6 @@ pub proof fn two_strands_at_most(lines: [Line], corners: Corners, tracing: Traci
     and strands_at(tracing, line).1 < tracing.strands.size
 
   numbers_fit(lines, corners, tracing)
-  prove every k in 0..4 {
-    fit_pass(numbers(tracing), lines, 4 * line + k) and tracing.finds(4 * line + k)
-  }
 }
 
 pub proof fn one_strand_fewer(
@@ -216,12 +195,6 @@ pub proof fn one_strand_fewer(
   claim group_alike(merged, numbers(after))
 
   numbers_fit(lines, corners, before)
-  two_strands_at_most(lines, corners, before, merge.line)
-  prove fit(merged, lines, corners) by {
-    prove every arm in 0..merged.size { fit_pass(merged, lines, arm) } by {
-      prove fit_pass(numbers(before), lines, arm)
-    }
-  }
 
   still_fit(merged, lines, corners, merge)
   new_numbers_fit_old_lines(lines, corners, before, merge, after)
@@ -246,8 +219,6 @@ pub proof fn one_strand_fewer(
     }
   }
 
-  every_strand_has_an_arm(lines, corners, before)
-  every_strand_has_an_arm(changed(lines, merge), corners, after)
   spec old_arms = range_list(0, before.strands.size - 1)
     .map(n => first_arm(before, if n < gone { n } else { n + 1 }))
   spec new_arms = range_list(0, after.strands.size).map(n => first_arm(after, n))
@@ -262,17 +233,6 @@ proof fn no_more_groups(these: [Int], arms: [Int], those: [Int], limit: Int) {
   claim arms.size <= limit
 
   pigeonhole_in_range(arms, arm => those.get(arm) else 0, 0, limit)
-}
-
-proof fn every_strand_has_an_arm(lines: [Line], corners: Corners, tracing: Tracing) {
-  require tracing.is_right(lines, corners)
-  claim every strand in 0..tracing.strands.size {
-    numbers(tracing).get(first_arm(tracing, strand)) == strand
-  }
-
-  claim every place in tracing.places { place.strand < tracing.strands.size }
-
-  prove every arm in 0..tracing.places.size { tracing.finds(arm) }
 }
 
 spec fn roots(tracing: Tracing, joined: UnionFind) -> [Int] {
