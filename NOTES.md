@@ -17,3 +17,19 @@
 6. The picture shows the knot that was traced: ribbons are smooth, meet only at crossings, and have
    a gap at every underpass and nowhere else.
 7. A framework that isn't planar is refused, and one that is planar is woven.
+
+## Other rules
+- A dot with no lines gets no ribbon, and is in nobody's way. Two dots at one place aren't the same
+  dot, so lines that end at them are refused as touching.
+- A coordinate has to be 0, or from 1e-100 to 1e100 in size, so that planarity can be judged exactly.
+- Every crossing has the same hand. Seen from either of a line's dots, with y upward, the ribbon
+  that starts on the left is on top. Mirror the framework and the picture to get the other hand.
+- Merges are listed as changes to crossings, then to walls, then to cuts, each in the order of the
+  lines. `join` takes them in that order, and makes no attempt to keep a design symmetrical.
+- A width that's given is used even if neighboring ribbons overlap. It's refused as `too_wide` only
+  if a gap would reach the next crossing.
+- A line whose clear space is under a billionth of its coordinates is woven, but `ribbons` refuses
+  it as `too_cramped`.
+- The default gap is a quarter of the width. A gap of 0 is allowed.
+- The tip of a hairpin turn in a narrow corner may overlap itself.
+- A framework with no lines has no strands, and draws as an empty picture.
