@@ -58,7 +58,7 @@ fn Corner.bend(self, layout: Layout) -> List<Curve> {
 }
 
 fn Corner.has_room_for(self, path: [Curve], layout: Layout) -> Bool {
-  steps = curves.chords(path)
+  steps = curves.chords(path, tolerance: min(@first.offset, @second.offset) / 10.0)
   @keeps_off_own_lines(steps) and @keeps_off_other_lines(steps, layout)
 }
 
@@ -161,7 +161,8 @@ fn Corner.keeps_off_other_lines(self, steps: [Segment], layout: Layout) -> Bool 
     is_own_line = other.line == @first.half.line or other.line == @second.half.line
     for i, step in steps {
       is_too_near = if is_own_line {
-        i > 0 and other.span.distance_to(step.from) <= @distance_to(step.from)
+        (i > 0 and other.span.distance_to(step.from) <= @distance_to(step.from))
+          or @brushes_past(step, other.span.from)
       } else {
         nearness * other.span.gap_to(step) <= strays[i]
       }
@@ -171,4 +172,11 @@ fn Corner.keeps_off_other_lines(self, steps: [Segment], layout: Layout) -> Bool 
   }
 
   true
+}
+
+// A long step can pass close by the far dot of a short line, though both of its ends are well
+// clear.
+fn Corner.brushes_past(self, step: Segment, far_dot: Point) -> Bool {
+  nearest = step.from.mix(step.to, step.distance_along(far_dot) / step.length())
+  nearness * (nearest - far_dot).length() <= @distance_to(nearest)
 }

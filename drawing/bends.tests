@@ -34,6 +34,15 @@ test "bends never cross each other or themselves, or any line" (recipe: Recipe) 
   expect not inspection.any_cross(inner_steps, sample.segments())
 }
 
+test "a long bend keeps clear of the loop around a short line's far dot" {
+  (seed, layout) =
+    each((1196, samples.Layout.scattered), (10075, :scattered), (19799, :mixed_scales))
+  sample =
+    Recipe { seed: u32(seed), layout, has_barriers: true, has_locks: seed == 1196 }.framework()
+  steps = bends_of(sample).paths.flat_map(inspection.fine_steps)
+  expect not inspection.any_cross(steps, steps)
+}
+
 fn is_straight(path: List<Curve>) -> Bool {
   chord = Segment { from: path[0].from, to: path[path.size - 1].to }
   inspection.fine_steps(path).all(step => chord.distance_to(step.to) < 1e-9)
