@@ -54,7 +54,19 @@ test "a near miss that's too fine for floats is woven, but isn't drawn" {
 test "pieces are smooth, and each goes from underpass to underpass over one crossing" (
   recipe: Recipe,
 ) {
-  knot = Knot(recipe.framework())
+  check_pieces(Knot(recipe.framework()))
+}
+
+test "a gap is longer where the two ribbons run side by side" {
+  recipe = Recipe { seed: 4922, layout: :scattered, has_barriers: false, has_locks: true }
+  check_pieces(Knot(recipe.framework()))
+}
+
+// An end has to clear 1.65 widths of the upper ribbon at most, by three quarters of a width, and
+// its middle is half a width from its corner.
+const longest_gap_in_widths = 1.65 + 0.75 + 0.5
+
+fn check_pieces(knot: Knot) {
   ribbons = knot.ribbons()
   middles = knot.framework.segments().map(segment => segment.middle())
   expect ribbons.pieces.all(piece => inspection.is_smooth(piece.curves))
@@ -69,8 +81,9 @@ test "pieces are smooth, and each goes from underpass to underpass over one cros
       before = crossings[(i + crossings.size - 1) % crossings.size]
       after = crossings[(i + 1) % crossings.size]
       expect piece.curves.any(curve => curve.to == middles[pass.line])
-      expect (ends(piece)[0] - middles[before.line]).length() < 2.0 * ribbons.width
-      expect (ends(piece)[1] - middles[after.line]).length() < 2.0 * ribbons.width
+      expect (ends(piece)[0] - middles[before.line]).length()
+        < longest_gap_in_widths * ribbons.width
+      expect (ends(piece)[1] - middles[after.line]).length() < longest_gap_in_widths * ribbons.width
     }
   }
 }
