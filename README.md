@@ -50,7 +50,7 @@ Two ribbons come to the middle of each line. Its `kind` says what they do there.
 The ribbon has one width throughout, and by default that's a width which fits the tightest place.
 So one sliver or near miss in a framework makes the whole ribbon thin. Give a width to override it.
 
-A grid of 180,000 lines is woven and joined in a quarter of a second, and drawn in about 4 s and
+A grid of 180,000 lines is woven and joined in a third of a second, and drawn in about 5 s and
 350 MB. The time grows with the square of the number of long lines that lie close together, so a
 wheel with 1,500 spokes takes about 2 s to draw.
 
