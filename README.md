@@ -59,6 +59,7 @@ For every knot (laws.stet, and the claims in knotwork.stet):
 - Every strand closes, and each stretch of ribbon is in exactly one strand, once.
 - Every strand goes over and under by turns, all the way round.
 - Each crossing has exactly one upper and one lower pass, and a barrier has neither.
+- `merges` misses none: it returns just the changes of one unlocked line that leave fewer strands.
 - `apply` accepts just what `merges` returns. Each merge lowers the number of strands by exactly
   one, and changes only the kind of one unlocked line. A refused one changes nothing.
 - Each of `join`'s merges lowers the number by exactly one, locked lines stay as they were, and
@@ -70,6 +71,6 @@ These are about how the ribbon is tied together, and not about where it lies on 
 - That planar frameworks are accepted and others refused, that lines are taken in the right order
   around each dot, and that walls and cuts turn the ribbon as described. Strand counts are compared
   with a model that works them out by linear algebra.
-- That `merges` misses none, and that `join` leaves as few strands as the locks allow.
+- The order that merges are listed in, and that `join` leaves as few strands as the locks allow.
 - All of the drawing. On generated frameworks, pieces are smooth, cross no line except at its
   middle, end beside their underpasses, and don't touch each other at the default width.

@@ -54,6 +54,7 @@ pub fn Knot.strands(self) -> [Strand] { @tracing.strands }
 pub fn Knot.merges(self) -> List<Merge> {
   claim every merge: Merge { result.has(merge) == @can_apply(merge) }
 
+  proof merges.refusals_are_right(@framework.lines, @corners, @tracing)
   merges.all(@framework.lines, @tracing)
 }
 
@@ -68,6 +69,7 @@ pub fn Knot.apply(edit self, merge: Merge) fails Refusal {
       and identical(@framework.dots, old @framework.dots)
   }
 
+  proof merges.refusals_are_right(@framework.lines, @corners, @tracing)
   if merges.refusal(@framework.lines, @tracing, merge) is some(reason) { fail reason }
   @framework.lines[merge.line].kind = merge.kind
   @tracing = strands.trace(@framework.lines, @corners)
@@ -95,6 +97,7 @@ pub fn Knot.join(edit self) -> List<Merge> {
   for merge in plan { @framework.lines[merge.line].kind = merge.kind }
 
   @tracing = strands.trace(@framework.lines, @corners)
+  proof merges.refusals_are_right(@framework.lines, @corners, @tracing)
   plan
 }
 
@@ -108,8 +111,12 @@ pub fn Knot.ribbons(self, width: F64? = none, gap: F64? = none) -> Ribbons fails
 // Returns a whole SVG file, 1,000 pixels on its longer side, with x to the right and y downward.
 pub fn svg(drawn: Ribbons, paint: Paint = Paint {}) -> Text { picture.svg(drawn, paint) }
 
+// What makes a change a merge: its line isn't locked, and it would leave fewer strands. This counts
+// the strands afresh, so it doesn't depend on the shortcut that the code takes.
 pub spec fn Knot.can_apply(self, merge: Merge) -> Bool {
-  merges.refusal(@framework.lines, @tracing, merge) is none
+  @framework.lines.get(merge.line) is some(line)
+    and not line.is_locked
+    and merges.count(merges.changed(@framework.lines, merge), @corners) < @strands().size
 }
 
 // Whether a ribbon that leaves by one pass goes around a corner and straight on into the other.

@@ -45,6 +45,16 @@ test "removing a barrier is suggested first" {
   expect Knot(row).merges() == [Merge { line: 1, kind: :crossing }, Merge { line: 1, kind: :wall }]
 }
 
+test "merges are listed as crossings, walls and cuts, each in the order of the lines" (
+  recipe: Recipe,
+) {
+  order: List<Kind> = [:crossing, :wall, :cut]
+  suggested = Knot(recipe.framework()).merges()
+  expect suggested
+    .map(merge => (order.find(merge.kind) else panic("no such kind"), merge.line))
+    .is_sorted()
+}
+
 test "a change that isn't a merge is refused, even if it was one before" {
   var square = Framework.grid(1, 1)
   square.lines[0].is_locked = true

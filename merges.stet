@@ -3,7 +3,7 @@
 // Where two different strands meet at a line, any other kind of line makes them one. Where a strand
 // meets itself, no change of that line lowers the count.
 
-part proofs/merges
+part proofs/merges, proofs/fewest
 
 import graph { UnionFind }
 import ./arms { Corners, line_of, through }

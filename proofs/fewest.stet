@@ -1,0 +1,60 @@
+// Why a change that's refused couldn't have lowered the number of strands.
+//
+// If one strand has all four arms of a line, the strands' numbers fit whatever kind that line is.
+// Then no new strand has two of the old numbers, so there are at least as many as before.
+
+part of merges
+
+// A change is allowed just when its line is unlocked, and it would leave fewer strands.
+pub proof fn refusals_are_right(lines: [Line], corners: Corners, tracing: Tracing) {
+  require tracing.is_right(lines, corners)
+  claim every merge: Merge {
+    (refusal(lines, tracing, merge) is none)
+      == (lines.get(merge.line) is some(line)
+        and not line.is_locked
+        and count(changed(lines, merge), corners) < tracing.strands.size)
+  } by {
+    if merge.line < lines.size { refusal_is_right(lines, corners, tracing, merge) }
+  }
+}
+
+proof fn refusal_is_right(lines: [Line], corners: Corners, tracing: Tracing, merge: Merge) {
+  require tracing.is_right(lines, corners) and merge.line < lines.size
+
+  spec after = changed(lines, merge)
+
+  claim (refusal(lines, tracing, merge) is none)
+    == (not lines[merge.line].is_locked and count(after, corners) < tracing.strands.size)
+
+  if refusal(lines, tracing, merge) is none {
+    one_strand_fewer(lines, corners, tracing, merge, trace(after, corners))
+  } else if not lines[merge.line].is_locked {
+    numbers_fit(lines, corners, tracing)
+    if lines[merge.line].kind != merge.kind {
+      two_strands_at_most(lines, corners, tracing, merge.line)
+      still_fit(numbers(tracing), lines, corners, merge)
+    }
+
+    no_fewer_strands(lines, corners, tracing, after)
+  }
+}
+
+// Other kinds of lines make at least as many strands, if the strands' numbers fit them too.
+proof fn no_fewer_strands(lines: [Line], corners: Corners, tracing: Tracing, others: [Line]) {
+  require tracing.is_right(lines, corners) and others.size == lines.size
+  require fit(numbers(tracing), others, corners)
+  claim count(others, corners) >= tracing.strands.size
+
+  spec other = trace(others, corners)
+  spec arms = range_list(0, tracing.strands.size).map(n => first_arm(tracing, n))
+  prove every n, arm in arms { numbers(tracing).get(arm) == n }
+  prove every a in arms {
+    every b in arms {
+      if numbers(other)[a] == numbers(other)[b] { numbers(tracing)[a] == numbers(tracing)[b] }
+    }
+  } by {
+    one_label_for_each_strand(numbers(tracing), others, corners, other, a, b)
+  }
+
+  pigeonhole_in_range(arms, arm => numbers(other).get(arm) else 0, 0, other.strands.size)
+}
