@@ -64,6 +64,7 @@ For every knot (laws.stet, and the claims in knotwork.stet):
   one, and changes only the kind of one unlocked line. A refused one changes nothing.
 - Each of `join`'s merges lowers the number by exactly one, locked lines stay as they were, and
   `merges` has nothing left to suggest afterward.
+- `join` leaves as few strands as the locks allow. No setting of the unlocked lines has fewer.
 
 These are about how the ribbon is tied together, and not about where it lies on the page.
 
@@ -71,6 +72,6 @@ These are about how the ribbon is tied together, and not about where it lies on 
 - That planar frameworks are accepted and others refused, that lines are taken in the right order
   around each dot, and that walls and cuts turn the ribbon as described. Strand counts are compared
   with a model that works them out by linear algebra.
-- The order that merges are listed in, and that `join` leaves as few strands as the locks allow.
+- The order that merges are listed in, and that with no locks, `join` leaves one loop for each part.
 - All of the drawing. On generated frameworks, pieces are smooth, cross no line except at its
   middle, end beside their underpasses, and don't touch each other at the default width.

@@ -93,11 +93,19 @@ pub fn Knot.join(edit self) -> List<Merge> {
 
   claim every merge: Merge { not @can_apply(merge) }
 
+  // No setting of the unlocked lines has fewer strands, however many of them it changes.
+  claim every setting: List<Line> {
+    if merges.respects_locks(setting, old @framework.lines) {
+      merges.count(setting, @corners) >= @strands().size
+    }
+  }
+
   plan = merges.plan(@framework.lines, @corners, @tracing)
   for merge in plan { @framework.lines[merge.line].kind = merge.kind }
 
   @tracing = strands.trace(@framework.lines, @corners)
   proof merges.refusals_are_right(@framework.lines, @corners, @tracing)
+  proof merges.none_has_fewer(@framework.lines, @corners, @tracing)
   plan
 }
 

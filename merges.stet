@@ -124,6 +124,13 @@ pub spec fn count(lines: [Line], corners: Corners) -> Int {
   if corners.partners.size == 4 * lines.size { trace(lines, corners).strands.size } else { 0 }
 }
 
+// Whether a setting differs from these lines only in the kinds of those that are unlocked.
+pub spec fn respects_locks(setting: [Line], lines: [Line]) -> Bool {
+  setting.size == lines.size and every i, line in lines {
+    setting[i] == if line.is_locked { line } else { Line { ..line, kind: setting[i].kind } }
+  }
+}
+
 // The lines after a series of changes.
 pub spec fn all_changed(lines: [Line], plan: [Merge]) -> [Line] {
   claim result.size == lines.size

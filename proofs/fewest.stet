@@ -1,4 +1,5 @@
-// Why a change that's refused couldn't have lowered the number of strands.
+// Why a change that's refused couldn't have lowered the number of strands, and why joining leaves
+// as few as the locks allow.
 //
 // If one strand has all four arms of a line, the strands' numbers fit whatever kind that line is.
 // Then no new strand has two of the old numbers, so there are at least as many as before.
@@ -36,6 +37,32 @@ proof fn refusal_is_right(lines: [Line], corners: Corners, tracing: Tracing, mer
     }
 
     no_fewer_strands(lines, corners, tracing, after)
+  }
+}
+
+// When no change of one line is a merge, changing several at once doesn't help either.
+pub proof fn none_has_fewer(lines: [Line], corners: Corners, tracing: Tracing) {
+  require tracing.is_right(lines, corners)
+  require every merge: Merge { refusal(lines, tracing, merge) is not none }
+  claim every setting: List<Line> {
+    if respects_locks(setting, lines) { count(setting, corners) >= tracing.strands.size }
+  } by {
+    numbers_fit(lines, corners, tracing)
+    unlocked_lines_are_settled(lines, corners, tracing)
+    no_fewer_strands(lines, corners, tracing, setting)
+  }
+}
+
+// When there are no merges left, one strand has all four arms of each unlocked line.
+pub proof fn unlocked_lines_are_settled(lines: [Line], corners: Corners, tracing: Tracing) {
+  require tracing.is_right(lines, corners)
+  require every merge: Merge { refusal(lines, tracing, merge) is not none }
+  claim every line in 0..lines.size {
+    if not lines[line].is_locked { is_settled(numbers(tracing), line) }
+  } by {
+    spec other_kind: Kind = if lines[line].kind == :wall { :cut } else { :wall }
+    prove refusal(lines, tracing, Merge { line, kind: other_kind }) is not none
+    two_strands_at_most(lines, corners, tracing, line)
   }
 }
 
