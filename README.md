@@ -57,6 +57,7 @@ wheel with 1,500 spokes takes about 2 s to draw.
 ## What's proved
 For every knot (laws.stet, and the claims in knotwork.stet):
 - Every strand closes, and each stretch of ribbon is in exactly one strand, once.
+- A strand only goes from a line to one that shares a dot with it.
 - Every strand goes over and under by turns, all the way round.
 - Each crossing has exactly one upper and one lower pass, and a barrier has neither.
 - `merges` misses none: it returns just the changes of one unlocked line that leave fewer strands.

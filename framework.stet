@@ -117,3 +117,7 @@ fn Framework.clash(self, first: Size, second: Size) -> Bool {
 fn Framework.between(self, from: Size, to: Size) -> Segment {
   Segment { from: @dots[from], to: @dots[to] }
 }
+
+pub spec fn Line.meets(self, other: Line) -> Bool {
+  @from == other.from or @from == other.to or @to == other.from or @to == other.to
+}

@@ -33,6 +33,7 @@ pub type Paint = picture.Paint
 
 // A planar framework, and the strands that are woven around it.
 pub type Knot { pub readonly framework: Framework, corners: Corners, tracing: Tracing }
+  claim @corners.circles_each_dot(@framework.lines)
   claim @tracing.is_right(@framework.lines, @corners)
   claim @tracing == strands.trace(@framework.lines, @corners)
 

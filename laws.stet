@@ -11,6 +11,18 @@ pub proof fn every_strand_closes(knot: Knot, strand: Size) {
   claim every i in 1..passes.size { knot.leads(passes[i - 1], passes[i]) }
 }
 
+// A ribbon never jumps: it goes on to a line that shares a dot with the one that it left.
+pub proof fn every_strand_follows_the_lines(knot: Knot, strand: Size, at: Size) {
+  require strand < knot.strands().size and at < knot.strands()[strand].passes.size
+
+  spec pass = knot.strands()[strand].passes[at]
+  spec next = knot.strands()[strand].passes[knot.strands()[strand].after(at)]
+
+  claim knot.framework.lines[pass.line].meets(knot.framework.lines[next.line])
+
+  arms.a_corner_stays_at_its_dot(knot.corners, knot.framework.lines, pass.exit)
+}
+
 pub proof fn every_arm_is_used_once(knot: Knot, arm: Size) {
   require arm < 4 * knot.framework.lines.size
   claim knot.strands().sum(strand => strand.passes.count(pass => pass.uses(arm))) == 1
