@@ -66,6 +66,7 @@ For every knot (laws.stet, and the claims in knotwork.stet):
 - Each of `join`'s merges lowers the number by exactly one, locked lines stay as they were, and
   `merges` has nothing left to suggest afterward.
 - `join` leaves as few strands as the locks allow. No setting of the unlocked lines has fewer.
+- If the lines are all connected and none is locked, `join` leaves exactly one loop.
 
 These are about how the ribbon is tied together, and not about where it lies on the page.
 
@@ -73,6 +74,7 @@ These are about how the ribbon is tied together, and not about where it lies on 
 - That planar frameworks are accepted and others refused, that lines are taken in the right order
   around each dot, and that walls and cuts turn the ribbon as described. Strand counts are compared
   with a model that works them out by linear algebra.
-- The order that merges are listed in, and that with no locks, `join` leaves one loop for each part.
+- The order that merges are listed in, and that `join` leaves one loop for each part of an unlocked
+  framework that's in several.
 - All of the drawing. On generated frameworks, pieces are smooth, cross no line except at its
   middle, end beside their underpasses, and don't touch each other at the default width.

@@ -121,3 +121,19 @@ fn Framework.between(self, from: Size, to: Size) -> Segment {
 pub spec fn Line.meets(self, other: Line) -> Bool {
   @from == other.from or @from == other.to or @to == other.from or @to == other.to
 }
+
+// Whether each of these lines shares a dot with the one before it.
+pub spec fn is_walk(lines: [Line], walk: [Size]) -> Bool {
+  walk.size > 0
+    and (every line in walk { line < lines.size })
+    and every i in 1..walk.size { lines[walk[i - 1]].meets(lines[walk[i]]) }
+}
+
+// Whether there's a first line, and a walk from it to each of the others. Lone dots don't count.
+pub spec fn is_connected(lines: [Line]) -> Bool {
+  lines.size > 0 and every line in 0..lines.size {
+    any walk: List<Size> {
+      is_walk(lines, walk) and walk[0] == 0 and walk[walk.size - 1] == line
+    }
+  }
+}

@@ -8,7 +8,7 @@ import ./arms { Corners }
 import ./drawing/layout { Layout }
 import ./drawing/ribbons
 import ./drawing/svg as picture
-import ./framework
+import ./framework { is_connected }
 import ./geometry/curves
 import ./geometry/plane
 import ./merges
@@ -99,6 +99,14 @@ pub fn Knot.join(edit self) -> List<Merge> {
     if merges.respects_locks(setting, old @framework.lines) {
       merges.count(setting, @corners) >= @strands().size
     }
+  }
+
+  // A connected framework with no locks becomes one loop, whatever barriers it started with.
+  claim if is_connected(old @framework.lines)
+      and (old @framework.lines).all(line => not line.is_locked) {
+    @strands().size == 1
+  } by {
+    merges.one_loop(old @framework.lines, @framework.lines, @corners, @tracing)
   }
 
   plan = merges.plan(@framework.lines, @corners, @tracing)

@@ -3,11 +3,11 @@
 // Where two different strands meet at a line, any other kind of line makes them one. Where a strand
 // meets itself, no change of that line lowers the count.
 
-part proofs/merges, proofs/fewest
+part proofs/merges, proofs/fewest, proofs/one_loop
 
 import graph { UnionFind }
-import ./arms { Corners, line_of, through }
-import ./framework { Kind, Line }
+import ./arms { Corners, dot_of, line_of, through }
+import ./framework { Kind, Line, is_connected, is_walk }
 import ./strands { Tracing, trace }
 
 // A change of one line to another kind.
