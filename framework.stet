@@ -129,11 +129,14 @@ pub spec fn is_walk(lines: [Line], walk: [Size]) -> Bool {
     and every i in 1..walk.size { lines[walk[i - 1]].meets(lines[walk[i]]) }
 }
 
-// Whether there's a first line, and a walk from it to each of the others. Lone dots don't count.
-pub spec fn is_connected(lines: [Line]) -> Bool {
-  lines.size > 0 and every line in 0..lines.size {
-    any walk: List<Size> {
-      is_walk(lines, walk) and walk[0] == 0 and walk[walk.size - 1] == line
-    }
+// Whether there's a walk from the first line to this one.
+pub spec fn reaches(lines: [Line], last: Int) -> Bool {
+  any walk: List<Size> {
+    is_walk(lines, walk) and walk[0] == 0 and walk[walk.size - 1] == last
   }
+}
+
+// Whether the lines make one part. Lone dots don't count.
+pub spec fn is_connected(lines: [Line]) -> Bool {
+  lines.size > 0 and every line in 0..lines.size { reaches(lines, line) }
 }

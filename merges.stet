@@ -7,7 +7,7 @@ part proofs/merges, proofs/fewest, proofs/one_loop
 
 import graph { UnionFind }
 import ./arms { Corners, dot_of, line_of, through }
-import ./framework { Kind, Line, is_connected, is_walk }
+import ./framework { Kind, Line, is_connected, is_walk, reaches }
 import ./strands { Tracing, trace }
 
 // A change of one line to another kind.

@@ -75,15 +75,20 @@ proof fn one_label_where_lines_meet(
 
 // The claim on `join` would say nothing if a slip made `is_connected` false of every framework.
 pub proof fn a_chain_is_connected(lines: [Line]) {
-  require lines.size > 0 and every i in 1..lines.size { lines[i - 1].to == lines[i].from }
+  require 0 < lines.size <= 1 << 48
+    and every i in 1..lines.size { lines[i - 1].to == lines[i].from }
   claim is_connected(lines)
 
-  prove every line in 0..lines.size {
-    any walk: List<Size> {
-      is_walk(lines, walk) and walk[0] == 0 and walk[walk.size - 1] == line
-    }
-  } by {
-    spec steps = range_list(0, line + 1).map(step => Size(step))
-    prove is_walk(lines, steps) and steps[0] == 0 and steps[steps.size - 1] == line
-  }
+  prove every last in 0..lines.size { reaches(lines, last) } by { a_chain_reaches(lines, last) }
+}
+
+proof fn a_chain_reaches(lines: [Line], last: Size) {
+  require last < lines.size <= 1 << 48
+    and every i in 1..lines.size { lines[i - 1].to == lines[i].from }
+  claim reaches(lines, last)
+
+  spec walk = List.filled_by(last + 1, line => line)
+  prove every i, line in walk { line == i }
+  prove is_walk(lines, walk)
+  prove walk[0] == 0 and walk[walk.size - 1] == last
 }
