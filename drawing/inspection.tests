@@ -21,6 +21,23 @@ fn point_on(curve: Curve, t: F64) -> Point {
     + curve.to * (t * t * t)
 }
 
+// The least box around a curve, found by narrowing in on its furthest point in each direction.
+pub fn extent(curve: Curve) -> Bounds {
+  var points: List<Point> = [curve.from, curve.to]
+  for (x, y) in [(1.0, 0.0), (-1.0, 0.0), (0.0, 1.0), (0.0, -1.0)] {
+    var best = 0.5, step = 1.0 / 64.0
+    for _ in 0..6 {
+      near = List.filled_by(65, i => (best + F64(i - 32) * step).clamp(0.0, 1.0))
+      best = near.max_by(t => point_on(curve, t).dot(Point { x, y })) else best
+      step /= 32.0
+    }
+
+    points.push(point_on(curve, best))
+  }
+
+  Bounds.around(points)
+}
+
 // Whether each curve starts exactly where the last one ended, and heading the same way.
 pub fn is_smooth(path: [Curve]) -> Bool {
   for i in 1..path.size {

@@ -60,9 +60,7 @@ fn bounds_of(ribbons: Ribbons) -> Bounds {
   first = ribbons.pieces.first() else return Bounds.around([Point.zero()])
   var bounds = Bounds.around([first.curves[0].from])
   for piece in ribbons.pieces {
-    for step in curves.chords(piece.curves, tolerance: ribbons.width / 2.0) {
-      bounds = bounds.joined(Bounds.of(step))
-    }
+    for curve in piece.curves { bounds = bounds.joined(curves.bounds_of(curve)) }
   }
 
   bounds

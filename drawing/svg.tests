@@ -1,4 +1,8 @@
 import ../geometry/curves { Curve }
+import ../knotwork { Knot }
+import ../samples { Recipe }
+import ./inspection
+import ./svg_reader { Picture, read_picture }
 
 fn stick(strand: Size, y: F64, over_line: Size?) -> Piece {
   Piece { strand, over_line, curves: [Curve.straight(Point { x: -3.0, y }, Point { x: 3.0, y })] }
@@ -30,4 +34,80 @@ test "a thin ribbon is written with enough digits to see" {
 test "no ribbons make an empty picture" {
   picture = svg(Ribbons { width: 1.0, gap: 0.25, pieces: [] }, Paint {})
   expect picture.contains("viewBox=\"0 0 1000.0 1000.0\"") and not picture.contains("<path")
+}
+
+// The width that a test draws at, as a share of the default.
+table Weight | share: F64 {
+  full       | 1.0
+  thin       | 0.1
+  hairline   | 1e-5
+}
+
+fn woven(recipe: Recipe, weight: Weight) -> Ribbons {
+  knot = Knot(recipe.framework())
+  knot.ribbons(knot.ribbons().width * weight.share)
+}
+
+fn points_of(path: [Curve]) -> List<Point> {
+  path.flat_map(curve => [curve.from, curve.first_control, curve.second_control, curve.to])
+}
+
+fn breadth(points: [Point]) -> F64 {
+  bounds = Bounds.around(points)
+  (bounds.high - bounds.low).length()
+}
+
+test "a knot's picture has each of its curves, moved and scaled alike" (
+  recipe: Recipe,
+  weight: Weight,
+) {
+  ribbons = woven(recipe, weight)
+  paint = Paint { colors: [0x0000a1, 0x00b200, 0xc30000], edge: 0x123456 }
+  strokes = read_picture(knotwork.svg(ribbons, paint)).strokes
+  expect strokes.size == 2 * Knot(recipe.framework()).strands().size
+  if strokes.is_empty() { return }
+
+  var shown = List<Point>()
+  for strand, pair in strokes.chunks(2) {
+    (edge, inside) = (pair[0], pair[1])
+    expect edge.color == "#123456" and inside.color == ["#0000a1", "#00b200", "#c30000"][strand % 3]
+    expect edge.runs == inside.runs and edge.width == strokes[0].width
+    expect (inside.width / edge.width).is_near(0.72, 0.01)
+
+    pieces = ribbons.pieces.filter(piece => piece.strand == strand)
+    expect edge.runs.map(run => (run.curves.size, run.is_closed))
+      == pieces.map(piece => (piece.curves.size, piece.over_line is none))
+    shown.append(edge.runs.flat_map(run => points_of(run.curves)))
+  }
+
+  // The file doesn't say how it was scaled, so that's measured from the points themselves.
+  given = ribbons.pieces.flat_map(piece => points_of(piece.curves))
+  scale = breadth(shown) / breadth(given)
+  width = scale * ribbons.width
+  expect (strokes[0].width / width).is_near(1.0, 0.01)
+  for i, p in given {
+    expect (shown[i] - shown[0] - (p - given[0]) * scale).length() < width / 30.0
+  }
+}
+
+fn check_is_inside(picture: Picture) {
+  expect max(picture.size.x, picture.size.y).is_near(1000.0, 1e-9)
+  for stroke in picture.strokes {
+    for run in stroke.runs {
+      for curve in run.curves {
+        reach = inspection.extent(curve).grown(stroke.width / 2.0)
+        expect reach.low.x > 0.0 and reach.low.y > 0.0
+        expect reach.high.x < picture.size.x and reach.high.y < picture.size.y
+      }
+    }
+  }
+}
+
+test "the whole ribbon is inside the picture" (recipe: Recipe, weight: Weight) {
+  check_is_inside(read_picture(knotwork.svg(woven(recipe, weight))))
+}
+
+test "a hairline on a long curve doesn't run off the edge" {
+  recipe = Recipe { seed: 0, layout: :mixed_scales, has_barriers: false, has_locks: false }
+  check_is_inside(read_picture(knotwork.svg(woven(recipe, :hairline))))
 }

@@ -1,5 +1,6 @@
 // Cubic Bézier curves, and paths that are made of them end to end.
 
+import ./box_tree { Bounds }
 import ./plane { Point, Segment }
 
 // The curve leaves `from` toward `first_control`, and comes to `to` from `second_control`.
@@ -69,6 +70,31 @@ internal fn Curve.split(self, t: F64) -> (Curve, Curve) {
     Curve { from: @from, first_control: a, second_control: before, to: middle },
     Curve { from: middle, first_control: after, second_control: c, to: @to },
   )
+}
+
+// Returns the least box that holds the whole curve.
+pub fn bounds_of(curve: Curve) -> Bounds {
+  var bounds = Bounds.around([curve.from, curve.to])
+  first = curve.first_control - curve.from
+  middle = curve.second_control - curve.first_control
+  last = curve.to - curve.second_control
+  for axis in 0..2 {
+    for t in turning_points(first.component(axis), middle.component(axis), last.component(axis)) {
+      if 0.0 < t < 1.0 { bounds = bounds.joined(Bounds.around([curve.point_at(t)])) }
+    }
+  }
+
+  bounds
+}
+
+// Where one coordinate of a curve turns back, given its three steps from each point to the next.
+// These are a quadratic's roots, and one that's missing is infinite or not a number. This form of
+// them stays accurate when the quadratic is nearly linear, as it is for a rounded corner.
+fn turning_points(first: F64, middle: F64, last: F64) -> [F64; 2] {
+  (a, half_b) = (first - 2.0 * middle + last, middle - first)
+  root = (half_b * half_b - a * first).sqrt()
+  q = if half_b < 0.0 { root - half_b } else { -root - half_b }
+  [q / a, first / q]
 }
 
 pub fn Curve.reversed(self) -> Curve {

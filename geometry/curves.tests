@@ -1,3 +1,4 @@
+import ../drawing/inspection
 import ./plane { point }
 
 fn is_near(a: Point, b: Point) -> Bool { (a - b).length() < 1e-3 }
@@ -40,5 +41,24 @@ test "rounding keeps the middle of a long leg straight, and uses up a short one"
   for i in 1..4 {
     expect path[i].from == path[i - 1].to
     expect is_near(path[i].pose_at(0.0).heading, path[i - 1].pose_at(1.0).heading)
+  }
+}
+
+// With so few values, many curves are straight, or parabolas, or have a cusp.
+type Small = Int where -3 <= it <= 3
+
+test "a curve's bounds are the least box around it, at any scale" (places: [(Small, Small); 4]) {
+  for scale in [1e-100, 0.1, 1e99] {
+    points = places.map(((x, y)) => point(F64(x), F64(y)) * scale)
+    curve = Curve {
+      from: points[0],
+      first_control: points[1],
+      second_control: points[2],
+      to: points[3],
+    }
+
+    (found, searched) = (bounds_of(curve), inspection.extent(curve))
+    expect (found.low - searched.low).length() < 1e-9 * scale
+    expect (found.high - searched.high).length() < 1e-9 * scale
   }
 }
