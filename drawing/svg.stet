@@ -32,8 +32,7 @@ pub fn svg(ribbons: Ribbons, paint: Paint) -> Text {
   bounds = bounds_of(ribbons).grown(1.5 * ribbons.width)
   size = bounds.high - bounds.low
   scale = picture_size / max(size.x, size.y)
-  places = (2.0 - (ribbons.width * scale).log10()).ceil().to_int_clamped(1, 17)
-  frame = Frame { origin: bounds.low, scale, places }
+  frame = Frame { origin: bounds.low, scale, places: places_for(ribbons.width * scale) }
 
   (width, height) = (frame.length(size.x), frame.length(size.y))
   var text = `<svg xmlns="http://www.w3.org/2000/svg"`
@@ -43,13 +42,28 @@ pub fn svg(ribbons: Ribbons, paint: Paint) -> Text {
   }
 
   for strand in ribbons.pieces.chunks_by(piece => piece.strand) {
-    path = strand.map(piece => frame.path_data(piece)).join("")
+    path = strand.map(piece => frame.fine_enough_for(piece).path_data(piece)).join("")
     color = paint.colors[strand[0].strand % paint.colors.size]
     text.add(frame.stroke(path, paint.edge, ribbons.width))
     text.add(frame.stroke(path, color, ribbons.width * inner_share))
   }
 
   text + "</svg>"
+}
+
+// How many decimal places it takes to write this many pixels to within a hundredth of them.
+fn places_for(pixels: F64) -> Int { (2.0 - pixels.log10()).ceil().to_int_clamped(1, 17) }
+
+// A gap can leave a sliver of a curve at the end of a piece. Its control points say which way the
+// whole width of the ribbon faces there, so rounding them coarsely would skew the end.
+fn Frame.fine_enough_for(self, piece: Piece) -> Frame {
+  var shortest = F64.infinity()
+  for curve in piece.curves {
+    shortest = min(shortest, (curve.first_control - curve.from).length())
+    shortest = min(shortest, (curve.second_control - curve.to).length())
+  }
+
+  Frame { ..self, places: max(@places, places_for(shortest * @scale)) }
 }
 
 fn Frame.stroke(self, path: Str, color: Color, width: F64) -> Text {

@@ -111,3 +111,33 @@ test "a hairline on a long curve doesn't run off the edge" {
   recipe = Recipe { seed: 0, layout: :mixed_scales, has_barriers: false, has_locks: false }
   check_is_inside(read_picture(knotwork.svg(woven(recipe, :hairline))))
 }
+
+fn heading(curve: Curve) -> Point { (curve.first_control - curve.from).normalize_or_zero() }
+
+// A viewer takes the direction of a square end or a join from the control point that's next to it.
+fn check_headings(ribbons: Ribbons) {
+  strokes = read_picture(knotwork.svg(ribbons)).strokes
+  edges = strokes.chunks(2).list().flat_map(pair => copy pair[0].runs)
+  for i, piece in ribbons.pieces {
+    for j, curve in piece.curves {
+      shown = edges[i].curves[j]
+      expect (heading(shown) - heading(curve)).length() < 0.02
+      expect (heading(shown.reversed()) - heading(curve.reversed())).length() < 0.02
+    }
+  }
+}
+
+test "rounding doesn't skew a ribbon's ends or put a kink in it" (recipe: Recipe, weight: Weight) {
+  check_headings(woven(recipe, weight))
+}
+
+test "an end is still square when its gap leaves only a sliver of a curve" {
+  knot = Knot(
+    Recipe { seed: 116, layout: :mixed_scales, has_barriers: true, has_locks: false }.framework()
+  )
+  ribbons = knot.ribbons(2.1 * knot.ribbons().width)
+  expect ribbons.pieces.any(
+    piece => piece.curves.any(curve => (curve.to - curve.from).length() < ribbons.width / 50.0)
+  )
+  check_headings(ribbons)
+}
