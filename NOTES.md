@@ -28,6 +28,8 @@
   lines. `join` takes them in that order, and makes no attempt to keep a design symmetrical.
 - A width that's given is used even if neighboring ribbons overlap. It's refused as `too_wide` only
   if a gap would reach the next crossing.
+- A gap is measured from the part of the upper ribbon that's near the crossing, and no further than
+  its next barrier. Past that it counts as a neighbor, which sizes over the defaults may overlap.
 - A line whose clear space is under a billionth of its coordinates is woven, but `ribbons` refuses
   it as `too_cramped`.
 - The default gap is a quarter of the width. A gap of 0 is allowed.

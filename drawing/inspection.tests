@@ -1,7 +1,7 @@
 // Measures paths for the tests, more finely than the drawing code does and with its own arithmetic.
 
 import ../geometry/box_tree { Bounds, BoxTree }
-import ../geometry/curves { Curve }
+import ../geometry/curves { Curve, Pose }
 import ../geometry/plane { Point, Segment, side_of }
 
 const steps_per_curve = 20
@@ -97,6 +97,25 @@ fn heading_on(curve: Curve, t: F64) -> Point {
     + (curve.second_control - curve.first_control) * (2.0 * s * t)
     + (curve.to - curve.second_control) * (t * t)
   velocity / velocity.length()
+}
+
+// Walks along a path by steps that are no longer than `stride`, until it's `reach` from its start.
+pub fn walk(path: [Curve], stride: F64, reach: F64) -> List<Pose> {
+  var poses = List<Pose>()
+  for curve in path {
+    top_speed = 3.0 * max(
+      (curve.second_control - curve.first_control).length(),
+      max((curve.first_control - curve.from).length(), (curve.to - curve.second_control).length()),
+    )
+    steps = (top_speed / stride).ceil().to_int() else panic("the curve isn't finite")
+    for step in 0..=steps {
+      t = F64(step) / F64(steps)
+      if (point_on(curve, t) - path[0].from).length() > reach { return poses }
+      poses.push(Pose { at: point_on(curve, t), heading: heading_on(curve, t) })
+    }
+  }
+
+  poses
 }
 
 // Whether steps of two different outlines come within this distance of each other.

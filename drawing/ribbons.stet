@@ -10,6 +10,11 @@ import ./spacing
 // A line whose room is a smaller share than this of its coordinates can't be drawn with floats.
 const least_room_share = 1e-9
 
+// How many places on each curve are tried for the end of a gap. A wide ribbon may only be clear for
+// a short stretch, so it gets a closer look before it's refused.
+const quick_looks = 8
+const close_looks = 256
+
 // The middle of a stretch of ribbon. Stroke it with square-cut ("butt") ends. It runs from one
 // underpass to the next, and goes over one crossing on the way, at `over_line`. A strand with no
 // crossings is one closed piece, whose `over_line` is none.
@@ -86,24 +91,34 @@ fn Cutter.pieces(self, number: Size, strand: Strand) -> List<Piece> fails Misfit
 // Takes a path that starts under a line's crossing, and returns it from where the whole of its
 // square end is clear of the upper ribbon. That's further along at a shallow crossing.
 fn Cutter.after_gap(self, path: [Curve], line: Size) -> List<Curve> fails Misfit {
+  if @clear_part(path, line, quick_looks) is some(rest) { return rest }
+  @clear_part(path, line, close_looks) else fail :too_wide(line)
+}
+
+fn Cutter.clear_part(self, path: [Curve], line: Size, looks: Size) -> List<Curve>? {
   clearance = @width / 2.0 + @gap
-  upper = @stub(4 * line, 2.0 * clearance) + @stub(4 * line + 2, 2.0 * clearance)
-  (_, rest) = curves.split_where(path, clearance / 200.0, pose => {
+  upper = @stub(4 * line, 2.0 * clearance, looks) + @stub(4 * line + 2, 2.0 * clearance, looks)
+  (_, rest) = try curves.split_where(path, looks, clearance / 200.0, pose => {
     to_edge = pose.heading.perpendicular() * (@width / 2.0)
     end = Segment { from: pose.at - to_edge, to: pose.at + to_edge }
 
     // The middle is tested first, since the end of an absurdly wide ribbon would overflow.
     upper.all(step => step.distance_to(pose.at) >= clearance)
       and upper.all(step => step.gap_to(end) >= clearance)
-  }) else fail :too_wide(line)
+  })
 
   rest
 }
 
 // The part of an arm's bend that's within reach of its gate. The rest is left out because, at a
 // loose end, it comes back around as the lower ribbon.
-fn Cutter.stub(self, arm: Size, reach: F64) -> List<Segment> {
+fn Cutter.stub(self, arm: Size, reach: F64, looks: Size) -> List<Segment> {
   bend = @bends.leaving(@layout.corners, arm)
-  parts = curves.split_where(bend, reach / 10.0, pose => (pose.at - bend[0].from).length() >= reach)
+  parts = curves.split_where(
+    bend,
+    looks,
+    reach / 10.0,
+    pose => (pose.at - bend[0].from).length() >= reach,
+  )
   if parts is some((near, _)) { curves.chords(near) } else { curves.chords(bend) }
 }

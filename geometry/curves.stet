@@ -127,18 +127,20 @@ fn Curve.sag(self) -> F64 {
 }
 
 // Splits a path at the first pose that passes the test, or up to `tolerance` after it. Returns none
-// if it finds no such pose. The path's start isn't tested.
+// if it finds no such pose. It tries `looks` poses on each curve, so it can miss a short stretch
+// between two of them. The path's start isn't tested.
 pub fn split_where(
   path: [Curve],
+  looks: Size,
   tolerance: F64,
   is_far_enough: fn(Pose) -> Bool,
 ) -> (List<Curve>, List<Curve>)? {
   for index, curve in path {
-    for step in 1..=chords_per_curve {
-      var high = F64(step) / F64(chords_per_curve)
+    for step in 1..=looks {
+      var high = F64(step) / F64(looks)
       if not is_far_enough(curve.pose_at(high)) { continue }
 
-      var low = F64(step - 1) / F64(chords_per_curve)
+      var low = F64(step - 1) / F64(looks)
       for _ in 0..float_bits {
         if (curve.point_at(high) - curve.point_at(low)).length() <= tolerance { break }
         middle = (low + high) / 2.0

@@ -23,13 +23,13 @@ test "a path that's walked backward has the same points" {
 test "a path is split where it first passes the test" {
   path = [Curve.straight(point(1.0, -3.0), point(1.0, 0.0)), quarter_turn(9.0)]
   (before, after) =
-    split_where(path, 1e-4, pose => pose.heading.x <= -0.6) else panic("it turns that far")
+    split_where(path, 8, 1e-4, pose => pose.heading.x <= -0.6) else panic("it turns that far")
   expect before.size == 2 and after.size == 1 and before[1].to == after[0].from
   expect is_near(after[0].from, point(0.8, 0.6)) and after[0].to == point(0.0, 1.0)
 
-  expect split_where(path, 1e-4, pose => pose.at.y >= 0.0) == ([path[0]], [path[1]])
-  expect split_where(path, 1e-4, pose => pose.at.y > 2.0) is none
-  expect split_where(path[..1], 1e-4, pose => pose.at.y >= 0.0) is none
+  expect split_where(path, 8, 1e-4, pose => pose.at.y >= 0.0) == ([path[0]], [path[1]])
+  expect split_where(path, 8, 1e-4, pose => pose.at.y > 2.0) is none
+  expect split_where(path[..1], 8, 1e-4, pose => pose.at.y >= 0.0) is none
 }
 
 test "rounding keeps the middle of a long leg straight, and uses up a short one" {
