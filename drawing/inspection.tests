@@ -57,6 +57,13 @@ pub fn any_cross(these: [Segment], those: [Segment]) -> Bool {
   )
 }
 
+// Whether a step takes a path through a line. A point on the line counts as being to its left, so a
+// path that has a point there still goes through just once.
+pub fn changes_side(step: Segment, line: Segment) -> Bool {
+  (side_of(line.from, line.to, step.from) >= 0) != (side_of(line.from, line.to, step.to) >= 0)
+    and straddles(line, step)
+}
+
 fn straddles(a: Segment, b: Segment) -> Bool {
   side_of(b.from, b.to, a.from) * side_of(b.from, b.to, a.to) < 0
 }

@@ -1,8 +1,9 @@
 import ../framework { Framework, Kind, Line }
-import ../geometry/plane { Point }
+import ../geometry/plane { Point, Segment }
 import ../knotwork { Knot }
 import ../samples { Recipe }
 import ./inspection
+import ./stretches { hairline, stretches_of }
 
 fn ends(piece: Piece) -> List<Point> {
   [piece.curves[0].from, piece.curves[piece.curves.size - 1].to]
@@ -51,6 +52,14 @@ test "a near miss that's too fine for floats is woven, but isn't drawn" {
   expect knot.ribbons(0.1) fails :too_cramped(0)
 }
 
+test "a line is too cramped when its clear space is under a billionth of its coordinates" {
+  var stick = Framework.grid(1, 0)
+  for edit dot in stick.dots { dot.y = 4.9e8 }
+  expect Knot(stick).ribbons().pieces.size == 1
+  for edit dot in stick.dots { dot.y = 5.1e8 }
+  expect Knot(stick).ribbons() fails :too_cramped(0)
+}
+
 test "pieces are smooth, and each goes from underpass to underpass over one crossing" (
   recipe: Recipe,
 ) {
@@ -86,6 +95,63 @@ fn check_pieces(knot: Knot) {
       expect (ends(piece)[1] - middles[after.line]).length() < longest_gap_in_widths * ribbons.width
     }
   }
+}
+
+// The lines that a strand's pieces go through, in order, when its gaps are bridged.
+fn lines_crossed(pieces: [Piece], lines: [Segment]) -> List<Size> {
+  points = pieces.flat_map(
+    piece => inspection.fine_steps(piece.curves).map(step => step.from) + [ends(piece)[1]]
+  )
+  var crossed = List<Size>()
+  for i, from in points {
+    step = Segment { from, to: points[(i + 1) % points.size] }
+    for index, line in lines {
+      if inspection.changes_side(step, line) { crossed.push(index) }
+    }
+  }
+
+  crossed
+}
+
+test "each strand is drawn through the lines that it was traced through, and never through a wall" (
+  recipe: Recipe,
+) {
+  knot = Knot(recipe.framework())
+  pieces = hairline(knot).pieces
+  expect pieces.map(piece => piece.strand).is_sorted()
+  for number, strand in knot.strands() {
+    traced =
+      strand.passes.map(pass => pass.line).filter(line => knot.framework.lines[line].kind != :wall)
+    drawn = lines_crossed(pieces.filter(piece => piece.strand == number), knot.framework.segments())
+    expect each_rotation(traced).has(drawn)
+  }
+}
+
+fn each_rotation(lines: [Size]) -> List<List<Size>> {
+  List.filled_by(lines.size + 1, start => lines[start..] + lines[..start])
+}
+
+test "seen from either dot, the ribbon that starts on the left is on top" (recipe: Recipe) {
+  knot = Knot(recipe.framework())
+  lines = knot.framework.segments()
+  for stretch in stretches_of(knot, hairline(knot)) {
+    (first, last) = (stretch.path[0], stretch.path[stretch.path.size - 1])
+    expect veers_right(last.to - last.second_control, lines[stretch.over])
+    expect not veers_right(first.first_control - first.from, lines[stretch.under])
+  }
+}
+
+// Whether a ribbon with this heading goes from a line's left to its right, as it goes along it.
+fn veers_right(heading: Point, line: Segment) -> Bool {
+  along = line.to - line.from
+  along.dot(heading) * along.cross(heading) < 0.0
+}
+
+test "a dot with no lines doesn't change the drawing, even on a crossing" (recipe: Recipe) {
+  sample = recipe.framework()
+  var dotted = copy sample
+  dotted.dots.append(sample.segments().map(segment => segment.middle()) + sample.dots)
+  expect Knot(dotted).ribbons() == Knot(sample).ribbons()
 }
 
 fn are_apart(ribbons: Ribbons) -> Bool {
