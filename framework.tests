@@ -1,3 +1,5 @@
+import random
+
 fn framework(dots: [(Int, Int)], lines: [(Size, Size)]) -> Framework {
   Framework {
     dots: dots.map(((x, y)) => Point { x: F64(x), y: F64(y) }),
@@ -74,14 +76,71 @@ test "every pair of lines on a small lattice is judged by the points that they h
   points = lines.map(points_along)
   for i, a in lines {
     for j, b in lines {
-      allowed = if [a.0, a.1].any(dot => dot == b.0 or dot == b.1) { 1 } else { 0 }
-      if points[i].intersection(points[j]).size > allowed {
+      if points[i].intersection(points[j]).size > shared_dots(a, b) {
         expect framework(dots, [a, b]).check() fails :lines_touch(0, 1)
       } else {
         framework(dots, [a, b]).check()
       }
     }
   }
+}
+
+// How many points two lines between whole-numbered dots have in common. 2 stands for many.
+fn common_points(dots: [(Int, Int)], first: (Size, Size), second: (Size, Size)) -> Int {
+  (a, b) = (way(dots, first.0, first.1), way(dots, second.0, second.1))
+  (to_start, to_end) = (way(dots, first.0, second.0), way(dots, first.0, second.1))
+  if cross(a, b) != 0 {
+    // They'd meet this far along each, out of the whole.
+    (whole, sign) = (cross(a, b).abs(), cross(a, b).sign())
+    shares = [cross(to_start, b) * sign, cross(to_start, a) * sign]
+    return if shares.all(share => 0 <= share <= whole) { 1 } else { 0 }
+  }
+
+  if cross(a, to_start) != 0 { return 0 }
+  (start, end) = (dot_product(a, to_start), dot_product(a, to_end))
+  overlap = min(dot_product(a, a), max(start, end)) - max(0, min(start, end))
+  overlap.sign() + 1
+}
+
+fn way(dots: [(Int, Int)], from: Size, to: Size) -> (Int, Int) {
+  (dots[to].0 - dots[from].0, dots[to].1 - dots[from].1)
+}
+
+fn cross(a: (Int, Int), b: (Int, Int)) -> Int { a.0 * b.1 - a.1 * b.0 }
+
+fn dot_product(a: (Int, Int), b: (Int, Int)) -> Int { a.0 * b.0 + a.1 * b.1 }
+
+// The other tests' samples are whatever `check` accepts, so they wouldn't notice it refusing too
+// much. Here it's whole numbers that decide which lines are kept.
+test "a framework of many lines is refused just when two of them touch, at any scale" (seed: u64) {
+  var rng = random.new(seed), lines = List<(Size, Size)>()
+  dots = List.filled_by(24, _ => (rng.below(9) - 4, rng.below(9) - 4))
+  (unit, shift) = rng.choice([
+    (1.0, 0.0),
+    (1.0, 1e15),
+    (F64(2).powi(-330), 0.0),
+    (F64(2).powi(329), 0.0),
+  ]) else panic("there are four")
+
+  for _ in 0..150 {
+    line: (Size, Size) = (rng.below(dots.size), rng.below(dots.size))
+    var sample = framework(dots, lines + [line])
+    for edit dot in sample.dots { dot = dot * unit + Point { x: shift, y: -shift } }
+
+    if dots[line.0] == dots[line.1] {
+      expect sample.check() fails Flaw.no_length(lines.size)
+    } else if lines.find_where(other => common_points(dots, other, line) > shared_dots(other, line))
+        is some(other) {
+      expect sample.check() fails Flaw.lines_touch(other, lines.size)
+    } else {
+      sample.check()
+      lines.push(line)
+    }
+  }
+}
+
+fn shared_dots(a: (Size, Size), b: (Size, Size)) -> Int {
+  if [a.0, a.1].any(dot => dot == b.0 or dot == b.1) { 1 } else { 0 }
 }
 
 test "marking a line by a dot that isn't a number is refused" {
