@@ -22,6 +22,8 @@
 - A dot with no lines gets no ribbon, and is in nobody's way. Two dots at one place aren't the same
   dot, so lines that end at them are refused as touching.
 - A coordinate has to be 0, or from 1e-100 to 1e100 in size, so that planarity can be judged exactly.
+- `mark` takes the first line if several are equally near. It replaces a lock as well as a kind, so
+  marking a locked line unlocks it unless `is_locked` is given again.
 - Every crossing has the same hand. Seen from either of a line's dots, with y upward, the ribbon
   that starts on the left is on top. Mirror the framework and the picture to get the other hand.
 - Merges are listed as changes to crossings, then to walls, then to cuts, each in the order of the

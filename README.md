@@ -38,6 +38,7 @@ Two ribbons come to the middle of each line. Its `kind` says what they do there.
 ## Calls
 | Call | What it does |
 |-|-|
+| `framework.mark(x, y, kind, is_locked)` | Sets the kind and the lock of the line whose middle is nearest. It fails with a `Flaw`, and changes nothing, if there are no lines, `x` or `y` isn't finite, a dot is out of range or a line's dot is missing. |
 | `Knot(framework)` | Weaves a knot. It fails with a `Flaw` if lines touch anywhere but at a dot that they share, or a dot or line is malformed. |
 | `knot.strands()` | Returns the loops. Each is a list of passes, and a pass has a `line` and a `level`: `:over`, `:under` or `:turned`. |
 | `knot.merges()` | Returns every change of one unlocked line that merges two strands. They're alternatives, so ask again after making one. |

@@ -17,12 +17,15 @@ pub data Line { from: Size, to: Size, kind: Kind = :crossing, is_locked: Bool = 
 
 pub data Framework { dots: List<Point> = [], lines: List<Line> = [] }
 
-// Why a framework can't be woven. The numbers are positions in its lists.
+// Why a framework can't be woven or marked. The numbers are positions in its lists.
 pub type Flaw =
   | dot_out_of_range(Size)
   | missing_dot(Size)
   | no_length(Size)
   | lines_touch(Size, Size)
+  // Only `mark` fails with these two.
+  | no_lines
+  | bad_place
 
 Flaw is Shown {
   fn text(self) -> Text {
@@ -31,6 +34,8 @@ Flaw is Shown {
       :missing_dot(line) => "line {line} ends at a dot that doesn't exist"
       :no_length(line) => "line {line} starts and ends at the same place"
       :lines_touch(a, b) => "lines {a} and {b} touch somewhere other than at a dot that they share"
+      :no_lines => "there are no lines to mark"
+      :bad_place => "the place to mark needs coordinates that are finite numbers"
     }
   }
 }
@@ -57,8 +62,17 @@ pub fn Framework.add_dot(edit self, x: F64, y: F64) -> Size {
 
 // Sets the kind and the lock of the line whose middle is at (x, y), or is nearest to it.
 pub fn Framework.mark(edit self, x: F64, y: F64, kind: Kind, is_locked: Bool = false) fails Flaw {
-  require not @lines.is_empty() and x.is_finite() and y.is_finite()
+  claim if (old @lines).is_empty() or not x.is_finite() or not y.is_finite() { fails }
+  claim if fails { identical(self, old self) }
+  claim identical(@dots, old @dots)
+  claim if succeeds {
+    any at, line in old @lines {
+      @lines == (old @lines).with_item_at(at, Line { ..line, kind, is_locked })
+    }
+  }
 
+  if @lines.is_empty() { fail :no_lines }
+  if not (x.is_finite() and y.is_finite()) { fail :bad_place }
   @check_dots()
   distances = @segments().map(segment => (segment.middle() - Point { x, y }).length())
   nearest = distances.find_min_by(distance => distance) else panic("there's at least one line")

@@ -148,3 +148,23 @@ test "marking a line by a dot that isn't a number is refused" {
   grid.dots[0].x = F64.nan()
   expect grid.mark(0.5, 0.0, :wall) fails :dot_out_of_range(0)
 }
+
+test "marking is refused if there are no lines, or the place isn't finite" {
+  var lone_dot = Framework.grid(0, 0), grid = Framework.grid(1, 1)
+  expect lone_dot.mark(0.0, 0.0, :wall) fails :no_lines
+
+  bad = each(F64.nan(), F64.infinity(), -F64.infinity())
+  expect grid.mark(bad, 0.0, :wall) fails :bad_place
+  expect grid.mark(0.0, bad, :wall) fails :bad_place
+  expect grid == Framework.grid(1, 1)
+}
+
+test "marking picks the first of the nearest lines, however far away the place is" {
+  var row = Framework.grid(2, 0)
+  row.mark(1.0, each(0.0, 1e200, F64.max_value()), :wall, is_locked: true)
+  expect row.lines.map(line => line.kind) == [:wall, :crossing]
+
+  // Marking it again takes the lock off, unless it's asked for.
+  row.mark(0.5, 0.0, :cut)
+  expect row.lines[0] == Line { from: 0, to: 1, kind: :cut }
+}
