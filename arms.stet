@@ -54,12 +54,15 @@ pub fn Corners.of(framework: Framework) -> Corners {
   }
 
   for dot, fan in all_fans {
-    invariant corners.partners.size == arm_count and corners.fans == all_fans
     invariant every done in 0..dot { is_ring(corners.partners, all_fans[done]) }
+
+    // The dots that are still to come are as they were at first.
     invariant every later in dot..all_fans.size { is_loose(corners.partners, all_fans[later]) }
 
     spec before = corners.partners
     corners.tie_ring(fan)
+
+    // No arm belongs to two dots, so tying one ring doesn't disturb another.
     prove every other in 0..all_fans.size {
       if other != dot {
         every arm in all_fans[other] { not fan.has(arm) and corners.partners[arm] == before[arm] }
@@ -80,13 +83,9 @@ fn Corners.tie_ring(edit self, fan: [Size]) {
   }
 
   for i in 1..fan.size {
-    invariant @partners.size == old @partners.size and @fans == old @fans
+    // The first i arms make a ring, and the rest are still loose.
     invariant every j, arm in fan {
       @partners[arm] == 1 + if j < i - 1 { fan[j + 1] } else if j == i - 1 { fan[0] } else { arm }
-    }
-
-    invariant every arm in 0..@partners.size {
-      if is_left(arm) and not fan.has(arm) { @partners[arm] == (old @partners)[arm] }
     }
 
     @swap_partners(fan[i - 1], fan[i])

@@ -110,7 +110,12 @@ pub fn Knot.join(edit self) -> List<Merge> {
   }
 
   plan = merges.plan(@framework.lines, @corners, @tracing)
-  for merge in plan { @framework.lines[merge.line].kind = merge.kind }
+  for at, merge in plan {
+    // The prover can find this by itself, but only after a long search.
+    invariant @framework.lines == merges.all_changed(old @framework.lines, plan[..at])
+
+    @framework.lines[merge.line].kind = merge.kind
+  }
 
   @tracing = strands.trace(@framework.lines, @corners)
   proof merges.refusals_are_right(@framework.lines, @corners, @tracing)

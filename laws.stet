@@ -90,6 +90,8 @@ proof fn levels_so_far(knot: Knot, strand: Size, done: Size) {
   if done > 0 {
     levels_so_far(knot, strand, done - 1)
     spec last = passes[done - 1]
+
+    // Only a barrier leaves a strand coming in on the same side as before.
     prove (next.entry % 2 == last.entry % 2) == (last.level == :turned)
   }
 }

@@ -43,8 +43,10 @@ pub fn trace(lines: [Line], corners: Corners) -> Tracing {
 
   var is_used = List.filled(arm_count, false)
   for start in 0..arm_count {
-    // Between strands there are no loose ends, and every arm before `start` has been used.
+    // Between strands there are no loose ends.
     invariant tracing.is_right_so_far(lines, corners, is_used)
+
+    // No arm is skipped, so by the end they're all in strands.
     invariant every arm in 0..start { is_used[arm] }
 
     if not is_used[start] { tracing.add_strand(lines, corners, start, edit is_used) }

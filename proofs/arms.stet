@@ -5,14 +5,6 @@ part of arms
 pub proof fn a_corner_stays_at_its_dot(corners: Corners, lines: [Line], arm: Size) {
   require corners.circles_each_dot(lines) and arm < corners.partners.size
   claim dot_of(lines, corners.partners[arm]) == dot_of(lines, arm)
-
-  spec left = if arm % 2 == 0 { arm } else { corners.partners[arm] }
-  spec fan = corners.fans[dot_of(lines, left)]
-  prove fan.has(left)
-  if fan.find(left) is some(i) {
-    spec next = fan[if i + 1 == fan.size { 0 } else { i + 1 }]
-    prove corners.partners[left] == next + 1 and dot_of(lines, next + 1) == dot_of(lines, left)
-  }
 }
 
 // If labels are kept around each corner, and from each left arm to its own right arm, then all the
@@ -34,10 +26,7 @@ pub proof fn one_label_for_each_dot(
   claim labels[a] == labels[b]
 
   spec fan = corners.fans[dot_of(lines, a)]
-  prove fan.has(a) and fan.has(b)
-  prove every i in 1..fan.size { labels[fan[i]] == labels[fan[i - 1]] } by {
-    prove corners.partners[fan[i - 1]] == fan[i] + 1
-  }
+  prove every i in 1..fan.size { labels[fan[i]] == labels[fan[i - 1]] }
 
   prove every i in 0..fan.size { labels[fan[i]] == labels[fan[0]] }
 }

@@ -31,7 +31,10 @@ proof fn refusal_is_right(lines: [Line], corners: Corners, tracing: Tracing, mer
     one_strand_fewer(lines, corners, tracing, merge, trace(after, corners))
   } else if not lines[merge.line].is_locked {
     numbers_fit(lines, corners, tracing)
+
+    // The change was refused because one strand has the whole line, so the numbers still fit.
     if lines[merge.line].kind != merge.kind {
+      // Only the strands of its two passes come to a line, and here they're the same.
       two_strands_at_most(lines, corners, tracing, merge.line)
       still_fit(numbers(tracing), lines, corners, merge)
     }
@@ -62,7 +65,6 @@ pub proof fn unlocked_lines_are_settled(lines: [Line], corners: Corners, tracing
   } by {
     spec other_kind: Kind = if lines[line].kind == :wall { :cut } else { :wall }
     prove refusal(lines, tracing, Merge { line, kind: other_kind }) is not none
-    two_strands_at_most(lines, corners, tracing, line)
   }
 }
 
@@ -74,7 +76,6 @@ proof fn no_fewer_strands(lines: [Line], corners: Corners, tracing: Tracing, oth
 
   spec other = trace(others, corners)
   spec arms = range_list(0, tracing.strands.size).map(n => first_arm(tracing, n))
-  prove every n, arm in arms { numbers(tracing).get(arm) == n }
   prove every a in arms {
     every b in arms {
       if numbers(other)[a] == numbers(other)[b] { numbers(tracing)[a] == numbers(tracing)[b] }

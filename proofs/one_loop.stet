@@ -23,11 +23,8 @@ pub proof fn one_loop(before: [Line], lines: [Line], corners: Corners, tracing: 
   }
 
   prove every line in 0..lines.size { labels[4 * line] == labels[0] }
-  prove every arm in 0..labels.size { labels[arm] == labels[0] } by {
-    prove is_settled(labels, arm / 4) and labels[4 * (arm / 4)] == labels[0]
-  }
+  prove every arm in 0..labels.size { labels[arm] == labels[0] }
 
-  prove tracing.finds(0)
   prove labels[first_arm(tracing, 0)] == 0
   prove labels[first_arm(tracing, tracing.strands.size - 1)] == tracing.strands.size - 1
 }
@@ -56,12 +53,6 @@ proof fn one_label_where_lines_meet(
   require a < lines.size and b < lines.size and lines[a].meets(lines[b])
   claim labels[4 * a] == labels[4 * b]
 
-  prove every arm in 0..labels.size {
-    if arm % 2 == 0 { labels[arm + 1] == labels[arm] }
-  } by {
-    prove is_settled(labels, arm / 4)
-  }
-
   spec a_arm = if lines[a].from == lines[b].from or lines[a].from == lines[b].to {
     4 * a
   } else {
@@ -69,7 +60,6 @@ proof fn one_label_where_lines_meet(
   }
 
   spec b_arm = if lines[b].from == dot_of(lines, a_arm) { 4 * b } else { 4 * b + 2 }
-  prove is_settled(labels, a) and is_settled(labels, b)
   arms.one_label_for_each_dot(corners, lines, labels, a_arm, b_arm)
 }
 
@@ -89,6 +79,7 @@ proof fn a_chain_reaches(lines: [Line], last: Size) {
 
   spec walk = List.filled_by(last + 1, line => line)
   prove every i, line in walk { line == i }
-  prove is_walk(lines, walk)
-  prove walk[0] == 0 and walk[walk.size - 1] == last
+
+  // The lines in their own order are the walk that's needed.
+  prove is_walk(lines, walk) and walk[0] == 0 and walk[walk.size - 1] == last
 }
