@@ -17,6 +17,9 @@
 6. The picture shows the knot that was traced: ribbons are smooth, meet only at crossings, and have
    a gap at every underpass and nowhere else.
 7. A framework that isn't planar is refused, and one that is planar is woven.
+8. Joining leaves as few strands as the locks allow. With no locks, that's one loop for each
+   separate part.
+9. An SVG file has the curves that `ribbons` returned, and all of the ribbon is inside the picture.
 
 ## Other rules
 - A dot with no lines gets no ribbon, and is in nobody's way. Two dots at one place aren't the same

@@ -69,13 +69,31 @@ For every knot (laws.stet, and the claims in knotwork.stet):
 - `join` leaves as few strands as the locks allow. No setting of the unlocked lines has fewer.
 - If the lines are all connected and none is locked, `join` leaves exactly one loop.
 
-These are about how the ribbon is tied together, and not about where it lies on the page.
+And a `mark` that succeeds sets the kind and lock of one line and changes nothing else, while one
+that fails changes nothing (framework.stet).
+
+Where the proofs stop:
+- They're about how the ribbon is tied together, and not about where it lies on the page. They show
+  that the corners at each dot make one ring of its lines, but not that the ring is in the order
+  that those lines lie in.
+- They start from a `Knot`, so they don't say which frameworks are accepted.
+- They take the meaning of a crossing, a wall and a cut from the code (`through` and `pass_from`).
+- They're about calls that return. Indexes and sums that aren't proved safe are checked at run time.
+  So are the rules on records that you build: a `Paint` has a color, a `Piece` has a curve and
+  `Ribbons` have a width above 0. Breaking one of those stops the program.
 
 ## What's only tested
-- That planar frameworks are accepted and others refused, that lines are taken in the right order
-  around each dot, and that walls and cuts turn the ribbon as described. Strand counts are compared
-  with a model that works them out by linear algebra.
+- That planar frameworks are accepted and others refused, compared with whole-number arithmetic.
+- That lines are taken in the right order around each dot, and that walls and cuts turn the ribbon
+  as described. Strand counts are compared with a model that works them out by linear algebra.
 - The order that merges are listed in, and that `join` leaves one loop for each part of an unlocked
   framework that's in several.
-- All of the drawing. On generated frameworks, pieces are smooth, cross no line except at its
-  middle, end beside their underpasses, and don't touch each other at the default width.
+- That `mark` accepts a good request, and picks the nearest line.
+- All of the drawing, on generated frameworks of up to 12 dots and a few hand-made ones:
+  - Pieces are smooth, go through the lines that their strand was traced through, all cross with
+    the same hand, end beside their underpasses, and don't touch each other at the default sizes.
+  - Other sizes, from a sixteenth of the default width to 16 times it, leave the curves where they
+    were. Each end leaves its gap, and `too_wide` names a line where an end has no room, both to
+    within 5% of half the width plus the gap. Sizes up to the defaults are never refused.
+  - An SVG file, when it's read back, has the curves that `ribbons` returned, with square ends, and
+    all of the ribbon is inside the picture. No test shows it in a browser.
