@@ -67,7 +67,7 @@ For every knot (laws.stet, and the claims in knotwork.stet):
 - Each of `join`'s merges lowers the number by exactly one, locked lines stay as they were, and
   `merges` has nothing left to suggest afterward.
 - `join` leaves as few strands as the locks allow. No setting of the unlocked lines has fewer.
-- If the lines are all connected and none is locked, `join` leaves exactly one loop.
+- If there are lines, and they're all connected and none is locked, `join` leaves exactly one loop.
 
 And a `mark` that succeeds sets the kind and lock of one line and changes nothing else, while one
 that fails changes nothing (framework.stet).

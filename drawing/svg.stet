@@ -21,20 +21,32 @@ pub data Paint {
 // The picture's longer side, in pixels.
 const picture_size = 1000.0
 
+// The space between the middle of the outermost ribbon and the picture's edge.
+const margin_widths = 1.5
+
 // The share of the ribbon's width that's inside its two dark edges.
 const inner_share = 0.72
 
 // Maps the framework's units to the picture's, and rounds them more finely than anyone could see.
-type Frame { origin: Point, scale: F64, places: Int }
+// The margin is in pixels.
+type Frame { origin: Point, scale: F64, margin: F64, places: Int }
 
 // Returns a whole SVG file, with x to the right and y downward.
 pub fn svg(ribbons: Ribbons, paint: Paint) -> Text {
-  bounds = bounds_of(ribbons).grown(1.5 * ribbons.width)
+  bounds = bounds_of(ribbons)
   size = bounds.high - bounds.low
-  scale = picture_size / max(size.x, size.y)
-  frame = Frame { origin: bounds.low, scale, places: places_for(ribbons.width * scale) }
 
-  (width, height) = (frame.length(size.x), frame.length(size.y))
+  // This is worked out in quarters, since the margins of the widest ribbons would overflow.
+  scale = (picture_size / 4.0) / (max(size.x, size.y) / 4.0 + margin_widths / 2.0 * ribbons.width)
+  pixels = ribbons.width * scale
+  frame = Frame {
+    origin: bounds.low,
+    scale,
+    margin: margin_widths * pixels,
+    places: places_for(pixels),
+  }
+
+  (width, height) = (frame.side(size.x), frame.side(size.y))
   var text = `<svg xmlns="http://www.w3.org/2000/svg"`
   text.add(" width=\"{width}\" height=\"{height}\" viewBox=\"0 0 {width} {height}\">\n")
   if paint.background is some(color) {
@@ -90,6 +102,11 @@ fn Frame.path_data(self, piece: Piece) -> Text {
   text
 }
 
-fn Frame.point(self, p: Point) -> Text { "{@length(p.x - @origin.x)},{@length(p.y - @origin.y)}" }
+fn Frame.point(self, p: Point) -> Text {
+  at = (p - @origin) * @scale
+  "{(at.x + @margin).to_fixed(@places)},{(at.y + @margin).to_fixed(@places)}"
+}
+
+fn Frame.side(self, length: F64) -> Text { (length * @scale + 2.0 * @margin).to_fixed(@places) }
 
 fn Frame.length(self, length: F64) -> Text { (length * @scale).to_fixed(@places) }

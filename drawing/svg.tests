@@ -1,3 +1,4 @@
+import ../framework { Framework }
 import ../geometry/curves { Curve }
 import ../knotwork { Knot }
 import ../samples { Recipe }
@@ -110,6 +111,13 @@ test "the whole ribbon is inside the picture" (recipe: Recipe, weight: Weight) {
 test "a hairline on a long curve doesn't run off the edge" {
   recipe = Recipe { seed: 0, layout: :mixed_scales, has_barriers: false, has_locks: false }
   check_is_inside(read_picture(knotwork.svg(woven(recipe, :hairline))))
+}
+
+test "a loop with no crossings fits in its picture, however wide it is" {
+  var stick = Framework.grid(1, 0)
+  stick.lines[0].kind = :wall
+  ribbons = Knot(stick).ribbons(each(5.0, 1e300, F64.max_value()))
+  check_is_inside(read_picture(knotwork.svg(ribbons)))
 }
 
 fn heading(curve: Curve) -> Point { (curve.first_control - curve.from).normalize_or_zero() }
