@@ -1,7 +1,7 @@
 // What a width and a gap that the caller gives do to a drawing, and when they're refused.
 
 import ../arms { Corners }
-import ../framework { Framework, Line }
+import ../framework { Framework, Kind, Line }
 import ../geometry/curves { Curve, Pose, backward }
 import ../geometry/plane { Point, Segment }
 import ../knotwork { Knot }
@@ -118,6 +118,29 @@ test "sizes aren't refused when there's only a short stretch for an end to fit i
   )
   width = share * knot.ribbons().width
   check_sizes(knot, Sizes { width, gap: gap * width })
+}
+
+// A crossing from (0, 0) to (16, 0), and up to two lines from its ends to a third dot. Such small,
+// tight shapes leave the least room for a gap, and are rare among the samples.
+data Wedge { x: Along, y: Across, first: Kind, second: Kind?, is_mirrored: Bool }
+
+type Along = Int where 0 <= it <= 16
+type Across = Int where 1 <= it <= 12
+
+fn Wedge.framework(self) -> Framework {
+  var wedge = Framework.grid(1, 0)
+  wedge.dots[1].x = 16.0
+  tip = wedge.add_dot(F64(@x), F64(if @is_mirrored { -@y } else { @y }))
+  wedge.lines.push(Line { from: 0, to: tip, kind: @first })
+  if @second is some(kind) { wedge.lines.push(Line { from: 1, to: tip, kind }) }
+  wedge
+}
+
+test "in a tight corner, the default sizes fit, and bolder ones leave their gaps or are refused" (
+  wedge: Wedge,
+) {
+  knot = Knot(wedge.framework())
+  for boldness in 0..=32 by 8 { check_sizes(knot, sizes_for(knot, boldness, 4)) }
 }
 
 type Percent = Int where 0 <= it <= 100
