@@ -168,3 +168,9 @@ test "marking picks the first of the nearest lines, however far away the place i
   row.mark(0.5, 0.0, :cut)
   expect row.lines[0] == Line { from: 0, to: 1, kind: :cut }
 }
+
+test "marking from far off to one side picks the middle line of that side" {
+  var grid = Framework.grid(3, 3)
+  grid.mark(each(1e8, 1e17, F64.max_value()), 1.5, :wall)
+  expect grid.lines.filter(line => line.kind == :wall) == [Line { from: 7, to: 11, kind: :wall }]
+}
