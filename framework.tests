@@ -174,3 +174,26 @@ test "marking from far off to one side picks the middle line of that side" {
   grid.mark(each(1e8, 1e17, F64.max_value()), 1.5, :wall)
   expect grid.lines.filter(line => line.kind == :wall) == [Line { from: 7, to: 11, kind: :wall }]
 }
+
+// The square of twice the distance from a place to a line's middle, which is a whole number.
+fn remoteness(dots: [(Int, Int)], line: (Size, Size), place: (Int, Int)) -> i128 {
+  x = i128(dots[line.0].0 + dots[line.1].0 - 2 * place.0)
+  y = i128(dots[line.0].1 + dots[line.1].1 - 2 * place.1)
+  x * x + y * y
+}
+
+test "mark picks the first of the lines that whole numbers say are nearest, at any scale" (
+  seed: u64,
+) {
+  var rng = random.new(seed)
+  dots = List.filled_by(8, _ => (rng.below(9) - 4, rng.below(9) - 4))
+  lines = List.filled_by(12, _ => (Size(rng.below(dots.size)), Size(rng.below(dots.size))))
+  place = ((rng.below(9) - 4) << rng.below(56), (rng.below(9) - 4) << rng.below(56))
+  nearest = lines.find_min_by(line => remoteness(dots, line, place))
+  for unit in [1.0, F64(2).powi(-330), F64(2).powi(329)] {
+    var sample = framework(dots, lines)
+    for edit dot in sample.dots { dot *= unit }
+    sample.mark(F64(place.0) * unit, F64(place.1) * unit, :wall)
+    expect sample.lines.find_where(line => line.kind == :wall) == nearest
+  }
+}
