@@ -74,8 +74,12 @@ pub fn Framework.mark(edit self, x: F64, y: F64, kind: Kind, is_locked: Bool = f
   if @lines.is_empty() { fail :no_lines }
   if not (x.is_finite() and y.is_finite()) { fail :bad_place }
   @check_dots()
-  distances = @segments().map(segment => (segment.middle() - Point { x, y }).length())
-  nearest = distances.find_min_by(distance => distance) else panic("there's at least one line")
+  middles = @segments().map(segment => segment.middle())
+  var nearest = 0
+  for line, middle in middles {
+    if plane.is_nearer(Point { x, y }, middle, middles[nearest]) { nearest = line }
+  }
+
   @lines[nearest].kind = kind
   @lines[nearest].is_locked = is_locked
 }

@@ -45,6 +45,22 @@ fn is_in_first_half_turn(center: Point, p: Point) -> Bool {
   p.y > center.y or (p.y == center.y and p.x > center.x)
 }
 
+// Whether a is nearer to the place than b is. The place may be any finite point, and from far away
+// the two distances round to the same float, so a close call is settled by their difference.
+pub fn is_nearer(place: Point, a: Point, b: Point) -> Bool {
+  (to_a, to_b) = ((a - place).length_squared(), (b - place).length_squared())
+  if (to_a - to_b).abs() > 4.0 * F64.epsilon() * (to_a + to_b) { return to_a < to_b }
+
+  // Shrinking every product by a power of two keeps its digits, and stops it from overflowing.
+  shrink = if place.max_abs_component() > 1e200 { F64(2).powi(-350) } else { 1.0 }
+  var difference = math.ExactSum.new()
+  for (p, q) in [(a, a), (-b, b), (a * -2.0, place), (b * 2.0, place)] {
+    difference.add_dot([p.x, p.y], [q.x * shrink, q.y * shrink])
+  }
+
+  difference.value() < 0.0
+}
+
 // Whether p lies on the segment, which includes its ends.
 pub fn Segment.has(self, p: Point) -> Bool {
   min(@from.x, @to.x) <= p.x <= max(@from.x, @to.x)

@@ -18,6 +18,14 @@ test "the side of a point is exact at both ends of the range" {
   expect side_of(point(0.0, 0.0), b, point(size, size.nextafter(F64.infinity()))) == 1
 }
 
+test "the nearer of two points is found from anywhere, at both ends of the range" {
+  size = each(1e-100, 1e100)
+  (a, b) = (point(size, size / 2.0), point(-size, size / 2.0))
+  far = each(0.0, 1e150, 1e200, F64.max_value())
+  expect is_nearer(point(size, far), a, b) and not is_nearer(point(size, far), b, a)
+  expect not is_nearer(point(0.0, far), a, b) and not is_nearer(point(0.0, far), b, a)
+}
+
 test "directions are ordered by their angle from the x axis" {
   compass = [(1, 0), (2, 1), (0, 1), (-1, 1), (-1, 0), (-1, -2), (0, -1), (3, -1)]
   points = compass.map(((x, y)) => point(F64(x + 5), F64(y + 7)))
