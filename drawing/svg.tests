@@ -149,3 +149,8 @@ test "an end is still square when its gap leaves only a sliver of a curve" {
   )
   check_headings(ribbons)
 }
+
+test "an empty picture has a size, however thin its ribbons would be" {
+  picture = knotwork.svg(Knot(Framework {}).ribbons(1e-310))
+  expect picture.contains("viewBox=\"0 0 1000.0 1000.0\"")
+}
