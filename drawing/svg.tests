@@ -154,3 +154,21 @@ test "an empty picture has a size, however thin its ribbons would be" {
   picture = knotwork.svg(Knot(Framework {}).ribbons(1e-310))
   expect picture.contains("viewBox=\"0 0 1000.0 1000.0\"")
 }
+
+// From the least float above 0 to the greatest power of two.
+type WidthPower = Int where -1074 <= it <= 1023
+
+// The powers of two that a coordinate can be.
+type ScalePower = Int where -332 <= it <= 332
+
+// With no crossings, no width is refused.
+test "a picture is made of numbers and is full size, for any width at any scale" (
+  width: WidthPower,
+  scale: ScalePower,
+) {
+  var walls = Framework.grid(each(0, 1), each(0, 1))
+  for edit line in walls.lines { line.kind = :wall }
+  for edit dot in walls.dots { dot *= F64(2).powi(scale) }
+  picture = read_picture(knotwork.svg(Knot(walls).ribbons(F64(2).pow(F64(width)))))
+  expect max(picture.size.x, picture.size.y).is_near(1000.0, 1e-9)
+}
