@@ -28,19 +28,22 @@ const margin_widths = 1.5
 const inner_share = 0.72
 
 // Maps the framework's units to the picture's, and rounds them more finely than anyone could see.
-// The margin is in pixels.
-type Frame { origin: Point, scale: F64, margin: F64, places: Int }
+// A length of `unit` is `scale` pixels, and the margin is in pixels.
+type Frame { origin: Point, unit: F64, scale: F64, margin: F64, places: Int }
 
 // Returns a whole SVG file, with x to the right and y downward.
 pub fn svg(ribbons: Ribbons, paint: Paint) -> Text {
   bounds = bounds_of(ribbons)
   size = bounds.high - bounds.low
 
-  // This is worked out in quarters, since the margins of the widest ribbons would overflow.
-  scale = (picture_size / 4.0) / (max(size.x, size.y) / 4.0 + margin_widths / 2.0 * ribbons.width)
-  pixels = ribbons.width * scale
+  // Lengths are taken as shares of the greatest, so that none is large or small enough to overflow.
+  longer_side = max(size.x, size.y)
+  unit = max(longer_side, ribbons.width)
+  scale = picture_size / (longer_side / unit + 2.0 * margin_widths * (ribbons.width / unit))
+  pixels = ribbons.width / unit * scale
   frame = Frame {
     origin: bounds.low,
+    unit,
     scale,
     margin: margin_widths * pixels,
     places: places_for(pixels),
@@ -75,7 +78,7 @@ fn Frame.fine_enough_for(self, piece: Piece) -> Frame {
     shortest = min(shortest, (curve.second_control - curve.to).length())
   }
 
-  Frame { ..self, places: max(@places, places_for(shortest * @scale)) }
+  Frame { ..self, places: max(@places, places_for(@pixels(shortest))) }
 }
 
 fn Frame.stroke(self, path: Str, color: Color, width: F64) -> Text {
@@ -103,10 +106,12 @@ fn Frame.path_data(self, piece: Piece) -> Text {
 }
 
 fn Frame.point(self, p: Point) -> Text {
-  at = (p - @origin) * @scale
-  "{(at.x + @margin).to_fixed(@places)},{(at.y + @margin).to_fixed(@places)}"
+  (x, y) = (@pixels(p.x - @origin.x) + @margin, @pixels(p.y - @origin.y) + @margin)
+  "{x.to_fixed(@places)},{y.to_fixed(@places)}"
 }
 
-fn Frame.side(self, length: F64) -> Text { (length * @scale + 2.0 * @margin).to_fixed(@places) }
+fn Frame.side(self, length: F64) -> Text { (@pixels(length) + 2.0 * @margin).to_fixed(@places) }
 
-fn Frame.length(self, length: F64) -> Text { (length * @scale).to_fixed(@places) }
+fn Frame.length(self, length: F64) -> Text { @pixels(length).to_fixed(@places) }
+
+fn Frame.pixels(self, length: F64) -> F64 { length / @unit * @scale }
