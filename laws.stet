@@ -23,6 +23,19 @@ pub proof fn every_strand_follows_the_lines(knot: Knot, strand: Size, at: Size) 
   arms.a_corner_stays_at_its_dot(knot.corners, knot.framework.lines, pass.exit)
 }
 
+// A ribbon never gets through a wall or past the middle of a cut, and at a crossing it does both.
+pub proof fn every_barrier_turns_a_ribbon_back(knot: Knot, strand: Size, at: Size) {
+  require strand < knot.strands().size and at < knot.strands()[strand].passes.size
+
+  spec pass = knot.strands()[strand].passes[at]
+  spec kind = knot.framework.lines[pass.line].kind
+
+  claim pass.entry / 4 == pass.line and pass.exit / 4 == pass.line
+  claim (is_above(pass.entry) == is_above(pass.exit)) == (kind == :wall)
+  claim (is_before_middle(pass.entry) == is_before_middle(pass.exit)) == (kind == :cut)
+  claim (pass.level == :turned) == (kind != :crossing)
+}
+
 pub proof fn every_arm_is_used_once(knot: Knot, arm: Size) {
   require arm < 4 * knot.framework.lines.size
   claim knot.strands().sum(strand => strand.passes.count(pass => pass.uses(arm))) == 1
@@ -63,6 +76,10 @@ pub proof fn every_crossing_has_one_upper_and_one_lower_pass(knot: Knot, line: S
     }
   }
 }
+
+// Where an arm is in the diagram at the top of arms.stet. These don't use the code's own helpers.
+pub spec fn is_above(arm: Size) -> Bool { arm % 4 == 0 or arm % 4 == 3 }
+pub spec fn is_before_middle(arm: Size) -> Bool { arm % 4 == 0 or arm % 4 == 1 }
 
 pub spec fn crossing_levels(passes: [Pass]) -> [Level] {
   passes.filter(pass => pass.level != :turned).map(pass => pass.level)
