@@ -63,6 +63,7 @@ pub fn Knot.merges(self) -> List<Merge> {
 pub fn Knot.apply(edit self, merge: Merge) fails Refusal {
   claim succeeds == (old self).can_apply(merge)
   claim if fails { identical(self, old self) }
+  claim identical(@corners, old @corners)
   claim if succeeds {
     @strands().size == (old self).strands().size - 1
       and not (old @framework.lines)[merge.line].is_locked
@@ -81,7 +82,7 @@ pub fn Knot.apply(edit self, merge: Merge) fails Refusal {
 // the framework is in separate parts, or locked lines keep strands apart.
 pub fn Knot.join(edit self) -> List<Merge> {
   claim @framework.lines == merges.all_changed(old @framework.lines, result)
-  claim identical(@framework.dots, old @framework.dots)
+  claim identical(@framework.dots, old @framework.dots) and identical(@corners, old @corners)
   claim every i, line in old @framework.lines {
     if line.is_locked { @framework.lines[i] == line }
   }

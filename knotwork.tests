@@ -82,6 +82,13 @@ test "joining is the same as making its merges one by one" (recipe: Recipe) {
   expect joined.merges().is_empty()
 }
 
+test "a joined knot is traced and drawn as its framework would be afresh" (recipe: Recipe) {
+  var knot = Knot(recipe.framework())
+  _ = knot.join()
+  fresh = Knot(knot.framework)
+  expect knot.strands() == fresh.strands() and knot.ribbons() == fresh.ribbons()
+}
+
 test "with no locks, joining leaves one loop for each separate part" (recipe: Recipe) {
   var knot = Knot(Recipe { ..recipe, has_locks: false }.framework())
   _ = knot.join()
