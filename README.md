@@ -50,15 +50,19 @@ Two ribbons come to the middle of each line. Its `kind` says what they do there.
 
 The ribbon has one width throughout, and by default that's a width which fits the tightest place.
 So one sliver or near miss in a framework makes the whole ribbon thin. Give a width to override it.
+A wider ribbon may overlap its neighbors, and an end may then touch the ribbon that it goes under.
 
 A grid of 180,000 lines is woven and joined in a third of a second, and drawn in about 5 s and
-350 MB. The time grows with the square of the number of long lines that lie close together, so a
-wheel with 1,500 spokes takes about 2 s to draw.
+350 MB. The time grows with the square of the number of long lines that lie close together. So a
+wheel with 1,500 spokes takes about 2 s to draw, 250 nested squares take 5 s, and 1,000 take 80 s.
+Each `mark` or `apply` goes through the whole framework, so to change many lines, edit `lines` or
+call `join`.
 
 ## What's proved
 For every knot (laws.stet, and the claims in knotwork.stet):
 - Every strand closes, and each stretch of ribbon is in exactly one strand, once.
 - A strand only goes from a line to one that shares a dot with it.
+- A strand never gets through a wall or past the middle of a cut, and at a crossing it does both.
 - Every strand goes over and under by turns, all the way round.
 - Each crossing has exactly one upper and one lower pass, and a barrier has neither.
 - `merges` misses none: it returns just the changes of one unlocked line that leave fewer strands.
@@ -77,23 +81,23 @@ Where the proofs stop:
   that the corners at each dot make one ring of its lines, but not that the ring is in the order
   that those lines lie in.
 - They start from a `Knot`, so they don't say which frameworks are accepted.
-- They take the meaning of a crossing, a wall and a cut from the code (`through` and `pass_from`).
 - They're about calls that return. Indexes and sums that aren't proved safe are checked at run time.
   So are the rules on records that you build: a `Paint` has a color, a `Piece` has a curve and
   `Ribbons` have a width above 0. Breaking one of those stops the program.
 
 ## What's only tested
 - That planar frameworks are accepted and others refused, compared with whole-number arithmetic.
-- That lines are taken in the right order around each dot, and that walls and cuts turn the ribbon
-  as described. Strand counts are compared with a model that works them out by linear algebra.
+- That lines are taken in the right order around each dot. Strand counts are compared with a model
+  that works them out by linear algebra.
 - The order that merges are listed in, and that `join` leaves one loop for each part of an unlocked
   framework that's in several.
-- That `mark` accepts a good request, and picks the nearest line.
+- That `mark` accepts a good request, and picks the nearest line, compared with whole numbers.
 - All of the drawing, on generated frameworks of up to 12 dots and a few hand-made ones:
   - Pieces are smooth, go through the lines that their strand was traced through, all cross with
     the same hand, end beside their underpasses, and don't touch each other at the default sizes.
   - Other sizes, from a sixteenth of the default width to 16 times it, leave the curves where they
-    were. Each end leaves its gap, and `too_wide` names a line where an end has no room, both to
-    within 5% of half the width plus the gap. Sizes up to the defaults are never refused.
+    were. Each end leaves its gap from the part of the upper ribbon that's near the crossing and
+    before any barrier, and `too_wide` names a line where an end has no room, both to within 5% of
+    half the width plus the gap. Sizes up to the defaults are never refused.
   - An SVG file, when it's read back, has the curves that `ribbons` returned, with square ends, and
     all of the ribbon is inside the picture. No test shows it in a browser.
