@@ -38,7 +38,7 @@ Two ribbons come to the middle of each line. Its `kind` says what they do there.
 ## Calls
 | Call | What it does |
 |-|-|
-| `framework.mark(x, y, kind, is_locked)` | Sets the kind and the lock of the line whose middle is nearest. It fails with a `Flaw`, and changes nothing, if there are no lines, `x` or `y` isn't finite, a dot is out of range or a line's dot is missing. |
+| `framework.mark(x, y, kind, is_locked)` | Sets the kind of the line whose middle is nearest, even if it's locked. `is_locked` is optional: `true` or `false` sets the lock, and without it the line keeps the lock that it had. It fails with a `Flaw`, and changes nothing, if there are no lines, `x` or `y` isn't finite, a dot is out of range or a line's dot is missing. |
 | `Knot(framework)` | Weaves a knot. It fails with a `Flaw` if lines touch anywhere but at a dot that they share, or a dot or line is malformed. |
 | `knot.strands()` | Returns the loops. Each is a list of passes, and a pass has a `line` and a `level`: `:over`, `:under` or `:turned`. |
 | `knot.merges()` | Returns every change of one unlocked line that merges two strands. They're alternatives, so ask again after making one. |
@@ -73,8 +73,9 @@ For every knot (laws.stet, and the claims in knotwork.stet):
 - `join` leaves as few strands as the locks allow. No setting of the unlocked lines has fewer.
 - If there are lines, and they're all connected and none is locked, `join` leaves exactly one loop.
 
-And a `mark` that succeeds sets the kind and lock of one line and changes nothing else, while one
-that fails changes nothing (framework.stet).
+And a `mark` that succeeds sets the kind of one line, sets its lock if `is_locked` is given, and
+changes nothing else. So without `is_locked`, every lock stays as it was. A `mark` that fails changes
+nothing (framework.stet).
 
 Where the proofs stop:
 - They're about how the ribbon is tied together, and not about where it lies on the page. They show
@@ -91,7 +92,8 @@ Where the proofs stop:
   that works them out by linear algebra.
 - The order that merges are listed in, and that `join` leaves one loop for each part of an unlocked
   framework that's in several.
-- That `mark` accepts a good request, and picks the nearest line, compared with whole numbers.
+- That `mark` accepts a good request, even for a locked line, and picks the nearest line, compared
+  with whole numbers.
 - All of the drawing, on generated frameworks of up to 12 dots and a few hand-made ones:
   - Pieces are smooth, go through the lines that their strand was traced through, all cross with
     the same hand, end beside their underpasses, and don't touch each other at the default sizes.

@@ -60,15 +60,25 @@ pub fn Framework.add_dot(edit self, x: F64, y: F64) -> Size {
   @dots.size - 1
 }
 
-// Sets the kind and the lock of the line whose middle is at (x, y), or is nearest to it.
-pub fn Framework.mark(edit self, x: F64, y: F64, kind: Kind, is_locked: Bool = false) fails Flaw {
+// Sets the kind of the line whose middle is at (x, y), or is nearest to it, even if it's locked.
+// The line keeps the lock that it had, on or off, unless `is_locked` is given.
+pub fn Framework.mark(edit self, x: F64, y: F64, kind: Kind, is_locked: Bool? = none) fails Flaw {
   claim if (old @lines).is_empty() or not x.is_finite() or not y.is_finite() { fails }
   claim if fails { identical(self, old self) }
   claim identical(@dots, old @dots)
   claim if succeeds {
     any at, line in old @lines {
-      @lines == (old @lines).with_item_at(at, Line { ..line, kind, is_locked })
+      @lines == (old @lines).with_item_at(at, Line {
+        ..line,
+        kind,
+        is_locked: is_locked else line.is_locked,
+      })
     }
+  }
+
+  // No lock goes on or comes off unless the caller asked for just that.
+  claim every at, line in old @lines {
+    @lines[at].is_locked == line.is_locked or is_locked == @lines[at].is_locked
   }
 
   if @lines.is_empty() { fail :no_lines }
@@ -81,7 +91,7 @@ pub fn Framework.mark(edit self, x: F64, y: F64, kind: Kind, is_locked: Bool = f
   }
 
   @lines[nearest].kind = kind
-  @lines[nearest].is_locked = is_locked
+  if is_locked is some(given) { @lines[nearest].is_locked = given }
 }
 
 // Returns where each line is. Every line's dots have to exist.

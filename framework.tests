@@ -164,9 +164,9 @@ test "marking picks the first of the nearest lines, however far away the place i
   row.mark(1.0, each(0.0, 1e200, F64.max_value()), :wall, is_locked: true)
   expect row.lines.map(line => line.kind) == [:wall, :crossing]
 
-  // Marking it again takes the lock off, unless it's asked for.
+  // Marking it again keeps the lock.
   row.mark(0.5, 0.0, :cut)
-  expect row.lines[0] == Line { from: 0, to: 1, kind: :cut }
+  expect row.lines[0] == Line { from: 0, to: 1, kind: :cut, is_locked: true }
 }
 
 test "marking from far off to one side picks the middle line of that side" {
@@ -196,4 +196,37 @@ test "mark picks the first of the lines that whole numbers say are nearest, at a
     sample.mark(F64(place.0) * unit, F64(place.1) * unit, :wall)
     expect sample.lines.find_where(line => line.kind == :wall) == nearest
   }
+}
+
+// A 3 by 2 grid in which only the line whose middle is (1.5, 1) has been changed.
+fn grid_with(kind: Kind, is_locked: Bool) -> Framework {
+  var grid = Framework.grid(3, 2)
+  at = grid.lines.find(Line { from: 5, to: 6 }) else panic("no such line")
+  grid.lines[at] = Line { from: 5, to: 6, kind, is_locked }
+  grid
+}
+
+test "a line keeps its lock, on or off, through marks that say nothing of it" {
+  var grid = Framework.grid(3, 2)
+  grid.mark(1.5, 1.0, :cut)
+  expect grid == grid_with(:cut, is_locked: false)
+  grid.mark(1.5, 1.0, :wall, is_locked: true)
+  expect grid == grid_with(:wall, is_locked: true)
+  grid.mark(1.5, 1.0, :crossing)
+  expect grid == grid_with(:crossing, is_locked: true)
+}
+
+test "a mark that gives the lock sets it and the kind, whatever they were" {
+  var grid = grid_with(each(Kind.all), each(false, true))
+  kind = each(Kind.all)
+  is_locked: Bool = each(false, true)
+  grid.mark(1.5, 1.0, kind, is_locked)
+  expect grid == grid_with(kind, is_locked)
+}
+
+test "a mark that fails leaves the lock on, even if it asked to take it off" {
+  var grid = Framework.grid(3, 2)
+  grid.mark(1.5, 1.0, :wall, is_locked: true)
+  expect grid.mark(F64.nan(), 1.0, :cut, is_locked: false) fails :bad_place
+  expect grid == grid_with(:wall, is_locked: true)
 }

@@ -118,3 +118,47 @@ test "a ring that's fenced off by a locked line stays apart" {
   var knot = Knot(row)
   expect knot.join() == [Merge { line: 1, kind: :crossing }] and knot.strands().size == 2
 }
+
+fn line_at(shape: Framework, x: F64, y: F64) -> Size {
+  shape.segments().find_where(segment => segment.middle() == Point { x, y })
+    else panic("no line has that middle")
+}
+
+test "joining leaves alone a locked line that was marked again" {
+  var grid = Framework.grid(3, 2)
+  expect Knot(grid).strands().size == 1
+  grid.mark(1.5, 1.0, :wall, is_locked: true)
+  grid.mark(1.5, 1.0, :cut)
+  marked = line_at(grid, 1.5, 1.0)
+  locked_cut = Line { from: 5, to: 6, kind: :cut, is_locked: true }
+  expect grid.lines[marked] == locked_cut
+
+  var knot = Knot(grid)
+  expect knot.strands().size == 2 and knot.merges().all(merge => merge.line != marked)
+  expect knot.join() == [Merge { line: line_at(grid, 0.5, 0.0), kind: :wall }]
+  expect knot.strands().size == 1 and knot.framework.lines[marked] == locked_cut
+}
+
+test "joining may undo a mark that took the lock off" {
+  var grid = Framework.grid(3, 2)
+  grid.mark(1.5, 1.0, :wall, is_locked: true)
+  grid.mark(1.5, 1.0, :cut, is_locked: false)
+  marked = line_at(grid, 1.5, 1.0)
+  expect grid.lines[marked] == Line { from: 5, to: 6, kind: :cut, is_locked: false }
+
+  var knot = Knot(grid)
+  expect knot.join() == [Merge { line: marked, kind: :crossing }]
+  expect knot.framework == Framework.grid(3, 2)
+}
+
+test "marking a framework whose lines are all locked opens none of them to merges" {
+  var grid = Framework.grid(3, 2)
+  for edit line in grid.lines { line.is_locked = true }
+  grid.mark(1.5, 1.0, :cut)
+  expect grid.lines.count(line => line.is_locked) == 17
+
+  var knot = Knot(grid)
+  expect knot.strands().size == 2 and knot.merges().is_empty() and knot.join().is_empty()
+  expect knot.apply(Merge { line: line_at(grid, 1.5, 1.0), kind: :crossing }) fails :locked
+  expect knot.framework == grid
+}
