@@ -79,6 +79,7 @@ fn check_sizes(knot: Knot, sizes: Sizes) {
   expect ribbons.pieces.filter(piece => piece.is_closed())
     == thin.pieces.filter(piece => piece.is_closed())
   expect ribbons.pieces.all(piece => inspection.is_smooth(piece.curves))
+  expect inspection.meetings(ribbons.pieces.map(piece => piece.curves)).is_empty()
   for i, stretch in stretches_of(knot, ribbons) {
     expect is_last_part(stretch.path, whole[i].path)
     upper = upper_ribbon(knot, whole, stretch.under, sizes, surely_seen)

@@ -133,3 +133,35 @@ pub fn any_within(outlines: [List<Segment>], distance: F64) -> Bool {
   steps.any(((owner, step)) => tree.touching(Bounds.of(step).grown(distance))
     .any(i => { steps[i].0 > owner and step.gap_to(steps[i].1) <= distance }))
 }
+
+// Two steps that have a point in common.
+pub data Meeting { first: Segment, second: Segment }
+
+pub fn Meeting.is_near(self, place: Point, distance: F64) -> Bool {
+  @first.distance_to(place) <= distance and @second.distance_to(place) <= distance
+}
+
+// Wherever the paths cross or touch each other or themselves. Unlike `any_cross`, this sees a
+// crossing that's just at the end of a curve, which is where a ribbon with no gap would have one.
+pub fn meetings(paths: [List<Curve>]) -> List<Meeting> {
+  // A step is bound to touch the one that follows it, and a closed path's first follows its last.
+  var steps = List<Segment>(), next = List<Size?>()
+  for path in paths {
+    start = steps.size
+    steps.append(fine_steps(path))
+    for i in start + 1..steps.size { next.push(i) }
+    next.push(if path[0].from == path[path.size - 1].to { start } else { none })
+  }
+
+  tree = BoxTree(steps.map(Bounds.of))
+  var found = List<Meeting>()
+  for i, step in steps {
+    for j in tree.touching(Bounds.of(step)) {
+      if j > i and next[i] != j and next[j] != i and step.touches(steps[j]) {
+        found.push(Meeting { first: step, second: steps[j] })
+      }
+    }
+  }
+
+  found
+}
