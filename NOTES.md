@@ -1,7 +1,11 @@
 # Notes
 
 ## Open questions
-None.
+- **May rule 6 give way to rounding at the tip of a hairpin?** In a sliver of about a ten-millionth
+  of a radian or less, the two sides of the tip are closer than floats can tell apart, so the middle
+  meets itself there. The triangle (0, 0), (3, 3), (1, 1.00000001) has one, in a ribbon that's
+  7e-10 wide. It's still drawn, since the alternatives are to change how slivers are drawn or to
+  refuse more of them.
 
 ## Rules that must always hold
 1. Every strand closes, and no stretch of ribbon is left out or used twice.
@@ -43,5 +47,6 @@ None.
 - Many long lines that lie close together may take as long to draw as README.md says.
 - A line whose clear space is under a billionth of its coordinates is woven, but `ribbons` refuses
   it as `too_cramped`.
-- The default gap is a quarter of the width. A gap of 0 is allowed.
+- The default gap is a quarter of the width. A gap of 0 is allowed. If the width and the gap are
+  both too small for floats to hold, the lower ribbon's ends reach the crossing.
 - A framework with no lines has no strands, and draws as an empty picture.

@@ -70,6 +70,7 @@ For every knot (laws.stet, and the claims in knotwork.stet):
   one, and changes only the kind of one unlocked line. A refused one changes nothing.
 - Each of `join`'s merges lowers the number by exactly one, locked lines stay as they were, and
   `merges` has nothing left to suggest afterward.
+- Neither `apply` nor `join` puts a lock on or takes one off.
 - `join` leaves as few strands as the locks allow. No setting of the unlocked lines has fewer.
 - If there are lines, and they're all connected and none is locked, `join` leaves exactly one loop.
 
@@ -101,5 +102,9 @@ Where the proofs stop:
     were. Each end leaves its gap from the part of the upper ribbon that's near the crossing and
     before any barrier, and `too_wide` names a line where an end has no room, both to within 5% of
     half the width plus the gap. Sizes up to the defaults are never refused.
+  - No piece's middle crosses or touches another's, or its own, at any of those sizes or in a
+    hairline with no gap. Curves are followed in 20 straight steps each. Rounding makes two
+    exceptions: a gap that's too small for floats to hold closes up at its crossing, and the two
+    sides of a hairpin can meet at its tip in a sliver of about a ten-millionth of a radian or less.
   - An SVG file, when it's read back, has the curves that `ribbons` returned, with square ends, and
     all of the ribbon is inside the picture. No test shows it in a browser.
