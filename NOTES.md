@@ -1,11 +1,9 @@
 # Notes
 
 ## Open questions
-- **May rule 6 give way to rounding at the tip of a hairpin?** In a sliver of about a ten-millionth
-  of a radian or less, the two sides of the tip are closer than floats can tell apart, so the middle
-  meets itself there. The triangle (0, 0), (3, 3), (1, 1.00000001) has one, in a ribbon that's
-  7e-10 wide. It's still drawn, since the alternatives are to change how slivers are drawn or to
-  refuse more of them.
+- **Does a line that pokes into a space count as one of the lines around it?** It does here, once,
+  though the space is on both sides of it. So a hexagon with a loose end inside is a hole, and a
+  pentagon with one isn't.
 
 ## Rules that must always hold
 1. Every strand closes, and no stretch of ribbon is left out or used twice.
@@ -16,12 +14,18 @@
 6. The picture shows the knot that was traced: ribbons are smooth, and have a gap at every underpass
    and nowhere else. At every width and gap, the middle of a ribbon never crosses another's, or its
    own, except at a crossing, where the lower one has its gap. At the default sizes, no two pieces
-   touch.
+   touch. Rounding limits this: it may close the tip of a hairpin, or a tiny gap, as stated below.
 7. A framework that isn't planar is refused, and one that is planar is woven.
 8. Joining leaves as few strands as the locks allow. With no locks, that's one loop for each
    separate part.
 9. An SVG file has the curves that `ribbons` returned, and all of the ribbon is inside the picture.
 10. A line's lock changes only when the caller asks for that.
+11. After joining by sets, every set is all of one kind, and every step has lowered the number of
+    strands.
+12. Joining by sets never changes a locked line, any other line of its set, or any lock.
+13. Joining by sets stops only when no step is left. With one turn and no mirror, that's as few
+    strands as the locks allow.
+14. A call that refuses a symmetry changes nothing.
 
 ## Other rules
 - There are two kinds of barrier, walls and cuts. SPEC.md's "every other line" means every line that
@@ -43,10 +47,28 @@
   its next barrier. Past that it counts as a neighbor, which sizes over the defaults may overlap.
   So at those sizes an end may touch the ribbon that it goes under, away from the crossing. That
   doesn't lengthen the gap or refuse the size: whoever gives the size judges the picture.
-- In a sliver, the edges of a hairpin may overlap, even at the default width.
+- In a sliver, the edges of a hairpin may overlap, even at the default width. In one of about a
+  ten-millionth of a radian or less, the two sides of the tip are closer than floats can tell apart,
+  so the middle meets itself there. The triangle (0, 0), (3, 3), (1, 1.00000001) has one. It's still
+  drawn.
 - Many long lines that lie close together may take as long to draw as README.md says.
 - A line whose clear space is under a billionth of its coordinates is woven, but `ribbons` refuses
   it as `too_cramped`.
 - The default gap is a quarter of the width. A gap of 0 is allowed. If the width and the gap are
   both too small for floats to hold, the lower ribbon's ends reach the crossing.
 - A framework with no lines has no strands, and draws as an empty picture.
+- A symmetry fits if every turn, with and without the mirror, sends each line onto exactly one line,
+  with each end within a thousandth of the shortest line's length. A line that lands on two has no
+  match. The turn that moves nothing always sends a line onto itself alone.
+- Fewer than 0 turns are refused as 0 turns are. There's no upper limit, and a mirror may have any
+  finite angle.
+- The calls that take a symmetry refuse a line with no length as malformed, though `mark` doesn't.
+  Listing and marking sets don't ask whether lines touch.
+- The fit is worked out in floats. If the shortest line is under about a trillionth of the
+  framework's size, rounding may be more than the miss that's allowed, and a symmetry may be refused.
+- A step gives a new kind to one set or two. Steps are preferred that make no rim line a wall or a
+  cut, then that change one set, then that leave the fewest strands, and then in the order of
+  merges. Changing a wall on the rim to a cut counts as making one, and so does the reverse.
+- The rim is the lines beside a part's outside, or beside a space with more than six lines around
+  it. Each part is taken alone, and kinds don't matter.
+- A step of two sets lists its changes in the order of merges.
