@@ -2,6 +2,7 @@
 
 import ./geometry/box_tree { Bounds, BoxTree }
 import ./geometry/plane { Point, Segment }
+import ./symmetry { Asymmetry, Symmetry }
 
 // What the two ribbons that come to the middle of a line do there. Walls and cuts are the barriers.
 pub type Kind =
@@ -94,6 +95,25 @@ pub fn Framework.mark(edit self, x: F64, y: F64, kind: Kind, is_locked: Bool? = 
   if is_locked is some(given) { @lines[nearest].is_locked = given }
 }
 
+// Returns the sets of lines that the symmetry sends onto each other. Each has its lines in order,
+// and they come in the order of their first lines. Kinds and locks don't matter.
+pub fn Framework.sets(self, symmetry: Symmetry) -> List<List<Size>> fails Flaw | Asymmetry {
+  segments = @checked_segments()
+  var has_lines = List.filled(@dots.size, false)
+  for line in @lines {
+    has_lines[line.from] = true
+    has_lines[line.to] = true
+  }
+
+  var dots = List<Point>()
+  for at, dot in @dots {
+    if has_lines[at] { dots.push(dot) }
+  }
+
+  labels = symmetry.labels(segments, dots)
+  List.filled_by(@lines.size, line => Size(line)).group_by(line => labels[line]).values()
+}
+
 // Returns where each line is. Every line's dots have to exist.
 internal fn Framework.segments(self) -> List<Segment> {
   @lines.map(line => Segment { from: @dots[line.from], to: @dots[line.to] })
@@ -101,12 +121,7 @@ internal fn Framework.segments(self) -> List<Segment> {
 
 // Fails unless the framework is planar as it's drawn.
 internal fn Framework.check(self) fails Flaw {
-  @check_dots()
-  segments = @segments()
-  if segments.find_where(segment => segment.from == segment.to) is some(line) {
-    fail :no_length(line)
-  }
-
+  segments = @checked_segments()
   tree = BoxTree(segments.map(Bounds.of))
   for line, segment in segments {
     nearby = tree.touching(Bounds.of(segment))
@@ -114,6 +129,17 @@ internal fn Framework.check(self) fails Flaw {
       fail :lines_touch(line, other)
     }
   }
+}
+
+// Returns where each line is, or fails if a dot or a line is malformed.
+fn Framework.checked_segments(self) -> List<Segment> fails Flaw {
+  @check_dots()
+  segments = @segments()
+  if segments.find_where(segment => segment.from == segment.to) is some(line) {
+    fail :no_length(line)
+  }
+
+  segments
 }
 
 fn Framework.check_dots(self) fails Flaw {

@@ -13,12 +13,15 @@ import ./geometry/curves
 import ./geometry/plane
 import ./merges
 import ./strands { Tracing }
+import ./symmetry
 
 pub type Point = plane.Point
 pub type Kind = framework.Kind
 pub type Line = framework.Line
 pub type Framework = framework.Framework
 pub type Flaw = framework.Flaw
+pub type Symmetry = symmetry.Symmetry
+pub type Asymmetry = symmetry.Asymmetry
 pub type Level = strands.Level
 pub type Pass = strands.Pass
 pub type Strand = strands.Strand

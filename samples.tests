@@ -1,7 +1,10 @@
 // Planar frameworks for the other tests to weave.
 
+import math { tau }
 import random
-import ./framework { Framework, Line }
+import ./framework { Framework, Kind, Line }
+import ./geometry/plane { Point }
+import ./symmetry { Symmetry }
 
 // Lattices have lines that are exactly in line, scattered dots make slivers, and a mix of scales
 // puts tiny lines beside long ones.
@@ -39,4 +42,88 @@ pub fn Recipe.framework(self) -> Framework {
   }
 
   framework
+}
+
+// Dots evenly round circles of radius 2 and 3. The inner circle's lines come first, then the outer
+// one's, and then the spokes.
+pub fn ring(spokes: Size) -> Framework {
+  var framework = Framework {}
+  for first, radius in [2.0, 3.0] {
+    for i in 0..spokes {
+      angle = tau * F64(i) / F64(spokes)
+      dot = framework.add_dot(radius * angle.cos(), radius * angle.sin())
+      framework.lines.push(Line { from: dot, to: first * spokes + (i + 1) % spokes })
+    }
+  }
+
+  for i in 0..spokes { framework.lines.push(Line { from: i, to: spokes + i }) }
+  framework
+}
+
+// A framework that's built to have a symmetry, with the sets that it was built from.
+pub data Ornament { framework: Framework, symmetry: Symmetry, sets: List<List<Size>> }
+
+pub data Pattern { seed: u32, has_mirror: Bool, has_barriers: Bool, has_locks: Bool }
+
+// Puts dots on a few circles, and tries whole sets of lines between them, which are found by the
+// dots' numbers and not by their places. It keeps the sets that leave the framework planar.
+pub fn Pattern.ornament(self) -> Ornament {
+  var rng = random.new(@seed), framework = Framework {}
+  turns = if @has_mirror { 1 + rng.below(6) } else { 2 + rng.below(5) }
+  spokes = turns * (if turns < 3 { 3 + rng.below(3) } else { 1 + rng.below(2) })
+  circles = 1 + rng.below(3)
+  (tilt, center) = (rng.float() * 360.0, Point { x: rng.float() * 9.0, y: rng.float() * -9.0 })
+  for dot in 0..circles * spokes {
+    radius = F64(dot / spokes + 1).powi(2) + 0.37
+    angle = tilt.to_radians() + tau * F64(dot % spokes) / F64(spokes)
+    _ = framework.add_dot(center.x + radius * angle.cos(), center.y + radius * angle.sin())
+  }
+
+  var groups = List<List<Line>>()
+  for _ in 0..1 + rng.below(30) {
+    ends = [rng.below(circles * spokes), rng.below(circles * spokes)]
+    kind: Kind = if @has_barriers { Kind.all[rng.below(3)] } else { :crossing }
+    var group = List<Line>()
+    for way in if @has_mirror { [1, -1] } else { [1, 1] } {
+      for shift in 0..spokes by spokes / turns {
+        moved = ends.map(dot => dot - dot % spokes + (way * dot + shift).floor_mod(spokes))
+        group.push_unique(Line { from: min(moved[0], moved[1]), to: max(moved[0], moved[1]), kind })
+      }
+    }
+
+    groups.push(group)
+    framework.lines = groups.flat_map(lines => lines)
+    framework.check() catch _ { _ = groups.pop() }
+  }
+
+  framework.lines = groups.flat_map(lines => lines)
+  rng.shuffle(edit framework.lines)
+  var sets = groups.map(
+    group => group.filter_map(line => framework.lines.find(line)).map(at => Size(at)).sorted()
+  )
+  sets.sort()
+  for edit line in framework.lines {
+    line.is_locked = @has_locks and rng.chance(0.1)
+    if rng.chance(0.5) { swap(edit line.from, edit line.to) }
+  }
+
+  // With one turn, the average of the dots may be anywhere along the mirror, which is still right.
+  Ornament {
+    framework,
+    symmetry: Symmetry { turns, mirror: if @has_mirror { tilt } else { none } },
+    sets,
+  }
+}
+
+// The numbers of the lines that have these middles, in order.
+pub fn lines_at(framework: Framework, middles: [(F64, F64)]) -> List<Size> {
+  segments = framework.segments()
+  middles
+    .map(
+      ((x, y)) => Size(
+        segments.find_where(segment => segment.middle() == Point { x, y })
+          else panic("no line has that middle")
+      )
+    )
+    .sorted()
 }
