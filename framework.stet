@@ -24,7 +24,7 @@ pub type Flaw =
   | missing_dot(Size)
   | no_length(Size)
   | lines_touch(Size, Size)
-  // Only `mark` fails with these two.
+  // Only marking fails with these two.
   | no_lines
   | bad_place
 
@@ -82,6 +82,31 @@ pub fn Framework.mark(edit self, x: F64, y: F64, kind: Kind, is_locked: Bool? = 
     @lines[at].is_locked == line.is_locked or is_locked == @lines[at].is_locked
   }
 
+  nearest = @nearest_line(x, y)
+  @lines[nearest].kind = kind
+  if is_locked is some(given) { @lines[nearest].is_locked = given }
+}
+
+// Picks a line as `mark` does, and marks the whole of its set. Each line keeps its own lock, unless
+// `is_locked` is given.
+pub fn Framework.mark_set(
+  edit self,
+  x: F64,
+  y: F64,
+  kind: Kind,
+  symmetry: Symmetry,
+  is_locked: Bool? = none,
+) fails Flaw | Asymmetry {
+  nearest = @nearest_line(x, y)
+  sets = @sets(symmetry)
+  set = sets.first_where(set => set.has(nearest)) else panic("every line is in a set")
+  for line in set {
+    @lines[line].kind = kind
+    if is_locked is some(given) { @lines[line].is_locked = given }
+  }
+}
+
+fn Framework.nearest_line(self, x: F64, y: F64) -> Size fails Flaw {
   if @lines.is_empty() { fail :no_lines }
   if not (x.is_finite() and y.is_finite()) { fail :bad_place }
   @check_dots()
@@ -91,8 +116,7 @@ pub fn Framework.mark(edit self, x: F64, y: F64, kind: Kind, is_locked: Bool? = 
     if plane.is_nearer(Point { x, y }, middle, middles[nearest]) { nearest = line }
   }
 
-  @lines[nearest].kind = kind
-  if is_locked is some(given) { @lines[nearest].is_locked = given }
+  nearest
 }
 
 // Returns the sets of lines that the symmetry sends onto each other. Each has its lines in order,

@@ -1,4 +1,5 @@
-import ./framework { Flaw, Framework, Line }
+import random
+import ./framework { Flaw, Framework, Kind, Line }
 import ./geometry/plane { Point }
 import ./symmetry { Asymmetry, Symmetry }
 import ./samples { Pattern, Recipe, lines_at, ring }
@@ -143,4 +144,62 @@ test "malformed dots and lines are refused, but lines may touch" {
   expect square.sets(plain) fails Flaw.missing_dot(6)
   _ = square.add_dot(F64.nan(), 0.0)
   expect square.sets(plain) fails Flaw.dot_out_of_range(4)
+}
+
+test "marking a set changes all of its lines and no others, and each keeps its own lock" {
+  var grid = Framework.grid(4, 4), expected = Framework.grid(4, 4)
+  grid.mark(2.5, 3.0, :cut, is_locked: true)
+  grid.mark_set(1.5, 1.0, :cut, quarters)
+  for line in lines_at(grid, [(1.5, 1.0), (3.0, 1.5), (1.0, 2.5), (2.5, 3.0)]) {
+    expected.lines[line].kind = :cut
+    expected.lines[line].is_locked = [line] == lines_at(grid, [(2.5, 3.0)])
+  }
+
+  expect grid == expected
+}
+
+test "marking a set is marking the nearest line, and then each of the others in its set" (
+  pattern: Pattern,
+  seed: u64,
+  kind: Kind,
+  is_locked: Bool?,
+) {
+  ornament = pattern.ornament()
+  var marked = copy ornament.framework, expected = copy marked, probe = copy marked
+  if marked.lines.is_empty() { return }
+
+  var rng = random.new(seed)
+  (x, y) = (rng.float() * 9.0, rng.float() * -9.0)
+  for edit line in probe.lines { line.kind = :crossing }
+  probe.mark(x, y, :wall)
+  for set in ornament.sets.filter(set => set.any(line => probe.lines[line].kind == :wall)) {
+    for line in set {
+      middle = expected.segments()[line].middle()
+      expected.mark(middle.x, middle.y, kind, is_locked)
+    }
+  }
+
+  marked.mark_set(x, y, kind, ornament.symmetry, is_locked)
+  expect marked == expected
+}
+
+test "marking a set fails as marking does, or for its symmetry, and then changes nothing" {
+  var grid = Framework.grid(3, 2), lone_dot = Framework.grid(0, 0)
+  halves = Symmetry { turns: 2 }
+  expect lone_dot.mark_set(0.0, 0.0, :wall, halves) fails Flaw.no_lines
+  expect grid.mark_set(F64.nan(), 0.0, :wall, halves, is_locked: true) fails Flaw.bad_place
+  expect grid.mark_set(1.5, 1.0, :wall, quarters, is_locked: true) fails Asymmetry.no_match(0)
+  expect grid.mark_set(1.5, 1.0, :wall, Symmetry { turns: 0 }) fails Asymmetry.no_turns
+  expect grid.mark_set(1.5, 1.0, :wall, Symmetry {
+    turns: 2,
+    mirror: F64.nan(),
+  }) fails Asymmetry.bad_angle
+
+  expect grid == Framework.grid(3, 2)
+
+  grid.lines.push(Line { from: 2, to: 2 })
+  expect grid.mark_set(1.5, 1.0, :wall, halves) fails Flaw.no_length(17)
+  grid.lines[17].to = 12
+  expect grid.mark_set(1.5, 1.0, :wall, halves) fails Flaw.missing_dot(17)
+  expect grid.lines.all(line => line.kind == :crossing)
 }
