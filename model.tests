@@ -1,9 +1,13 @@
-// Counts a framework's strands without following any, or looking at where its dots are.
+// Slow, plain ways to work out what the package does, for the tests to compare it with.
+//
+// It counts a framework's strands without following any, or looking at where its dots are.
 //
 // By a theorem of Rosenstiehl and Read, the count is the nullity, modulo 2, of the graph's
 // Laplacian matrix. A cut is a line that's left out, and a wall is one whose dots are made one.
 
+import math
 import ./framework { Framework, Line }
+import ./geometry/plane
 
 pub fn strand_count(framework: Framework) -> Int {
   walls = framework.lines.filter(line => line.kind == :wall)
@@ -53,4 +57,31 @@ fn rank(rows: [u64]) -> Int {
   }
 
   basis.size
+}
+
+// The lines on the rim. It walks round each space, keeping it on the left, and knows an outside by
+// its area.
+pub fn rim(framework: Framework) -> Set<Int> {
+  ways = framework.lines.flat_map(line => [(line.from, line.to), (line.to, line.from)])
+  var found = Set<Int>()
+  for start in 0..ways.size {
+    var at = start, around = Set<Int>(), area = math.ExactSum.new()
+    loop {
+      (from, to) = (framework.dots[ways[at].0], framework.dots[ways[at].1])
+      around.add(at / 2)
+      area.add_dot([from.x, -from.y], [to.y, to.x])
+
+      // Angles in floats can't tell apart the sides of a sliver, so this uses the exact order.
+      var fan = ways.filter(way => way.0 == ways[at].1)
+      fan.sort_with((a, b) => plane.comes_before(to, framework.dots[a.1], framework.dots[b.1]))
+      back = fan.find(ways[at ^ 1]) else panic("there's always the way back")
+      next = fan[(back - 1).floor_mod(fan.size)]
+      at = ways.find(next) else panic("it's one of the ways")
+      if at == start { break }
+    }
+
+    if area.value() <= 0.0 or around.size > 6 { found.add(start / 2) }
+  }
+
+  found
 }
