@@ -12,6 +12,9 @@ import ./framework { is_connected }
 import ./geometry/curves
 import ./geometry/plane
 import ./merges
+import ./recount
+import ./rim
+import ./steps
 import ./strands { Tracing }
 import ./symmetry
 
@@ -27,6 +30,8 @@ pub type Pass = strands.Pass
 pub type Strand = strands.Strand
 pub type Merge = merges.Merge
 pub type Refusal = merges.Refusal
+pub type Change = recount.Change
+pub type Step = steps.Step
 pub type Curve = curves.Curve
 pub type Piece = ribbons.Piece
 pub type Ribbons = ribbons.Ribbons
@@ -125,6 +130,24 @@ pub fn Knot.join(edit self) -> List<Merge> {
   proof merges.refusals_are_right(@framework.lines, @corners, @tracing)
   proof merges.none_has_fewer(@framework.lines, @corners, @tracing)
   plan
+}
+
+// Joins without spoiling a symmetry. It makes steps until there are none left, and returns them in
+// order. Each gives a new kind to one set or two, none of whose lines is locked, and leaves fewer
+// strands. It prefers a step that puts no barrier on the rim, then one set, then the fewest
+// strands. Several loops may be left, which joining again with less symmetry can finish.
+pub fn Knot.join_by_sets(edit self, symmetry: Symmetry) -> List<Step> fails Flaw | Asymmetry {
+  sets = @framework.sets(symmetry)
+  if steps.first_mixed(@framework.lines, sets) is some(line) { fail Asymmetry.mixed_kinds(line) }
+
+  is_on_rim = rim.of(@framework, @corners)
+  var made = List<Step>()
+  loop {
+    step = steps.next(@framework.lines, @corners, @tracing, sets, is_on_rim) else return made
+    for change in step.changes { steps.make(edit @framework.lines, change) }
+    @tracing = strands.trace(@framework.lines, @corners)
+    made.push(step)
+  }
 }
 
 // Returns the ribbon as smooth pieces, with a gap at each underpass. Sizes are in the framework's

@@ -10,7 +10,12 @@ import ./geometry/plane { Point, Segment }
 pub data Symmetry { turns: Int, mirror: F64? = none }
 
 // Why a symmetry is refused. The numbers are positions in the list of lines.
-pub type Asymmetry = no_turns | bad_angle | no_match(Size)
+pub type Asymmetry =
+  | no_turns
+  | bad_angle
+  | no_match(Size)
+  // Only joining fails with this, and it names the set's first line.
+  | mixed_kinds(Size)
 
 Asymmetry is Shown {
   fn text(self) -> Text {
@@ -18,6 +23,7 @@ Asymmetry is Shown {
       :no_turns => "a symmetry needs at least one turn"
       :bad_angle => "the mirror needs an angle that's a finite number"
       :no_match(line) => "the symmetry doesn't send line {line} onto exactly one line"
+      :mixed_kinds(line) => "the lines in the set of line {line} aren't all of one kind"
     }
   }
 }

@@ -1,0 +1,121 @@
+import ./knotwork { Asymmetry, Change, Framework, Kind, Knot, Step, Symmetry }
+import ./samples { lines_at, ring }
+
+const no_symmetry = Symmetry { turns: 1 }
+const halves = Symmetry { turns: 2 }
+const quarters = Symmetry { turns: 4 }
+
+// The step that makes walls of the sets of the lines that have these middles.
+fn walls(shape: Framework, symmetry: Symmetry, middles: [(F64, F64)]) -> Step {
+  sets = shape.sets(symmetry)
+  Step {
+    changes: lines_at(shape, middles).map(line => Change {
+      lines: sets.first_where(set => set.has(line)) else panic("every line is in a set"),
+      kind: :wall,
+    }),
+  }
+}
+
+fn after(take shape: Framework, step: Step) -> Framework {
+  for change in step.changes {
+    for line in change.lines { shape.lines[line].kind = change.kind }
+  }
+
+  shape
+}
+
+test "a square grid is joined in two steps of quarter turns" {
+  grid = Framework.grid(4, 4)
+  var knot = Knot(grid)
+  expect knot.strands().size == 5
+  made = knot.join_by_sets(quarters)
+  expect made == [walls(grid, quarters, [(0.5, 1.0)]), walls(grid, quarters, [(1.5, 1.0)])]
+  expect Knot(after(grid, made[0])).strands().size == 3
+  expect knot.strands().size == 1 and knot.framework == after(after(grid, made[0]), made[1])
+}
+
+test "one locked line keeps its whole set as it is" {
+  var grid = Framework.grid(4, 4)
+  grid.mark(3.0, 0.5, :crossing, is_locked: true)
+  var knot = Knot(grid)
+  expect knot.join_by_sets(quarters)
+    == [walls(grid, quarters, [(1.0, 0.5)]), walls(grid, quarters, [(1.5, 1.0)])]
+}
+
+test "a symmetry may leave no step to make" {
+  var knot = Knot(Framework.grid(4, 4))
+  expect knot.join_by_sets(Symmetry { turns: 4, mirror: 0.0 }).is_empty()
+  expect knot.strands().size == 5 and knot.framework == Framework.grid(4, 4)
+}
+
+test "a set of mixed kinds is refused until it's marked as one" {
+  var grid = Framework.grid(4, 4)
+  grid.mark(2.5, 3.0, :cut, is_locked: true)
+  var knot = Knot(grid)
+  expect knot.join_by_sets(quarters) fails Asymmetry.mixed_kinds(7)
+  expect knot.framework == grid and lines_at(grid, [(1.5, 1.0)]) == [7]
+
+  grid.mark_set(1.5, 1.0, :cut, quarters)
+  knot = Knot(grid)
+  expect knot.join_by_sets(quarters) == [walls(grid, quarters, [(0.5, 1.0)])]
+  expect knot.strands().size == 1
+}
+
+test "of several mixed sets, the first is named" {
+  var grid = Framework.grid(4, 4)
+  grid.mark(1.5, 1.0, :cut)
+  grid.mark(2.5, 4.0, :wall)
+  var knot = Knot(grid)
+  expect knot.join_by_sets(quarters) fails Asymmetry.mixed_kinds(1)
+}
+
+test "a bad symmetry is refused, and nothing is joined" {
+  var knot = Knot(Framework.grid(3, 1))
+  expect knot.join_by_sets(quarters) fails Asymmetry.no_match(0)
+  expect knot.join_by_sets(Symmetry { turns: 0 }) fails Asymmetry.no_turns
+  expect knot.join_by_sets(Symmetry { turns: 2, mirror: F64.infinity() }) fails Asymmetry.bad_angle
+  expect knot.strands().size == 2 and knot.framework == Framework.grid(3, 1)
+}
+
+test "with no lines there are no steps" {
+  var knot = Knot(Framework {})
+  expect knot.join_by_sets(quarters).is_empty()
+}
+
+test "two sets change at once where one won't do, and less symmetry finishes the job" {
+  grid = Framework.grid(5, 5)
+  var knot = Knot(grid)
+  expect knot.strands().size == 6
+  expect knot.join_by_sets(quarters) == [walls(grid, quarters, [(0.5, 1.0), (2.0, 0.5)])]
+  expect knot.strands().size == 2
+  expect knot.join_by_sets(no_symmetry) == [walls(grid, no_symmetry, [(1.5, 1.0)])]
+  expect knot.strands().size == 1
+}
+
+test "a step may take a barrier away" {
+  var grid = Framework.grid(3, 2)
+  grid.mark(1.5, 1.0, :cut)
+  var knot = Knot(grid)
+  expect knot.strands().size == 2
+  expect knot.join_by_sets(halves)
+    == [Step { changes: [Change { lines: lines_at(grid, [(1.5, 1.0)]), kind: :crossing }] }]
+  expect knot.framework == Framework.grid(3, 2)
+}
+
+test "a barrier goes on the rim if there's no other step" {
+  var grid = Framework.grid(3, 2)
+  grid.mark(1.5, 1.0, :cut, is_locked: true)
+  var knot = Knot(grid)
+  expect knot.join_by_sets(halves).is_empty()
+  mirror = Symmetry { turns: 1, mirror: 90.0 }
+  expect knot.join_by_sets(mirror) == [walls(grid, mirror, [(1.5, 0.0)])]
+  expect knot.strands().size == 1
+}
+
+test "the lines around a hole are changed last" {
+  var knot = Knot(ring(8))
+  expect knot.strands().size == 4
+  lines: List<Size> = [16, 17, 0]
+  expect knot.join_by_sets(no_symmetry)
+    == lines.map(line => Step { changes: [Change { lines: [line], kind: :wall }] })
+}
