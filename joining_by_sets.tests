@@ -1,5 +1,7 @@
+import random
 import ./knotwork { Asymmetry, Change, Framework, Kind, Knot, Step, Symmetry }
-import ./samples { lines_at, ring }
+import ./model { after }
+import ./samples { Pattern, Recipe, lines_at, ring }
 
 const no_symmetry = Symmetry { turns: 1 }
 const halves = Symmetry { turns: 2 }
@@ -16,22 +18,15 @@ fn walls(shape: Framework, symmetry: Symmetry, middles: [(F64, F64)]) -> Step {
   }
 }
 
-fn after(take shape: Framework, step: Step) -> Framework {
-  for change in step.changes {
-    for line in change.lines { shape.lines[line].kind = change.kind }
-  }
-
-  shape
-}
-
 test "a square grid is joined in two steps of quarter turns" {
   grid = Framework.grid(4, 4)
   var knot = Knot(grid)
   expect knot.strands().size == 5
   made = knot.join_by_sets(quarters)
   expect made == [walls(grid, quarters, [(0.5, 1.0)]), walls(grid, quarters, [(1.5, 1.0)])]
-  expect Knot(after(grid, made[0])).strands().size == 3
-  expect knot.strands().size == 1 and knot.framework == after(after(grid, made[0]), made[1])
+  expect Knot(after(grid, made[0].changes)).strands().size == 3
+  expect knot.strands().size == 1
+    and knot.framework == after(grid, made[0].changes + made[1].changes)
 }
 
 test "one locked line keeps its whole set as it is" {
@@ -118,4 +113,46 @@ test "the lines around a hole are changed last" {
   lines: List<Size> = [16, 17, 0]
   expect knot.join_by_sets(no_symmetry)
     == lines.map(line => Step { changes: [Change { lines: [line], kind: :wall }] })
+}
+
+// Checks each step against the model's, and that the model has none left at the end.
+fn expect_steps_of_model(shape: Framework, symmetry: Symmetry) {
+  sets = shape.sets(symmetry)
+  var knot = Knot(shape), expected = copy shape
+  for step in knot.join_by_sets(symmetry) {
+    expect model.next_step(expected, sets) == step.changes
+    expected = after(expected, step.changes)
+  }
+
+  expect model.next_step(expected, sets) is none
+  expect knot.framework == expected and knot.strands() == Knot(expected).strands()
+}
+
+test "an ornament is joined by the steps that trying everything prefers" (pattern: Pattern) {
+  ornament = pattern.ornament()
+  expect_steps_of_model(ornament.framework, ornament.symmetry)
+}
+
+// Grids often need two sets at once, or have to choose between that and the rim.
+test "a marked grid is joined by the steps that trying everything prefers" (seed: u64) {
+  var rng = random.new(seed)
+  turns = [1, 2, 4][rng.below(3)]
+  columns = 2 + rng.below(turns.clamp(2, 4))
+  var grid = Framework.grid(columns, if turns == 4 { columns } else { 2 + rng.below(turns + 1) })
+  symmetry = Symmetry { turns, mirror: if turns == 1 or rng.chance(0.3) { 90.0 } else { none } }
+  for _ in 0..rng.below(6) {
+    middle = grid.segments()[rng.below(grid.lines.size)].middle()
+    grid.mark_set(middle.x, middle.y, Kind.all[rng.below(3)], symmetry)
+    if rng.chance(0.4) { grid.lines[rng.below(grid.lines.size)].is_locked = true }
+  }
+
+  expect_steps_of_model(grid, symmetry)
+}
+
+test "with one turn and no mirror, as few strands are left as plain joining leaves" (
+  recipe: Recipe,
+) {
+  var by_sets = Knot(recipe.framework()), plain = copy by_sets
+  expect by_sets.join_by_sets(no_symmetry).size == plain.join().size
+  expect by_sets.strands().size == plain.strands().size
 }

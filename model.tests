@@ -6,8 +6,9 @@
 // Laplacian matrix. A cut is a line that's left out, and a wall is one whose dots are made one.
 
 import math
-import ./framework { Framework, Line }
+import ./framework { Framework, Kind, Line }
 import ./geometry/plane
+import ./recount { Change }
 
 pub fn strand_count(framework: Framework) -> Int {
   walls = framework.lines.filter(line => line.kind == :wall)
@@ -84,4 +85,47 @@ pub fn rim(framework: Framework) -> Set<Int> {
   }
 
   found
+}
+
+// The step that's preferred, out of every change of one set or two, each of which is counted
+// afresh.
+pub fn next_step(framework: Framework, sets: [List<Size>]) -> List<Change>? {
+  order: List<Kind> = [:crossing, :wall, :cut]
+  var changes = List<Change>()
+  for kind in order {
+    for set in sets {
+      is_locked = set.any(line => framework.lines[line].is_locked)
+      if not is_locked and framework.lines[set[0]].kind != kind {
+        changes.push(Change { lines: set, kind })
+      }
+    }
+  }
+
+  var steps = List<List<Change>>()
+  for i, first in changes {
+    steps.push([first])
+    for second in changes[i + 1..] {
+      if first.lines != second.lines { steps.push([first, second]) }
+    }
+  }
+
+  on_rim = rim(framework)
+  count = strand_count(framework)
+  steps.retain(step => strand_count(after(framework, step)) < count)
+  steps.min_by(
+    step => (
+      step.any(change => change.kind != :crossing and change.lines.any(line => on_rim.has(line))),
+      step.size,
+      strand_count(after(framework, step)),
+      step.map(change => (order.find(change.kind) else panic("no such kind"), change.lines[0])),
+    )
+  )
+}
+
+pub fn after(take framework: Framework, changes: [Change]) -> Framework {
+  for change in changes {
+    for line in change.lines { framework.lines[line].kind = change.kind }
+  }
+
+  framework
 }
