@@ -156,3 +156,17 @@ test "with one turn and no mirror, as few strands are left as plain joining leav
   expect by_sets.join_by_sets(no_symmetry).size == plain.join().size
   expect by_sets.strands().size == plain.strands().size
 }
+
+// The generated frameworks seldom come to these two choices.
+test "of two pairs, the one that leaves fewer strands is preferred to the earlier one" {
+  var grid = Framework.grid(7, 7)
+  grid.mark_set(3.5, 0.0, :cut, quarters)
+  expect_steps_of_model(grid, quarters)
+}
+
+test "a pair is ranked and listed by its earlier change, even if only one strand comes to that set" {
+  var grid = Framework.grid(4, 4)
+  symmetry = Symmetry { turns: 2, mirror: 0.0 }
+  grid.mark_set(1.5, 2.0, :cut, symmetry)
+  expect_steps_of_model(grid, symmetry)
+}
