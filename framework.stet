@@ -97,10 +97,40 @@ pub fn Framework.mark_set(
   symmetry: Symmetry,
   is_locked: Bool? = none,
 ) fails Flaw | Asymmetry {
+  claim if (old @lines).is_empty() or not x.is_finite() or not y.is_finite() { fails }
+  claim if fails { identical(self, old self) }
+  claim identical(@dots, old @dots) and @lines.size == old @lines.size
+  claim if succeeds {
+    any set in (old self).sets(symmetry) {
+      every at, line in old @lines {
+        @lines[at]
+          == if set.has(at) {
+            Line { ..line, kind, is_locked: is_locked else line.is_locked }
+          } else {
+            line
+          }
+      }
+    }
+  }
+
+  // No lock goes on or comes off unless the caller asked for just that.
+  claim every at, line in old @lines {
+    @lines[at].is_locked == line.is_locked or is_locked == @lines[at].is_locked
+  }
+
   nearest = @nearest_line(x, y)
   sets = @sets(symmetry)
   set = sets.first_where(set => set.has(nearest)) else panic("every line is in a set")
-  for line in set {
+  for done, line in set {
+    invariant @lines.size == old @lines.size and every at, was in old @lines {
+      @lines[at]
+        == if set[..done].has(at) {
+          Line { ..was, kind, is_locked: is_locked else was.is_locked }
+        } else {
+          was
+        }
+    }
+
     @lines[line].kind = kind
     if is_locked is some(given) { @lines[line].is_locked = given }
   }
@@ -122,6 +152,15 @@ fn Framework.nearest_line(self, x: F64, y: F64) -> Size fails Flaw {
 // Returns the sets of lines that the symmetry sends onto each other. Each has its lines in order,
 // and they come in the order of their first lines. Kinds and locks don't matter.
 pub fn Framework.sets(self, symmetry: Symmetry) -> List<List<Size>> fails Flaw | Asymmetry {
+  claim if symmetry.turns < 1 or (symmetry.mirror is some(angle) and not angle.is_finite()) {
+    fails
+  }
+
+  claim if succeeds { are_sets(result, @lines.size) }
+  claim if succeeds and symmetry.turns == 1 and symmetry.mirror is none {
+    every set in result { set.size == 1 }
+  }
+
   segments = @checked_segments()
   var has_lines = List.filled(@dots.size, false)
   for line in @lines {
@@ -134,8 +173,17 @@ pub fn Framework.sets(self, symmetry: Symmetry) -> List<List<Size>> fails Flaw |
     if has_lines[at] { dots.push(dot) }
   }
 
-  labels = symmetry.labels(segments, dots)
-  List.filled_by(@lines.size, line => Size(line)).group_by(line => labels[line]).values()
+  grouped(symmetry.labels(segments, dots))
+}
+
+// Returns the lines that have each label.
+fn grouped(labels: [Size]) -> List<List<Size>> {
+  claim are_sets(result, labels.size)
+  claim every set in result {
+    every line in set { labels[line] == labels[set[0]] }
+  }
+
+  List.filled_by(labels.size, line => Size(line)).group_by(line => labels[line]).values()
 }
 
 // Returns where each line is. Every line's dots have to exist.
@@ -194,6 +242,26 @@ fn Framework.clash(self, first: Size, second: Size) -> Bool {
 
 fn Framework.between(self, from: Size, to: Size) -> Segment {
   Segment { from: @dots[from], to: @dots[to] }
+}
+
+// Whether each line is in exactly one set, and the lines of each set are in order.
+pub spec fn are_sets(sets: [List<Size>], line_count: Int) -> Bool {
+  (every set in sets { set.size > 0 and are_in_order(set, line_count) })
+    and (every line in 0..line_count {
+      any set in sets { set.has(line) }
+    })
+    and every i, set in sets {
+      every j, other in sets {
+        i == j or every line in set { not other.has(line) }
+      }
+    }
+}
+
+// Whether these are numbers of lines, in rising order.
+pub spec fn are_in_order(set: [Size], line_count: Int) -> Bool {
+  every i, line in set {
+    line < line_count and every j in 0..i { set[j] < line }
+  }
 }
 
 pub spec fn Line.meets(self, other: Line) -> Bool {

@@ -34,9 +34,15 @@ const allowed_miss = 0.001
 // Labels the lines, so that those which are sent onto each other have the same label. The
 // symmetry's center is the average of the dots.
 internal fn Symmetry.labels(self, lines: [Segment], dots: [Point]) -> List<Size> fails Asymmetry {
+  claim if @turns < 1 or (@mirror is some(angle) and not angle.is_finite()) { fails }
+  claim if succeeds { result.size == lines.size }
+  claim if @moves_nothing() {
+    succeeds and every line in 0..lines.size { result.get(line) == line }
+  }
+
   if @turns < 1 { fail :no_turns }
   if @mirror is some(angle) and not angle.is_finite() { fail :bad_angle }
-  if lines.is_empty() { return [] }
+  if lines.is_empty() or @moves_nothing() { return List.filled_by(lines.size, line => Size(line)) }
 
   targets = Targets(centered(lines, dots))
   var matched = UnionFind()
@@ -48,6 +54,8 @@ internal fn Symmetry.labels(self, lines: [Segment], dots: [Point]) -> List<Size>
 
   matched.labels(lines.size)
 }
+
+internal fn Symmetry.moves_nothing(self) -> Bool { @turns == 1 and @mirror is none }
 
 // Moves the lines so that the average of the dots is at the origin.
 fn centered(lines: [Segment], dots: [Point]) -> List<Segment> {
