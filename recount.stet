@@ -4,11 +4,13 @@
 // lines' new kind ties up again. The loops that they make are added to the strands that weren't
 // snipped.
 
+part proofs/recount
+
 import graph { UnionFind }
-import ./arms { through }
-import ./framework { Kind }
-import ./merges { strands_at }
-import ./strands { Place, Tracing }
+import ./arms { Corners, line_of, through }
+import ./framework { Kind, Line, are_in_order }
+import ./merges { count, first_arm, fit, numbers, strands_at }
+import ./strands { Place, Tracing, trace }
 
 // A change of some lines, all to one kind.
 pub data Change { lines: List<Size>, kind: Kind }
@@ -18,17 +20,47 @@ pub fn may_lower(tracing: Tracing, change: Change) -> Bool {
   change.lines.any(line => strands_at(tracing, line).0 != strands_at(tracing, line).1)
 }
 
-// Returns how many strands there would be after the change, whose lines have to be in order.
-pub fn count_after(tracing: Tracing, change: Change) -> Int {
-  snips = snips_of(tracing, change.lines)
-  unsnipped_count(tracing.strands.size, snips) + loop_count(tracing, snips, change)
+// Returns how many strands there would be after the change.
+pub fn count_after(lines: [Line], corners: Corners, tracing: Tracing, change: Change) -> Int {
+  proved require tracing.is_right(lines, corners) and are_in_order(change.lines, lines.size)
+  claim result == count(changed(lines, change), corners)
+
+  snips = snips_of(lines, corners, tracing, change.lines)
+  roots = tie(lines, corners, tracing, snips, change)
+  proof loops_are_strands(lines, corners, tracing, snips, change, roots)
+  loop_count(roots) + unsnipped_count(tracing.strands.size, snips)
 }
 
 // Returns the passes through these lines, in order along each strand in turn.
-fn snips_of(tracing: Tracing, lines: [Size]) -> List<Place> {
+fn snips_of(lines: [Line], corners: Corners, tracing: Tracing, snipped: [Size]) -> List<Place> {
+  proved require tracing.is_right(lines, corners) and are_in_order(snipped, lines.size)
+  claim are_snips(tracing, result, snipped)
+
   var snips = List<Place>()
-  for line in lines {
+  for at, line in snipped {
+    invariant snips.all_distinct(snip => snip)
+    invariant every snip in snips {
+      is_real(tracing, snip) and snipped[..at].has(entry_at(tracing, snip.strand, snip.pass) / 4)
+    }
+
+    invariant every arm in 0..tracing.places.size {
+      if snipped[..at].has(arm / 4) and is_entry(tracing, arm) { snips.has(tracing.places[arm]) }
+    }
+
     for arm in 4 * line..4 * line + 4 {
+      invariant snips.all_distinct(snip => snip)
+      invariant every snip in snips {
+        is_real(tracing, snip)
+          and snipped[..at + 1].has(entry_at(tracing, snip.strand, snip.pass) / 4)
+          and entry_at(tracing, snip.strand, snip.pass) < arm
+      }
+
+      invariant every other in 0..arm {
+        if snipped[..at + 1].has(other / 4) and is_entry(tracing, other) {
+          snips.has(tracing.places[other])
+        }
+      }
+
       if is_entry(tracing, arm) { snips.push(tracing.places[arm]) }
     }
   }
@@ -37,43 +69,106 @@ fn snips_of(tracing: Tracing, lines: [Size]) -> List<Place> {
   snips
 }
 
-fn unsnipped_count(strand_count: Size, snips: [Place]) -> Int {
-  var count = strand_count
-  for i, snip in snips {
-    if i == 0 or snips[i - 1].strand != snip.strand { count -= 1 }
+// Ties the stretches as the new kind does. For each, it returns the first stretch of its loop.
+fn tie(
+  lines: [Line],
+  corners: Corners,
+  tracing: Tracing,
+  snips: [Place],
+  change: Change,
+) -> List<Size> {
+  proved require tracing.is_right(lines, corners) and are_in_order(change.lines, lines.size)
+  proved require are_snips(tracing, snips, change.lines)
+
+  spec after = numbers(trace(changed(lines, change), corners))
+
+  claim result.size == snips.size
+  claim every n, root in result {
+    root <= n
+      and result[root] == root
+      and after.get(start(tracing, snips, root)) == after.get(start(tracing, snips, n))
   }
 
-  count
-}
+  claim every arm in 0..tracing.places.size {
+    if change.lines.has(arm / 4) {
+      result.get(stretch(tracing, snips, arm))
+        == result.get(stretch(tracing, snips, through(change.kind, arm)))
+    }
+  }
 
-// How many loops the stretches make, once they're tied by the new kind.
-fn loop_count(tracing: Tracing, snips: [Place], change: Change) -> Int {
-  var tied = UnionFind(), count = snips.size
-  for line in change.lines {
+  proof tied_stretches_are_one_strand(lines, corners, tracing, snips, change)
+  var tied = UnionFind()
+  for at, line in change.lines {
+    invariant is_sound(tied, tracing, snips, after)
+    invariant every done in 0..tracing.places.size {
+      if change.lines[..at].has(done / 4) and done < through(change.kind, done) {
+        is_tied(tied, tracing, snips, change.kind, done)
+      }
+    }
+
     for arm in 4 * line..4 * line + 4 {
+      invariant is_sound(tied, tracing, snips, after)
+      invariant every done in 0..arm {
+        if change.lines.has(done / 4) and done < through(change.kind, done) {
+          is_tied(tied, tracing, snips, change.kind, done)
+        }
+      }
+
       other = through(change.kind, arm)
-      if arm < other
-          and tied.union(stretch_of(tracing, snips, arm), stretch_of(tracing, snips, other)) {
-        count -= 1
+      if arm < other {
+        _ = tied.union(stretch_of(tracing, snips, arm), stretch_of(tracing, snips, other))
       }
     }
   }
 
-  count
+  tied.labels(snips.size)
+}
+
+fn loop_count(roots: [Size]) -> Int {
+  claim result == range_list(0, roots.size).count(n => roots.get(n) == n)
+
+  var loops = 0
+  for at, root in roots {
+    invariant loops == range_list(0, at).count(n => roots.get(n) == n)
+
+    if root == at { loops += 1 }
+  }
+
+  loops
+}
+
+fn unsnipped_count(strand_count: Size, snips: [Place]) -> Int {
+  proved require is_rising(snips) and every snip in snips { snip.strand < strand_count }
+  claim result == range_list(0, strand_count).count(strand => not is_snipped(snips, strand))
+
+  var unsnipped = Int(strand_count)
+  for i, snip in snips {
+    invariant unsnipped
+      == range_list(0, strand_count).count(strand => not is_snipped(snips[..i], strand))
+
+    proof count_differs_at(
+      range_list(0, strand_count),
+      snip.strand,
+      strand => not is_snipped(snips[..i], strand),
+      strand => not is_snipped(snips[..i + 1], strand),
+    )
+    if i == 0 or snips[i - 1].strand != snip.strand { unsnipped -= 1 }
+  }
+
+  unsnipped
 }
 
 // Returns the stretch that has an arm of a snipped strand. Stretch n is the one that starts at snip
-// n.
+// n, and before a strand's first snip is the one that comes round from its last.
 fn stretch_of(tracing: Tracing, snips: [Place], arm: Size) -> Size {
-  place = tracing.places[arm]
-  pass = if is_entry(tracing, arm) { place.pass } else { place.pass + 1 }
-  stretch_into(snips, Place { strand: place.strand, pass })
-}
+  proved require is_rising(snips)
+    and tracing.finds(arm)
+    and is_snipped(snips, tracing.places[arm].strand)
+  claim result == stretch(tracing, snips, arm)
 
-// Returns the stretch that leads into a pass. Before a strand's first snip, that's the one that
-// comes round from its last.
-fn stretch_into(snips: [Place], place: Place) -> Size {
-  earlier = snips.partition_point(snip => is_before(snip, place))
+  place = tracing.places[arm]
+  next = Place { ..place, pass: if is_entry(tracing, arm) { place.pass } else { place.pass + 1 } }
+  earlier = snips.partition_point(snip => is_before(snip, next))
   if earlier > 0 and snips[earlier - 1].strand == place.strand { return earlier - 1 }
   snips.partition_point(snip => snip.strand <= place.strand) - 1
 }
@@ -85,4 +180,15 @@ fn is_entry(tracing: Tracing, arm: Size) -> Bool {
 
 fn is_before(a: Place, b: Place) -> Bool {
   a.strand < b.strand or (a.strand == b.strand and a.pass < b.pass)
+}
+
+// The lines after a change.
+pub spec fn changed(lines: [Line], change: Change) -> [Line] {
+  claim result.size == lines.size
+  claim every i, line in lines {
+    result[i] == if change.lines.has(i) { Line { ..line, kind: change.kind } } else { line }
+  }
+
+  range_list(0, lines.size)
+    .map(i => if change.lines.has(i) { Line { ..lines[i], kind: change.kind } } else { lines[i] })
 }

@@ -13,7 +13,8 @@ test "the count after a change of any lines is what the algebra says" (recipe: R
       var changed = copy sample
       for line in lines { changed.lines[line].kind = kind }
       change = Change { lines, kind }
-      expect count_after(tracing, change) == model.strand_count(changed)
+      expect count_after(sample.lines, Corners.of(sample), tracing, change)
+        == model.strand_count(changed)
       expect may_lower(tracing, change) or model.strand_count(changed) >= tracing.strands.size
     }
   }

@@ -48,7 +48,7 @@ fn of_kind(lines: [Line], sets: [List<Size>], kind: Kind) -> List<Change> {
 }
 
 fn best_step(lines: [Line], corners: Corners, tracing: Tracing, options: [Change]) -> Step? {
-  if best_change(tracing, options, []) is some(choice) {
+  if best_change(lines, corners, tracing, options, []) is some(choice) {
     return Step { changes: [options[choice.option]] }
   }
 
@@ -58,11 +58,17 @@ fn best_step(lines: [Line], corners: Corners, tracing: Tracing, options: [Change
 
 // Returns the first of the options that leave the fewest strands, if that's fewer than there are.
 // It passes over the set that has just been changed.
-fn best_change(tracing: Tracing, options: [Change], just_changed: [Size]) -> Choice? {
+fn best_change(
+  lines: [Line],
+  corners: Corners,
+  tracing: Tracing,
+  options: [Change],
+  just_changed: [Size],
+) -> Choice? {
   var best: Choice? = none
   for option, change in options {
     if may_lower(tracing, change) and change.lines != just_changed {
-      count = count_after(tracing, change)
+      count = count_after(lines, corners, tracing, change)
       if count < (best?.count else tracing.strands.size) { best = Choice { option, count } }
     }
   }
@@ -83,7 +89,8 @@ fn best_pair(
     if not may_lower(tracing, change) { continue }
     var halfway = copy lines
     make(edit halfway, change)
-    second = best_change(trace(halfway, corners), options, change.lines) else continue
+    second =
+      best_change(halfway, corners, trace(halfway, corners), options, change.lines) else continue
     rank: (Int, Size, Size) = (second.count, min(first, second.option), max(first, second.option))
     if second.count < tracing.strands.size and not (best is some(other) and other <= rank) {
       best = rank

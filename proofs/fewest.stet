@@ -69,7 +69,7 @@ pub proof fn unlocked_lines_are_settled(lines: [Line], corners: Corners, tracing
 }
 
 // Other kinds of lines make at least as many strands, if the strands' numbers fit them too.
-proof fn no_fewer_strands(lines: [Line], corners: Corners, tracing: Tracing, others: [Line]) {
+pub proof fn no_fewer_strands(lines: [Line], corners: Corners, tracing: Tracing, others: [Line]) {
   require tracing.is_right(lines, corners) and others.size == lines.size
   require fit(numbers(tracing), others, corners)
   claim count(others, corners) >= tracing.strands.size

@@ -31,7 +31,7 @@ spec fn group_alike(these: [Int], those: [Int]) -> Bool {
   }
 }
 
-spec fn first_arm(tracing: Tracing, strand: Int) -> Int {
+pub spec fn first_arm(tracing: Tracing, strand: Int) -> Int {
   found = tracing.strands.get(strand) else return 0
   found.passes.first()?.entry else 0
 }
