@@ -137,17 +137,72 @@ pub fn Knot.join(edit self) -> List<Merge> {
 // strands. It prefers a step that puts no barrier on the rim, then one set, then the fewest
 // strands. Several loops may be left, which joining again with less symmetry can finish.
 pub fn Knot.join_by_sets(edit self, symmetry: Symmetry) -> List<Step> fails Flaw | Asymmetry {
+  claim if fails { identical(self, old self) }
+  claim identical(@framework.dots, old @framework.dots) and identical(@corners, old @corners)
+  claim merges.respects_locks(@framework.lines, old @framework.lines)
+  claim if succeeds { (old @framework).sets(symmetry) returns _ }
+  claim if (old @framework).sets(symmetry) returns sets {
+    succeeds == steps.are_unmixed(old @framework.lines, sets)
+  }
+
+  claim if succeeds and (old @framework).sets(symmetry) returns sets {
+    @framework.lines == steps.after(old @framework.lines, result)
+      and steps.are_unmixed(@framework.lines, sets)
+      and steps.respects_sets(@framework.lines, old @framework.lines, sets)
+      and (every at, step in result {
+        steps.is_step(steps.after(old @framework.lines, result[..at]), @corners, sets, step)
+      })
+      and every step: Step { not steps.is_step(@framework.lines, @corners, sets, step) }
+  }
+
+  claim if succeeds { @strands().size <= (old self).strands().size - result.size }
+
+  // With one turn and no mirror, no setting of the unlocked lines has fewer strands.
+  claim if succeeds and symmetry.turns == 1 and symmetry.mirror is none {
+    every setting: List<Line> {
+      if merges.respects_locks(setting, old @framework.lines) {
+        merges.count(setting, @corners) >= @strands().size
+      }
+    }
+  }
+
   sets = @framework.sets(symmetry)
   if steps.first_mixed(@framework.lines, sets) is some(line) { fail Asymmetry.mixed_kinds(line) }
 
   is_on_rim = rim.of(@framework, @corners)
   var made = List<Step>()
   loop {
-    step = steps.next(@framework.lines, @corners, @tracing, sets, is_on_rim) else return made
-    for change in step.changes { steps.make(edit @framework.lines, change) }
+    invariant @corners.circles_each_dot(@framework.lines)
+    invariant @tracing.is_right(@framework.lines, @corners)
+      and @tracing == strands.trace(@framework.lines, @corners)
+    invariant @framework.lines == steps.after(old @framework.lines, made)
+    invariant steps.are_unmixed(@framework.lines, sets)
+      and steps.respects_sets(@framework.lines, old @framework.lines, sets)
+    invariant every at, step in made {
+      steps.is_step(steps.after(old @framework.lines, made[..at]), @corners, sets, step)
+    }
+
+    invariant @tracing.strands.size <= (old self).strands().size - made.size
+    decreases @tracing.strands.size
+
+    step = steps.next(@framework.lines, @corners, @tracing, sets, is_on_rim) else break
+    proof steps.a_step_keeps_sets(old @framework.lines, @framework.lines, @corners, sets, step)
+    steps.make(edit @framework.lines, step)
     @tracing = strands.trace(@framework.lines, @corners)
     made.push(step)
   }
+
+  prove if symmetry.turns == 1 and symmetry.mirror is none {
+    every setting: List<Line> {
+      if merges.respects_locks(setting, @framework.lines) {
+        merges.count(setting, @corners) >= @tracing.strands.size
+      }
+    }
+  } by {
+    steps.none_has_fewer(@framework.lines, @corners, @tracing, sets)
+  }
+
+  made
 }
 
 // Returns the ribbon as smooth pieces, with a gap at each underpass. Sizes are in the framework's

@@ -182,13 +182,18 @@ fn is_before(a: Place, b: Place) -> Bool {
   a.strand < b.strand or (a.strand == b.strand and a.pass < b.pass)
 }
 
+pub spec fn Change.has(self, line: Int) -> Bool {
+  any own in @lines { own == line }
+}
+
 // The lines after a change.
 pub spec fn changed(lines: [Line], change: Change) -> [Line] {
   claim result.size == lines.size
   claim every i, line in lines {
-    result[i] == if change.lines.has(i) { Line { ..line, kind: change.kind } } else { line }
+    result[i] == if change.has(i) { Line { ..line, kind: change.kind } } else { line }
   }
 
-  range_list(0, lines.size)
-    .map(i => if change.lines.has(i) { Line { ..lines[i], kind: change.kind } } else { lines[i] })
+  last = lines.last() else return lines
+  kind = if change.has(lines.size - 1) { change.kind } else { last.kind }
+  changed(lines[..lines.size - 1], change) + [Line { ..last, kind }]
 }

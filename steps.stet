@@ -1,8 +1,11 @@
 // Finds the changes of whole sets that leave fewer strands.
 
+part proofs/steps
+
 import ./arms { Corners }
-import ./framework { Kind, Line }
-import ./recount { Change, count_after, may_lower }
+import ./framework { Kind, Line, are_in_order, are_sets }
+import ./merges { Merge, count, numbers, respects_locks }
+import ./recount { Change, changed, count_after, may_lower }
 import ./strands { Tracing, trace }
 
 // A change of one set, or of two at once, that leaves fewer strands.
@@ -13,6 +16,8 @@ type Choice { option: Size, count: Int }
 
 // Returns the first line of the first set whose lines aren't all of one kind.
 pub fn first_mixed(lines: [Line], sets: [List<Size>]) -> Size? {
+  claim (result is none) == are_unmixed(lines, sets)
+
   set = try sets.first_where(set => set.any(line => lines[line].kind != lines[set[0]].kind))
   set[0]
 }
@@ -25,6 +30,13 @@ pub fn next(
   sets: [List<Size>],
   is_on_rim: [Bool],
 ) -> Step? {
+  proved require tracing.is_right(lines, corners) and tracing == trace(lines, corners)
+  proved require are_sets(sets, lines.size)
+  claim if result is some(step) { is_step(lines, corners, sets, step) }
+  claim if result is none {
+    every step: Step { not is_step(lines, corners, sets, step) }
+  }
+
   options = options_for(lines, sets)
   sparing = options.filter(
     change => change.kind == :crossing or not change.lines.any(line => is_on_rim[line])
@@ -32,28 +44,78 @@ pub fn next(
   best_step(lines, corners, tracing, sparing) else best_step(lines, corners, tracing, options)
 }
 
-pub fn make(edit lines: [Line], change: Change) {
-  for line in change.lines { lines[line].kind = change.kind }
+// Makes a step's changes.
+pub fn make(edit lines: [Line], step: Step) {
+  claim lines == all_changed(old lines, step.changes)
+
+  for at, change in step.changes {
+    invariant lines == all_changed(old lines, step.changes[..at])
+
+    set_kinds(edit lines, change)
+  }
+}
+
+fn set_kinds(edit lines: [Line], change: Change) {
+  claim lines == changed(old lines, change)
+
+  for at, line in change.lines {
+    invariant lines.size == (old lines).size and every i, was in old lines {
+      lines[i] == if change.lines[..at].has(i) { Line { ..was, kind: change.kind } } else { was }
+    }
+
+    lines[line].kind = change.kind
+  }
 }
 
 // Returns each change of a set that has no locks, in the order that merges are listed in.
 fn options_for(lines: [Line], sets: [List<Size>]) -> List<Change> {
+  claim every change: Change { result.has(change) == is_allowed(lines, sets, change) }
+
   of_kind(lines, sets, :crossing) + of_kind(lines, sets, :wall) + of_kind(lines, sets, :cut)
 }
 
 fn of_kind(lines: [Line], sets: [List<Size>], kind: Kind) -> List<Change> {
-  sets
-    .filter(set => set.all(line => not lines[line].is_locked and lines[line].kind != kind))
-    .map(set => Change { lines: set, kind })
+  claim every change: Change {
+    result.has(change) == (change.kind == kind and is_allowed(lines, sets, change))
+  }
+
+  var found = List<Change>()
+  for at, set in sets {
+    invariant every change: Change {
+      found.has(change) == (change.kind == kind and is_allowed(lines, sets[..at], change))
+    }
+
+    if set.all(line => not lines[line].is_locked and lines[line].kind != kind) {
+      found.push(Change { lines: set, kind })
+    }
+  }
+
+  found
 }
 
 fn best_step(lines: [Line], corners: Corners, tracing: Tracing, options: [Change]) -> Step? {
-  if best_change(lines, corners, tracing, options, []) is some(choice) {
-    return Step { changes: [options[choice.option]] }
+  proved require tracing.is_right(lines, corners) and are_apart(options, lines.size)
+  claim if result is some(step) { lowers(lines, corners, tracing.strands.size, options, step) }
+  claim if result is none {
+    every step: Step {
+      not lowers(lines, corners, tracing.strands.size, options, step)
+    }
   }
 
-  (earlier, later) = try best_pair(lines, corners, tracing, options)
-  Step { changes: [options[earlier], options[later]] }
+  if best_change(lines, corners, tracing, options, []) is some(choice) {
+    step = Step { changes: [options[choice.option]] }
+    proof one_or_two_changes(lines, step.changes)
+    return step
+  }
+
+  (earlier, later) = best_pair(lines, corners, tracing, options) else {
+    proof no_step_lowers(lines, corners, tracing, options)
+    return none
+  }
+
+  step = Step { changes: [options[earlier], options[later]] }
+  proof one_or_two_changes(lines, step.changes)
+  step
 }
 
 // Returns the first of the options that leave the fewest strands, if that's fewer than there are.
@@ -65,11 +127,38 @@ fn best_change(
   options: [Change],
   just_changed: [Size],
 ) -> Choice? {
+  proved require tracing.is_right(lines, corners) and are_apart(options, lines.size)
+  claim if result is some(best) {
+    best.option < options.size
+      and options[best.option].lines != just_changed
+      and best.count == count(changed(lines, options[best.option]), corners)
+      and best.count < tracing.strands.size
+  }
+
+  claim every change in options {
+    change.lines == just_changed
+      or count(changed(lines, change), corners) >= (result?.count else tracing.strands.size)
+  }
+
   var best: Choice? = none
   for option, change in options {
-    if may_lower(tracing, change) and change.lines != just_changed {
-      count = count_after(lines, corners, tracing, change)
-      if count < (best?.count else tracing.strands.size) { best = Choice { option, count } }
+    invariant if best is some(choice) {
+      choice.option < options.size
+        and options[choice.option].lines != just_changed
+        and choice.count == count(changed(lines, options[choice.option]), corners)
+        and choice.count < tracing.strands.size
+    }
+
+    invariant every tried in options[..option] {
+      tried.lines == just_changed
+        or count(changed(lines, tried), corners) >= (best?.count else tracing.strands.size)
+    }
+
+    if not may_lower(tracing, change) {
+      proof one_change_needs_two_strands(lines, corners, tracing, change)
+    } else if change.lines != just_changed {
+      left = count_after(lines, corners, tracing, change)
+      if left < (best?.count else tracing.strands.size) { best = Choice { option, count: left } }
     }
   }
 
@@ -83,14 +172,46 @@ fn best_pair(
   tracing: Tracing,
   options: [Change],
 ) -> (Size, Size)? {
+  proved require tracing.is_right(lines, corners) and are_apart(options, lines.size)
+  proved require every change in options {
+    count(changed(lines, change), corners) >= tracing.strands.size
+  }
+
+  claim if result is some((a, b)) {
+    a < options.size
+      and b < options.size
+      and pair_lowers(lines, corners, tracing.strands.size, options[a], options[b])
+  }
+
+  claim if result is none {
+    every a in options {
+      is_settled(tracing, a)
+        or every b in options { not pair_lowers(lines, corners, tracing.strands.size, a, b) }
+    }
+  }
+
   var best: (Int, Size, Size)? = none
   for first, change in options {
+    invariant if best is some((_, a, b)) {
+      a < options.size
+        and b < options.size
+        and pair_lowers(lines, corners, tracing.strands.size, options[a], options[b])
+    }
+
+    invariant if best is none {
+      every a in options[..first] {
+        is_settled(tracing, a)
+          or every b in options { not pair_lowers(lines, corners, tracing.strands.size, a, b) }
+      }
+    }
+
     // Two strands have to meet in one of the sets, and that one can be changed first.
     if not may_lower(tracing, change) { continue }
     var halfway = copy lines
-    make(edit halfway, change)
+    set_kinds(edit halfway, change)
     second =
       best_change(halfway, corners, trace(halfway, corners), options, change.lines) else continue
+    proof either_order(lines, change, options[second.option])
     rank: (Int, Size, Size) = (second.count, min(first, second.option), max(first, second.option))
     if second.count < tracing.strands.size and not (best is some(other) and other <= rank) {
       best = rank
@@ -99,4 +220,45 @@ fn best_pair(
 
   (_, earlier, later) = try best
   (earlier, later)
+}
+
+// What makes a step: it gives a new kind to one set or to two, none of whose lines is locked, and
+// leaves fewer strands. This counts them afresh, so it doesn't depend on the code's shortcuts.
+pub spec fn is_step(lines: [Line], corners: Corners, sets: [List<Size>], step: Step) -> Bool {
+  has_one_set_or_two(step)
+    and (every change in step.changes { is_allowed(lines, sets, change) })
+    and count(all_changed(lines, step.changes), corners) < count(lines, corners)
+}
+
+pub spec fn has_one_set_or_two(step: Step) -> Bool {
+  step.changes.size == 1
+    or (step.changes.size == 2 and step.changes[0].lines != step.changes[1].lines)
+}
+
+pub spec fn is_allowed(lines: [Line], sets: [List<Size>], change: Change) -> Bool {
+  sets.has(change.lines) and every line in change.lines {
+    line < lines.size and not lines[line].is_locked and lines[line].kind != change.kind
+  }
+}
+
+// Whether every set is all of one kind.
+pub spec fn are_unmixed(lines: [Line], sets: [List<Size>]) -> Bool {
+  every set in sets {
+    every line in set {
+      line < lines.size and set[0] < lines.size and lines[line].kind == lines[set[0]].kind
+    }
+  }
+}
+
+// The lines after a series of steps.
+pub spec fn after(lines: [Line], made: [Step]) -> [Line] {
+  last = made.last() else return lines
+  all_changed(after(lines, made[..made.size - 1]), last.changes)
+}
+
+pub spec fn all_changed(lines: [Line], changes: [Change]) -> [Line] {
+  claim result.size == lines.size
+
+  last = changes.last() else return lines
+  changed(all_changed(lines, changes[..changes.size - 1]), last)
 }

@@ -1,0 +1,184 @@
+// Why the search misses no step, and why a step keeps the sets whole and the locks as they were.
+
+part of steps
+
+// Whether the changes are of sets, so that any two have the same lines or none in common.
+spec fn are_apart(options: [Change], line_count: Int) -> Bool {
+  every a in options {
+    a.lines.size > 0 and are_in_order(a.lines, line_count) and every b in options {
+      a.lines == b.lines or every line in a.lines { not b.lines.has(line) }
+    }
+  }
+}
+
+// Whether a step is made of these options, and leaves fewer strands than the limit.
+spec fn lowers(lines: [Line], corners: Corners, limit: Int, options: [Change], step: Step) -> Bool {
+  has_one_set_or_two(step)
+    and (every change in step.changes { options.has(change) })
+    and count(all_changed(lines, step.changes), corners) < limit
+}
+
+spec fn pair_lowers(lines: [Line], corners: Corners, limit: Int, a: Change, b: Change) -> Bool {
+  a.lines != b.lines and count(changed(changed(lines, a), b), corners) < limit
+}
+
+// Whether only one strand comes to each of the lines.
+spec fn is_settled(tracing: Tracing, change: Change) -> Bool {
+  every line in change.lines {
+    line < tracing.places.size / 4
+      and merges.strands_at(tracing, line).0 == merges.strands_at(tracing, line).1
+  }
+}
+
+proof fn one_or_two_changes(lines: [Line], changes: [Change]) {
+  claim if changes.size == 1 { all_changed(lines, changes) == changed(lines, changes[0]) }
+  claim if changes.size == 2 {
+    all_changed(lines, changes) == changed(changed(lines, changes[0]), changes[1])
+  }
+}
+
+proof fn either_order(lines: [Line], a: Change, b: Change) {
+  require every line in a.lines { not b.lines.has(line) }
+  claim changed(changed(lines, a), b) == changed(changed(lines, b), a)
+}
+
+// Labels that are the same on all four arms of each changed line still fit afterward.
+proof fn still_fit(
+  lines: [Line],
+  corners: Corners,
+  tracing: Tracing,
+  others: [Line],
+  change: Change,
+) {
+  require tracing.is_right(lines, corners) and is_settled(tracing, change)
+  require others.size == lines.size and merges.fit(numbers(tracing), others, corners)
+  claim merges.fit(numbers(tracing), changed(others, change), corners)
+
+  prove every arm in 0..tracing.places.size {
+    merges.fit_pass(numbers(tracing), changed(others, change), arm)
+  } by {
+    merges.two_strands_at_most(lines, corners, tracing, arm / 4)
+    prove merges.fit_pass(numbers(tracing), others, arm)
+  }
+}
+
+proof fn one_change_needs_two_strands(
+  lines: [Line],
+  corners: Corners,
+  tracing: Tracing,
+  change: Change,
+) {
+  require tracing.is_right(lines, corners) and is_settled(tracing, change)
+  claim count(changed(lines, change), corners) >= tracing.strands.size
+
+  merges.numbers_fit(lines, corners, tracing)
+  still_fit(lines, corners, tracing, lines, change)
+  merges.no_fewer_strands(lines, corners, tracing, changed(lines, change))
+}
+
+proof fn two_changes_need_two_strands(
+  lines: [Line],
+  corners: Corners,
+  tracing: Tracing,
+  a: Change,
+  b: Change,
+) {
+  require tracing.is_right(lines, corners) and is_settled(tracing, a) and is_settled(tracing, b)
+  claim count(changed(changed(lines, a), b), corners) >= tracing.strands.size
+
+  merges.numbers_fit(lines, corners, tracing)
+  still_fit(lines, corners, tracing, lines, a)
+  still_fit(lines, corners, tracing, changed(lines, a), b)
+  merges.no_fewer_strands(lines, corners, tracing, changed(changed(lines, a), b))
+}
+
+// It's enough to try the pairs whose first set is one where two strands meet.
+proof fn no_step_lowers(lines: [Line], corners: Corners, tracing: Tracing, options: [Change]) {
+  spec limit = tracing.strands.size
+
+  require tracing.is_right(lines, corners) and are_apart(options, lines.size)
+  require every change in options { count(changed(lines, change), corners) >= limit }
+  require every a in options {
+    is_settled(tracing, a) or every b in options { not pair_lowers(lines, corners, limit, a, b) }
+  }
+
+  claim every step: Step { not lowers(lines, corners, limit, options, step) } by {
+    one_or_two_changes(lines, step.changes)
+    if step.changes.size == 2 and lowers(lines, corners, limit, options, step) {
+      spec a = step.changes[0]
+      spec b = step.changes[1]
+      prove options.has(a) and options.has(b)
+      either_order(lines, a, b)
+      prove pair_lowers(lines, corners, limit, a, b) and pair_lowers(lines, corners, limit, b, a)
+      two_changes_need_two_strands(lines, corners, tracing, a, b)
+    }
+  }
+}
+
+// Whether the lines differ from those at first only in the kinds of sets that have no locks.
+pub spec fn respects_sets(lines: [Line], at_first: [Line], sets: [List<Size>]) -> Bool {
+  respects_locks(lines, at_first) and every set in sets {
+    if any line in set { line < lines.size and at_first[line].is_locked } {
+      every line in set { lines.get(line) == at_first.get(line) }
+    }
+  }
+}
+
+proof fn a_change_keeps_sets(at_first: [Line], lines: [Line], sets: [List<Size>], change: Change) {
+  require are_sets(sets, lines.size)
+    and are_unmixed(lines, sets)
+    and respects_sets(lines, at_first, sets)
+  require sets.has(change.lines)
+    and every line in change.lines { line < lines.size and not at_first[line].is_locked }
+  claim are_unmixed(changed(lines, change), sets)
+    and respects_sets(changed(lines, change), at_first, sets)
+
+  prove every set in sets {
+    set == change.lines or every line in set { not change.lines.has(line) }
+  }
+}
+
+pub proof fn a_step_keeps_sets(
+  at_first: [Line],
+  lines: [Line],
+  corners: Corners,
+  sets: [List<Size>],
+  step: Step,
+) {
+  require are_sets(sets, lines.size)
+    and are_unmixed(lines, sets)
+    and respects_sets(lines, at_first, sets)
+  require is_step(lines, corners, sets, step)
+  claim are_unmixed(all_changed(lines, step.changes), sets)
+  claim respects_sets(all_changed(lines, step.changes), at_first, sets)
+
+  one_or_two_changes(lines, step.changes)
+  a_change_keeps_sets(at_first, lines, sets, step.changes[0])
+  if step.changes.size == 2 {
+    a_change_keeps_sets(at_first, changed(lines, step.changes[0]), sets, step.changes[1])
+  }
+}
+
+// When each line is alone in its set, every merge is a step. So with no steps, no setting has
+// fewer.
+pub proof fn none_has_fewer(lines: [Line], corners: Corners, tracing: Tracing, sets: [List<Size>]) {
+  require tracing.is_right(lines, corners) and tracing == trace(lines, corners)
+  require are_sets(sets, lines.size) and every set in sets { set.size == 1 }
+  require every step: Step { not is_step(lines, corners, sets, step) }
+  claim every setting: List<Line> {
+    if respects_locks(setting, lines) { count(setting, corners) >= tracing.strands.size }
+  }
+
+  merges.refusals_are_right(lines, corners, tracing)
+  prove every merge: Merge { merges.refusal(lines, tracing, merge) is not none } by {
+    if merges.refusal(lines, tracing, merge) is none {
+      spec change = Change { lines: [merge.line], kind: merge.kind }
+      prove any set in sets { set.has(merge.line) and set == change.lines }
+      prove changed(lines, change) == merges.changed(lines, merge)
+      one_or_two_changes(lines, [change])
+      prove is_step(lines, corners, sets, Step { changes: [change] })
+    }
+  }
+
+  merges.none_has_fewer(lines, corners, tracing)
+}
