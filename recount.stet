@@ -48,7 +48,6 @@ fn snips_of(lines: [Line], corners: Corners, tracing: Tracing, snipped: [Size]) 
     }
 
     for arm in 4 * line..4 * line + 4 {
-      invariant snips.all_distinct(snip => snip)
       invariant every snip in snips {
         is_real(tracing, snip)
           and snipped[..at + 1].has(entry_at(tracing, snip.strand, snip.pass) / 4)
@@ -129,8 +128,6 @@ fn loop_count(roots: [Size]) -> Int {
 
   var loops = 0
   for at, root in roots {
-    invariant loops == range_list(0, at).count(n => roots.get(n) == n)
-
     if root == at { loops += 1 }
   }
 

@@ -48,11 +48,7 @@ pub fn next(
 pub fn make(edit lines: [Line], step: Step) {
   claim lines == all_changed(old lines, step.changes)
 
-  for at, change in step.changes {
-    invariant lines == all_changed(old lines, step.changes[..at])
-
-    set_kinds(edit lines, change)
-  }
+  for change in step.changes { set_kinds(edit lines, change) }
 }
 
 fn set_kinds(edit lines: [Line], change: Change) {
@@ -80,11 +76,7 @@ fn of_kind(lines: [Line], sets: [List<Size>], kind: Kind) -> List<Change> {
   }
 
   var found = List<Change>()
-  for at, set in sets {
-    invariant every change: Change {
-      found.has(change) == (change.kind == kind and is_allowed(lines, sets[..at], change))
-    }
-
+  for set in sets {
     if set.all(line => not lines[line].is_locked and lines[line].kind != kind) {
       found.push(Change { lines: set, kind })
     }

@@ -98,9 +98,6 @@ proof fn carried(
     carried(lines, corners, tracing, snips, change, labels, strand, from, to - 1)
     spec pass = tracing.strands[strand].passes[to - 1]
     prove tracing.holds(lines, pass, strand, to - 1)
-    prove not change.lines.has(pass.entry / 4)
-    prove merges.fit_pass(labels, changed(lines, change), pass.entry)
-    prove labels[pass.exit] == labels[pass.entry]
     prove corners.partners[pass.exit] == entry_at(tracing, strand, to)
   }
 }
@@ -124,15 +121,12 @@ proof fn one_label_for_each_stretch(
   claim labels.get(if n < 0 { first_arm(tracing, strand) } else { start(tracing, snips, n) })
     == labels[arm]
 
-  prove tracing.finds(arm)
   spec pass = next_pass(tracing, arm)
   spec size = tracing.strands[strand].passes.size
   prove labels[arm] == labels[entry_at(tracing, strand, pass)]
   if n < 0 {
     carried(lines, corners, tracing, snips, change, labels, strand, 0, pass)
   } else {
-    prove snips[n].strand == strand and is_real(tracing, snips[n])
-    prove corners.partners[start(tracing, snips, n)] == entry_at(tracing, strand, snips[n].pass + 1)
     if snips[n].pass < pass {
       carried(lines, corners, tracing, snips, change, labels, strand, snips[n].pass + 1, pass)
     } else {
@@ -162,7 +156,6 @@ proof fn tied_stretches_are_one_strand(
   } by {
     merges.numbers_fit(changed(lines, change), corners, trace(changed(lines, change), corners))
     prove merges.fit_pass(after, changed(lines, change), arm)
-    prove snips.has(tracing.places[arm]) and snips.has(tracing.places[through(change.kind, arm)])
     one_label_for_each_stretch(lines, corners, tracing, snips, change, after, arm)
     one_label_for_each_stretch(
       lines,
@@ -210,12 +203,6 @@ proof fn a_corner_is_in_one_stretch(
 
   claim stretch(tracing, snips, corners.partners[exit]) == stretch(tracing, snips, exit)
   claim tracing.places[corners.partners[exit]].strand == tracing.places[exit].strand
-
-  spec next = tracing.strands[strand].after(at)
-  prove tracing.holds(lines, tracing.strands[strand].passes[at], strand, at)
-  prove tracing.holds(lines, tracing.strands[strand].passes[next], strand, next)
-  prove next_pass(tracing, exit) == at + 1 and next_pass(tracing, corners.partners[exit]) == next
-  prove stretch_into(snips, strand, next) == stretch_into(snips, strand, at + 1)
 }
 
 proof fn labels_fit_at(
@@ -246,21 +233,13 @@ proof fn labels_fit_at(
   prove tracing.holds(lines, passes[place.pass], place.strand, place.pass)
   if passes[place.pass].entry == arm {
     spec before = if place.pass == 0 { passes.size - 1 } else { place.pass - 1 }
-    prove corners.partners[passes[before].exit] == arm
     a_corner_is_in_one_stretch(lines, corners, tracing, snips, place.strand, before)
   } else {
     a_corner_is_in_one_stretch(lines, corners, tracing, snips, place.strand, place.pass)
   }
 
-  if change.lines.has(arm / 4) {
-    prove snips.has(place)
-    prove 0 <= stretch(tracing, snips, arm) < snips.size
-  } else {
-    prove tracing.places[other] == place
-    prove not snips.has(place)
-    prove stretch_into(snips, place.strand, place.pass)
-      == stretch_into(snips, place.strand, place.pass + 1)
-  }
+  // A pass that isn't snipped has both of its arms in one stretch.
+  prove if not change.lines.has(arm / 4) { tracing.places[other] == place }
 }
 
 proof fn a_stretch_has_its_start(
@@ -276,11 +255,6 @@ proof fn a_stretch_has_its_start(
     and is_real(tracing, snips[n])
   claim 0 <= start(tracing, snips, n) < tracing.places.size
   claim stretch(tracing, snips, start(tracing, snips, n)) == n
-
-  spec snip = snips[n]
-  prove tracing.holds(lines, tracing.strands[snip.strand].passes[snip.pass], snip.strand, snip.pass)
-  prove next_pass(tracing, start(tracing, snips, n)) == snip.pass + 1
-  prove stretch_into(snips, snip.strand, snip.pass + 1) == n
 }
 
 // There's a strand for each label, if the labels fit and each is all in one strand. `arms` has an
@@ -310,8 +284,6 @@ proof fn one_strand_for_each_label(
     merges.one_label_for_each_strand(labels, lines, corners, tracing, arms[a], arms[b])
   }
 
-  prove every label in used { tracing.finds(arms[label]) }
-
   pigeonhole_in_range(
     used,
     label => numbers(tracing).get(arms.get(label) else 0) else 0,
@@ -320,8 +292,9 @@ proof fn one_strand_for_each_label(
   )
 
   spec firsts = range_list(0, tracing.strands.size).map(n => first_arm(tracing, n))
-  prove every n, arm in firsts { numbers(tracing).get(arm) == n }
   spec found = firsts.map(arm => used.find(labels.get(arm) else 0) else 0)
+
+  // Each strand leads to a label of its own, so there are no more strands than labels.
   prove every n, at in found {
     0 <= at < used.size and numbers(tracing).get(arms[used[at]]) == n
   }
@@ -381,18 +354,11 @@ proof fn loops_are_strands(
   merges.numbers_fit(new_lines, corners, trace(new_lines, corners))
   prove every arm, label in labels { used.has(label) and after.get(arms[label]) == after[arm] } by {
     one_label_for_each_stretch(lines, corners, tracing, snips, change, after, arm)
-    prove tracing.finds(arm)
     if stretch(tracing, snips, arm) < 0 {
       spec strand = tracing.places[arm].strand
       prove not is_snipped(snips, strand) and range_list(0, tracing.strands.size)[strand] == strand
-      prove whole.has(strand)
-      spec at = whole.find(strand) else 0
-      prove used[loops.size + at] == label
     } else {
-      prove 0 <= label < roots.size and roots[label] == label
       prove range_list(0, roots.size)[label] == label
-      prove loops.has(label)
-      prove used[loops.find(label) else 0] == label
     }
   }
 

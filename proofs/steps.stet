@@ -58,7 +58,6 @@ proof fn still_fit(
     merges.fit_pass(numbers(tracing), changed(others, change), arm)
   } by {
     merges.two_strands_at_most(lines, corners, tracing, arm / 4)
-    prove merges.fit_pass(numbers(tracing), others, arm)
   }
 }
 
@@ -87,6 +86,8 @@ proof fn two_changes_need_two_strands(
   claim count(changed(changed(lines, a), b), corners) >= tracing.strands.size
 
   merges.numbers_fit(lines, corners, tracing)
+
+  // The old strands' numbers fit after each of the two changes.
   still_fit(lines, corners, tracing, lines, a)
   still_fit(lines, corners, tracing, changed(lines, a), b)
   merges.no_fewer_strands(lines, corners, tracing, changed(changed(lines, a), b))
@@ -107,9 +108,7 @@ proof fn no_step_lowers(lines: [Line], corners: Corners, tracing: Tracing, optio
     if step.changes.size == 2 and lowers(lines, corners, limit, options, step) {
       spec a = step.changes[0]
       spec b = step.changes[1]
-      prove options.has(a) and options.has(b)
       either_order(lines, a, b)
-      prove pair_lowers(lines, corners, limit, a, b) and pair_lowers(lines, corners, limit, b, a)
       two_changes_need_two_strands(lines, corners, tracing, a, b)
     }
   }
@@ -132,10 +131,6 @@ proof fn a_change_keeps_sets(at_first: [Line], lines: [Line], sets: [List<Size>]
     and every line in change.lines { line < lines.size and not at_first[line].is_locked }
   claim are_unmixed(changed(lines, change), sets)
     and respects_sets(changed(lines, change), at_first, sets)
-
-  prove every set in sets {
-    set == change.lines or every line in set { not change.lines.has(line) }
-  }
 }
 
 pub proof fn a_step_keeps_sets(
