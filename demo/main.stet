@@ -1,8 +1,8 @@
-// Prints one of three designs as an SVG file, and logs the merges that it makes.
+// Prints one of four designs as an SVG file, and logs the changes that joining makes.
 //
 //     demo panel > panel.svg
 
-import knotwork { Framework, Knot, Line, Paint }
+import knotwork { Framework, Knot, Line, Paint, Symmetry }
 import math { tau }
 
 // A rectangular plait with a pattern of barriers in it, joined into one loop.
@@ -26,6 +26,21 @@ fn panel() -> Knot {
   var knot = Knot(grid)
   Log.line("the panel starts with {knot.strands().size} strands")
   for merge in knot.join() { Log.line("line {merge.line} becomes a {merge.kind}") }
+  knot
+}
+
+// A square that looks the same after each quarter turn, joined into one loop.
+fn tile() -> Knot {
+  quarters = Symmetry { turns: 4 }
+  var grid = Framework.grid(6, 6)
+  grid.mark_set(1.5, 1.0, :cut, quarters, is_locked: true)
+
+  var knot = Knot(grid)
+  Log.line("the tile starts with {knot.strands().size} strands")
+  for step in knot.join_by_sets(quarters) {
+    for change in step.changes { Log.line("lines {change.lines} each become a {change.kind}") }
+  }
+
   knot
 }
 
@@ -68,10 +83,11 @@ fn rosette() -> Knot {
 fn main() -> u8 {
   knot = match Env.args() {
     ["panel"] => panel()
+    ["tile"] => tile()
     ["wreath"] => wreath()
     ["rosette"] => rosette()
     else => {
-      Log.line("usage: demo panel|wreath|rosette")
+      Log.line("usage: demo panel|tile|wreath|rosette")
       return 2
     }
   }
