@@ -32,7 +32,8 @@
   isn't a barrier.
 - A dot with no lines gets no ribbon, and is in nobody's way. Two dots at one place aren't the same
   dot, so lines that end at them are refused as touching.
-- A coordinate has to be 0, or from 1e-100 to 1e100 in size, so that planarity can be judged exactly.
+- A coordinate has to be 0, or from 1e-100 to 1e100 in size, so that planarity can be judged
+  exactly.
 - `mark` takes the first line if several are equally near.
 - `mark` keeps the line's lock, on or off, unless `is_locked` is given. A lock stops merges, and
   never the designer, so marking a locked line still changes its kind.
@@ -57,18 +58,12 @@
 - The default gap is a quarter of the width. A gap of 0 is allowed. If the width and the gap are
   both too small for floats to hold, the lower ribbon's ends reach the crossing.
 - A framework with no lines has no strands, and draws as an empty picture.
-- A symmetry fits if every turn, with and without the mirror, sends each line onto exactly one line,
-  with each end within a thousandth of the shortest line's length. A line that lands on two has no
-  match. The turn that moves nothing always sends a line onto itself alone.
+- A line that a symmetry sends onto two lines has no match. The turn that moves nothing always sends
+  a line onto itself alone.
 - Fewer than 0 turns are refused as 0 turns are. There's no upper limit, and a mirror may have any
   finite angle.
 - The calls that take a symmetry refuse a line with no length as malformed, though `mark` doesn't.
   Listing and marking sets don't ask whether lines touch.
-- The fit is worked out in floats. If the shortest line is under about a trillionth of the
-  framework's size, rounding may be more than the miss that's allowed, and a symmetry may be refused.
-- A step gives a new kind to one set or two. Steps are preferred that make no rim line a wall or a
-  cut, then that change one set, then that leave the fewest strands, and then in the order of
-  merges. Changing a wall on the rim to a cut counts as making one, and so does the reverse.
-- The rim is the lines beside a part's outside, or beside a space with more than six lines around
-  it. Each part is taken alone, and kinds don't matter.
+- Changing a wall on the rim to a cut counts as making a barrier there, and so does the reverse.
+  Kinds don't affect which lines are on the rim.
 - A step of two sets lists its changes in the order of merges.

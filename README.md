@@ -24,7 +24,7 @@ For any other shape, start from `Framework {}`, call `add_dot(x, y)`, and push a
 for each line. demo/main.stet does that for a wreath and a rosette:
 
     stet build demo/main.stet -o tmp/demo
-    tmp/demo wreath > tmp/wreath.svg     # or panel, or rosette
+    tmp/demo wreath > tmp/wreath.svg     # or panel, tile or rosette
 
 ## Lines
 Two ribbons come to the middle of each line. Its `kind` says what they do there.
@@ -35,16 +35,75 @@ Two ribbons come to the middle of each line. Its `kind` says what they do there.
 | `:wall` | Can't get through the line, so one runs along each side of it. |
 | `:cut` | Can't get past its middle, so each turns back around its own dot. |
 
+## Symmetric designs
+`join` takes the first lines that will do, so it spoils a symmetry. To keep one, mark and join whole
+*sets*: the lines that the symmetry sends onto each other. This is the demo's tile:
+
+```stet
+import local/knotwork { Framework, Knot, Symmetry }
+
+fn main() {
+  quarters = Symmetry { turns: 4 }
+  var grid = Framework.grid(6, 6)
+  grid.mark_set(1.5, 1.0, :cut, quarters, is_locked: true)  // Four cuts, one by each corner.
+
+  var knot = Knot(grid)
+  for step in knot.join_by_sets(quarters) {  // Five loops become one.
+    for change in step.changes { Log.line("lines {change.lines} each become a {change.kind}") }
+  }
+
+  Console.print(knotwork.svg(knot.ribbons()))
+}
+```
+
+A `Symmetry` has a number of equal `turns`, and may have a `mirror`, whose angle is in degrees from
+the x axis toward the y axis, as in `Symmetry { turns: 1, mirror: 90.0 }`. Its center is the average
+of the dots that have lines. It fits if every turn, with and without the mirror, sends each line
+onto exactly one line. Each end may miss by a thousandth of the shortest line's length. Crossings
+keep their hand, so a mirror matches barriers, and not overs and unders.
+
+A step gives a new kind to one set, or to two at once, and leaves fewer strands. A set with any
+locked line is never changed. Each step is chosen by these preferences, in order:
+1. It makes no line on the rim a wall or a cut. Taking each separate part alone, the rim is the
+   lines beside its outside, or beside a space with more than six lines around it.
+2. It changes one set, and not two.
+3. It leaves the fewest strands.
+4. It's first in the order of merges: crossings, walls and then cuts, each by the set's first line.
+   A pair is ranked by its earlier change, and then by its later one.
+
+**Symmetry can leave several loops,** when no change of one set or two would lower their number.
+Join again with less symmetry to finish. A 5 by 5 grid stops at two loops with 4 turns, and joining
+it again with `Symmetry { turns: 1 }` adds one wall and leaves one. One turn with no mirror always
+fits, leaves as few loops as `join` does, and still spares the rim where it can.
+
+Joining by sets is much slower than `join`, since a step may have to try every pair of sets. A plain
+square grid with 2 turns does that at each step, so doubling its side takes about 30 times as long:
+
+| Plain grid | 2 turns | 4 turns |
+|-|-|-|
+| 21 by 21 | 1 s | 0.5 s |
+| 31 by 31 | 6 s | 4 s |
+| 41 by 41 | 30 s | 20 s |
+| 51 by 51 | 1 to 2 minutes | 40 s |
+
+With 1 turn and no mirror there are no pairs to try, so 100 by 100 takes half a second, and 300 by
+300 about 25 s. Each of the three calls first checks every line against every turn. That takes 0.6 s
+for 180,000 lines with 4 turns and a mirror, and 2 s for a wheel of 1,500 spokes with as many turns
+and a mirror.
+
 ## Calls
 | Call | What it does |
 |-|-|
 | `framework.mark(x, y, kind, is_locked)` | Sets the kind of the line whose middle is nearest, even if it's locked. `is_locked` is optional: `true` or `false` sets the lock, and without it the line keeps the lock that it had. It fails with a `Flaw`, and changes nothing, if there are no lines, `x` or `y` isn't finite, a dot is out of range or a line's dot is missing. |
+| `framework.sets(symmetry)` | Returns the sets, each as the numbers of its lines in order, and in the order of their first lines. Kinds and locks don't matter. It fails with a `Flaw` if a dot or line is malformed. It fails with an `Asymmetry` if there are no turns, the angle isn't finite or the symmetry doesn't fit, and then `:no_match` names the first line with no match. |
+| `framework.mark_set(x, y, kind, symmetry, is_locked)` | Picks a line as `mark` does, and marks its whole set. Each line keeps its own lock unless `is_locked` is given. It fails as `mark` and `sets` do, and then changes nothing. |
 | `Knot(framework)` | Weaves a knot. It fails with a `Flaw` if lines touch anywhere but at a dot that they share, or a dot or line is malformed. |
 | `knot.strands()` | Returns the loops. Each is a list of passes, and a pass has a `line` and a `level`: `:over`, `:under` or `:turned`. |
 | `knot.merges()` | Returns every change of one unlocked line that merges two strands. They're alternatives, so ask again after making one. |
 | `knot.apply(merge)` | Makes one merge. It fails with a `Refusal` if that isn't a merge now. |
 | `knot.join()` | Makes merges until there are none left, and returns them. That leaves one loop, unless the framework is in separate parts or locks keep strands apart. Lock the lines that you want kept. |
-| `knot.framework` | The framework, with the merges that have been made. |
+| `knot.join_by_sets(symmetry)` | Makes steps until there are none left, and returns them in order. A step has one or two `changes`, each with a set's `lines` and their new `kind`. It fails as `sets` does, or with `:mixed_kinds` and the first line of the first set whose kinds differ, and then changes nothing. |
+| `knot.framework` | The framework, with the merges and steps that have been made. |
 | `knot.ribbons(width, gap)` | Returns `pieces`, with the `width` and `gap` that it used. Both sizes are optional. A piece is a list of cubic Bézier `curves`, to stroke with butt ends in any order. It fails with a `Misfit`. |
 | `knotwork.svg(ribbons, paint)` | Returns an SVG file, with a color for each strand. `paint` is optional. |
 
@@ -73,16 +132,25 @@ For every knot (laws.stet, and the claims in knotwork.stet):
 - Neither `apply` nor `join` puts a lock on or takes one off.
 - `join` leaves as few strands as the locks allow. No setting of the unlocked lines has fewer.
 - If there are lines, and they're all connected and none is locked, `join` leaves exactly one loop.
+- Each of `join_by_sets`'s steps gives a new kind to one whole set or two, and lowers the number of
+  strands. The knot's lines are what those steps make of them, and every set ends all of one kind.
+- `join_by_sets` never changes a locked line, another line of its set, or any lock.
+- It stops only when no change of one unlocked set or two would lower the number of strands. With
+  one turn and no mirror, no setting of the unlocked lines has fewer.
+- It's refused just when `sets` is, or a set has mixed kinds, and then it changes nothing.
 
 And a `mark` that succeeds sets the kind of one line, sets its lock if `is_locked` is given, and
-changes nothing else. So without `is_locked`, every lock stays as it was. A `mark` that fails changes
-nothing (framework.stet).
+changes nothing else. So without `is_locked`, every lock stays as it was. A `mark` that fails
+changes nothing (framework.stet). `mark_set` does the same to the lines of one set. `sets` puts each
+line in exactly one set, in order, and with one turn and no mirror each is alone. It refuses 0
+turns, and an angle that isn't finite.
 
 Where the proofs stop:
 - They're about how the ribbon is tied together, and not about where it lies on the page. They show
   that the corners at each dot make one ring of its lines, but not that the ring is in the order
   that those lines lie in.
 - They start from a `Knot`, so they don't say which frameworks are accepted.
+- They take the sets as `sets` finds them. That those are the symmetry's is only tested.
 - They're about calls that return. Indexes and sums that aren't proved safe are checked at run time.
   So are the rules on records that you build: a `Paint` has a color, a `Piece` has a curve and
   `Ribbons` have a width above 0. Breaking one of those stops the program.
@@ -95,6 +163,13 @@ Where the proofs stop:
   framework that's in several.
 - That `mark` accepts a good request, even for a locked line, and picks the nearest line, compared
   with whole numbers.
+- Which symmetries fit, which lines make a set, the order of the sets and the line that a refusal
+  names. Sets are compared with generated ornaments that were built from them. The fit is worked out
+  in floats, so it may be wrongly refused if the shortest line is under about a trillionth of the
+  framework's size.
+- That `mark_set` accepts a good request, and picks the set of the line that `mark` would.
+- Which lines are on the rim, and which step is preferred, compared with a model that tries every
+  change of one set or two.
 - All of the drawing, on generated frameworks of up to 12 dots and a few hand-made ones:
   - Pieces are smooth, go through the lines that their strand was traced through, all cross with
     the same hand, end beside their underpasses, and don't touch each other at the default sizes.
