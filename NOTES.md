@@ -1,9 +1,12 @@
 # Notes
 
 ## Open questions
-- **Does a line that pokes into a space count as one of the lines around it?** It does here, once,
-  though the space is on both sides of it. So a hexagon with a loose end inside is a hole, and a
-  pentagon with one isn't.
+- **Should turning a strand over also turn over the rest of its motif?** It does here. The ticket
+  asks only for that strand's crossings to swap. But if a strand that it crosses has other crossings
+  too, as in a 2 by 2 grid, that one would then go over or under twice running, which SPEC.md and
+  rule 2 forbid. So every strand that's linked to it by a chain of crossings is turned over with it.
+  That's the least change that keeps rule 2, and wherever the ticket's own swaps keep the rule, it's
+  just those. The other choices are to refuse such a strand, or to give up rule 2.
 
 ## Rules that must always hold
 1. Every strand closes, and no stretch of ribbon is left out or used twice.
@@ -25,7 +28,10 @@
 12. Joining by sets never changes a locked line, any other line of its set, or any lock.
 13. Joining by sets stops only when no step is left. With one turn and no mirror, that's as few
     strands as the locks allow.
-14. A call that refuses a symmetry changes nothing.
+14. A call that refuses a symmetry, or a strand's number, changes nothing.
+15. When a strand is turned over, each of its overs becomes an under, and each under an over.
+16. Turning the same strand over twice gives back the knot as it was.
+17. A knot in which nothing has been turned over has the usual hand at every crossing.
 
 ## Other rules
 - There are two kinds of barrier, walls and cuts. SPEC.md's "every other line" means every line that
@@ -37,8 +43,12 @@
 - `mark` takes the first line if several are equally near.
 - `mark` keeps the line's lock, on or off, unless `is_locked` is given. A lock stops merges, and
   never the designer, so marking a locked line still changes its kind.
-- Every crossing has the same hand. Seen from either of a line's dots, with y upward, the ribbon
-  that starts on the left is on top. Mirror the framework and the picture to get the other hand.
+- Every crossing starts with the usual hand. Seen from either of a line's dots, with y upward, the
+  ribbon that starts on the left is on top. Turning over gives a motif the other hand.
+- Strands that only meet at a barrier are in different motifs.
+- A negative number is refused like any other that no strand has.
+- A gap is cut in the ribbon that's underneath now, so a width or gap over the defaults may be
+  `too_wide` for one hand and not for the other.
 - A merge may add a barrier, change one or take one away.
 - Merges are listed as changes to crossings, then to walls, then to cuts, each in the order of the
   lines. `join` takes them in that order, and makes no attempt to keep a design symmetrical.
@@ -66,4 +76,6 @@
   Listing and marking sets don't ask whether lines touch.
 - Changing a wall on the rim to a cut counts as making a barrier there, and so does the reverse.
   Kinds don't affect which lines are on the rim.
+- A line that pokes into a space counts once among the lines around it. So a hexagon with a loose
+  end inside is a hole, and a pentagon with one isn't.
 - A step of two sets lists its changes in the order of merges.
