@@ -1,8 +1,9 @@
 // Strings each strand's bends together, and cuts a gap at every underpass.
 
+import ../arms { is_left }
 import ../geometry/curves { Curve }
 import ../geometry/plane { Segment }
-import ../strands { Strand }
+import ../strands { Pass, Strand }
 import ./bends { Bends }
 import ./layout { Layout }
 import ./spacing
@@ -68,36 +69,39 @@ fn Cutter.pieces(self, number: Size, strand: Strand) -> List<Piece> fails Misfit
 
   // `path` is the way from the last crossing. At an overpass, it's trimmed and kept as `rise`.
   var pieces = List<Piece>(), path = List<Curve>(), rise = List<Curve>()
-  var last_line = passes[start].line
+  var last = passes[start]
   for i in start..start + passes.size {
     path.append(@bends.leaving(@layout.corners, passes[i % passes.size].exit))
     next = passes[(i + 1) % passes.size]
     match next.level {
       :turned => continue
-      :over => rise = @after_gap(path, last_line)
+      :over => rise = @after_gap(path, last)
       :under => {
-        fall = curves.backward(@after_gap(curves.backward(path), next.line))
-        pieces.push(Piece { strand: number, over_line: last_line, curves: rise + fall })
+        fall = curves.backward(@after_gap(curves.backward(path), next))
+        pieces.push(Piece { strand: number, over_line: last.line, curves: rise + fall })
       }
     }
 
     path.clear()
-    last_line = next.line
+    last = next
   }
 
   pieces
 }
 
-// Takes a path that starts under a line's crossing, and returns it from where the whole of its
+// Takes a path that starts at an underpass, and returns it from where the whole of its
 // square end is clear of the upper ribbon. That's further along at a shallow crossing.
-fn Cutter.after_gap(self, path: [Curve], line: Size) -> List<Curve> fails Misfit {
-  if @clear_part(path, line, quick_looks) is some(rest) { return rest }
-  @clear_part(path, line, close_looks) else fail :too_wide(line)
+fn Cutter.after_gap(self, path: [Curve], under: Pass) -> List<Curve> fails Misfit {
+  if @clear_part(path, under, quick_looks) is some(rest) { return rest }
+  @clear_part(path, under, close_looks) else fail :too_wide(under.line)
 }
 
-fn Cutter.clear_part(self, path: [Curve], line: Size, looks: Size) -> List<Curve>? {
+fn Cutter.clear_part(self, path: [Curve], under: Pass, looks: Size) -> List<Curve>? {
   clearance = @width / 2.0 + @gap
-  upper = @stub(4 * line, 2.0 * clearance, looks) + @stub(4 * line + 2, 2.0 * clearance, looks)
+
+  // The upper ribbon has the two arms that the lower one doesn't.
+  arm = 4 * under.line + if is_left(under.entry) { 1 } else { 0 }
+  upper = @stub(arm, 2.0 * clearance, looks) + @stub(arm + 2, 2.0 * clearance, looks)
   (_, rest) = try curves.split_where(path, looks, clearance / 200.0, pose => {
     to_edge = pose.heading.perpendicular() * (@width / 2.0)
     end = Segment { from: pose.at - to_edge, to: pose.at + to_edge }

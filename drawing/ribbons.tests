@@ -1,3 +1,4 @@
+import ../arms { Corners }
 import ../framework { Framework, Kind, Line }
 import ../geometry/plane { Point, Segment }
 import ../knotwork { Knot }
@@ -16,6 +17,21 @@ test "at a square crossing, the lower ribbon stops one gap short of the upper on
   middle = Point { x: 1.5, y: 1.0 }
   near = ribbons.pieces.flat_map(ends).filter(end => (end - middle).length() < 0.3)
   expect near.size == 2 and near.all(end => (end - middle).length().is_near(0.15, 1e-3))
+}
+
+test "the gap is the same if the other ribbon is underneath" {
+  grid = Framework.grid(3, 2)
+  var passes = copy Knot(grid).strands()[0].passes
+  for edit pass in passes {
+    pass.level = if pass.level == :over { :under } else { :over }
+  }
+
+  ribbons = draw(Layout(grid, Corners.of(grid)), [Strand { passes }], 0.2, 0.05)
+
+  middle = Point { x: 1.5, y: 1.0 }
+  near = ribbons.pieces.flat_map(ends).map(end => end - middle).filter(way => way.length() < 0.3)
+  expect near.size == 2
+    and near.all(way => way.length().is_near(0.15, 1e-3) and way.x * way.y < 0.0)
 }
 
 test "a strand with no crossings is one closed piece" {
