@@ -12,6 +12,7 @@ import ./framework { is_connected }
 import ./geometry/curves
 import ./geometry/plane
 import ./merges
+import ./motifs
 import ./recount
 import ./rim
 import ./steps
@@ -32,6 +33,7 @@ pub type Merge = merges.Merge
 pub type Refusal = merges.Refusal
 pub type Change = recount.Change
 pub type Step = steps.Step
+pub type NoSuchStrand = motifs.NoSuchStrand
 pub type Curve = curves.Curve
 pub type Piece = ribbons.Piece
 pub type Ribbons = ribbons.Ribbons
@@ -203,6 +205,14 @@ pub fn Knot.join_by_sets(edit self, symmetry: Symmetry) -> List<Step> fails Flaw
   }
 
   made
+}
+
+// Makes a strand go under wherever it went over, and over wherever it went under. Every strand
+// that's linked to it by a chain of crossings is turned over too, so that they all still alternate.
+// Do this last, since a merge or a step of joining by sets puts back the usual hand everywhere.
+pub fn Knot.turn_over(edit self, strand: Int) fails NoSuchStrand {
+  if not (0 <= strand < @strands().size) { fail NoSuchStrand { number: strand } }
+  motifs.turn_over(edit @tracing, strand)
 }
 
 // Returns the ribbon as smooth pieces, with a gap at each underpass. Sizes are in the framework's

@@ -6,6 +6,12 @@ import ./framework { Line }
 // At a barrier, a pass is `turned`, and is neither over nor under.
 pub type Level = over | under | turned
 
+pub table Level.opposite(self) -> Level {
+  :over   => :under
+  :under  => :over
+  :turned => :turned
+}
+
 // One trip of a strand through the middle of a line, in by one arm and out by another.
 pub data Pass { line: Size, level: Level, entry: Size, exit: Size }
 
@@ -17,8 +23,9 @@ pub data Place { strand: Size, pass: Size }
 
 pub data Tracing { strands: List<Strand>, places: List<Place> }
 
-// The left arms cross on top. Going around a corner changes sides, and so does a barrier, but a
-// crossing doesn't. So a strand comes to each crossing on the other side from the one before.
+// In the usual hand, the left arms cross on top. Going around a corner changes sides, and so does a
+// barrier, but a crossing doesn't. So a strand comes to each crossing on the other side from the
+// one before.
 pub fn pass_from(lines: [Line], entry: Size) -> Pass {
   require entry < 4 * lines.size
   claim never panics

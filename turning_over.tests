@@ -1,0 +1,130 @@
+import ./geometry/curves { backward }
+import ./knotwork { Curve, Framework, Knot, Level, Line, NoSuchStrand, Point, Strand }
+
+fn add_triangle(edit shape: Framework, corners: [(F64, F64); 3]) {
+  first = shape.dots.size
+  for i, (x, y) in corners {
+    shape.lines.push(Line { from: shape.add_dot(x, y), to: first + (i + 1) % 3 })
+  }
+}
+
+fn trefoil() -> Framework {
+  var shape = Framework {}
+  add_triangle(edit shape, [(0.0, 0.0), (4.0, 0.0), (0.0, 3.0)])
+  shape
+}
+
+fn turned(take knot: Knot, strand: Int) -> Knot {
+  knot.turn_over(strand)
+  knot
+}
+
+fn levels(strand: Strand) -> Text {
+  strand.passes.map(pass => "{pass.level}{pass.line}").join(" ")
+}
+
+// The lines at which any pass has another level than it had.
+fn swapped_lines(before: Knot, after: Knot) -> List<Size> {
+  var lines = Set<Size>()
+  for number, strand in before.strands() {
+    for i, pass in strand.passes {
+      if after.strands()[number].passes[i].level != pass.level { lines.add(pass.line) }
+    }
+  }
+
+  lines.keys().sorted()
+}
+
+test "a trefoil is turned over, and back again" {
+  plain = Knot(trefoil())
+  expect plain.strands().map(levels) == ["over0 under1 over2 under0 over1 under2"]
+
+  once = turned(plain, 0)
+  expect once.strands().map(levels) == ["under0 over1 under2 over0 under1 over2"]
+  expect knotwork.svg(once.ribbons()) != knotwork.svg(plain.ribbons())
+
+  twice = turned(once, 0)
+  expect twice.strands() == plain.strands() and twice.ribbons() == plain.ribbons()
+  expect knotwork.svg(twice.ribbons()) == knotwork.svg(plain.ribbons())
+}
+
+// Whether one path is the other's mirror image in the line x = 5.
+fn faces(left: [Curve], right: [Curve]) -> Bool {
+  left.size == right.size and List.filled_by(left.size, i => i).all(i => {
+    [0.0, 0.25, 0.5, 0.75, 1.0].all(t => {
+      (a, b) = (left[i].point_at(t), right[i].point_at(t))
+      (Point { x: 10.0 - a.x, y: a.y } - b).length() <= 0.01
+    })
+  })
+}
+
+test "facing motifs are mirror images once one is turned over" {
+  var pair = trefoil()
+  add_triangle(edit pair, [(10.0, 0.0), (6.0, 0.0), (10.0, 3.0)])
+  plain = Knot(pair)
+  knot = turned(plain, 1)
+  expect knot.strands()[0] == plain.strands()[0] and knot.ribbons().width == plain.ribbons().width
+  expect knot.ribbons().pieces[..3] == plain.ribbons().pieces[..3]
+
+  for (drawn, is_mirrored) in [(plain.ribbons(0.2), false), (knot.ribbons(0.2), true)] {
+    expect drawn.pieces.map(piece => piece.strand) == [0, 0, 0, 1, 1, 1]
+    for left in drawn.pieces[..3] {
+      expect is_mirrored == drawn.pieces[3..].any(
+        right => faces(left.curves, right.curves) or faces(left.curves, backward(right.curves))
+      )
+    }
+  }
+}
+
+// The strand that's drawn on top at (0.5, 0), and whether its y rises there as its x does.
+fn top_at_first_line(knot: Knot) -> (Size, Bool) {
+  for piece in knot.ribbons().pieces {
+    if piece.curves.first_where(curve => curve.from == Point { x: 0.5, y: 0.0 }) is some(curve) {
+      heading = curve.first_control - curve.from
+      return (piece.strand, heading.x * heading.y > 0.0)
+    }
+  }
+
+  panic("nothing goes over")
+}
+
+test "turning over either of two rings swaps all four of their crossings" {
+  plain = Knot(Framework.grid(1, 1))
+  expect plain.strands().size == 2 and top_at_first_line(plain) == (0, false)
+
+  knot = turned(plain, each(0, 1))
+  expect swapped_lines(plain, knot) == [0, 1, 2, 3] and top_at_first_line(knot) == (1, true)
+  expect knot.ribbons().pieces.size == 4
+}
+
+test "a strand with no crossings stays the same" {
+  var stick = Framework.grid(1, 0)
+  stick.lines[0].kind = :wall
+  knot = turned(Knot(stick), 0)
+  expect knot.strands() == Knot(stick).strands() and knot.ribbons() == Knot(stick).ribbons()
+  expect knot.ribbons().pieces.map(piece => piece.is_closed()) == [true]
+}
+
+test "a number that no strand has is refused, and changes nothing" {
+  plain = Knot(Framework.grid(3, 2))
+  var knot = copy plain, empty = Knot(Framework {})
+  number = each(1, -1, Int.max_value(), Int.min_value())
+  expect knot.turn_over(number) fails NoSuchStrand { .. }
+  expect knot.strands().size == 1 and knot.strands() == plain.strands()
+  expect empty.turn_over(0) fails NoSuchStrand { number: 0 }
+}
+
+// See the open question in NOTES.md.
+test "strands that cross each other as well are turned over too, so that they still alternate" {
+  plain = Knot(Framework.grid(2, 2))
+  expect plain.strands().size == 3
+  expect swapped_lines(plain, turned(plain, each(0..3))).size == 12
+}
+
+test "strands that only meet at a barrier are turned over apart" {
+  var row = Framework.grid(3, 0)
+  row.lines[1].kind = :cut
+  plain = Knot(row)
+  expect swapped_lines(plain, turned(plain, 0)) == [0]
+  expect swapped_lines(plain, turned(plain, 1)) == [2]
+}
