@@ -128,7 +128,8 @@ pub fn Knot.join(edit self) -> List<Merge> {
     @framework.lines[merge.line].kind = merge.kind
   }
 
-  @tracing = strands.trace(@framework.lines, @corners)
+  // Tracing again would undo any turning over.
+  if not plan.is_empty() { @tracing = strands.trace(@framework.lines, @corners) }
   proof merges.refusals_are_right(@framework.lines, @corners, @tracing)
   proof merges.none_has_fewer(@framework.lines, @corners, @tracing)
   plan

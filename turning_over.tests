@@ -1,5 +1,7 @@
 import ./geometry/curves { backward }
-import ./knotwork { Curve, Framework, Knot, Level, Line, NoSuchStrand, Point, Strand }
+import ./knotwork {
+  Curve, Framework, Knot, Level, Line, Merge, NoSuchStrand, Point, Strand, Symmetry,
+}
 
 fn add_triangle(edit shape: Framework, corners: [(F64, F64); 3]) {
   first = shape.dots.size
@@ -127,4 +129,66 @@ test "strands that only meet at a barrier are turned over apart" {
   plain = Knot(row)
   expect swapped_lines(plain, turned(plain, 0)) == [0]
   expect swapped_lines(plain, turned(plain, 1)) == [2]
+}
+
+fn look_alike(a: Knot, b: Knot) -> Bool {
+  a.framework == b.framework
+    and a.strands() == b.strands()
+    and a.ribbons() == b.ribbons()
+    and knotwork.svg(a.ribbons()) == knotwork.svg(b.ribbons())
+}
+
+test "a finished tile stays turned over when there's nothing to join, or a call is refused" {
+  quarters = Symmetry { turns: 4 }
+  var tile = Knot(Framework.grid(4, 4))
+  _ = tile.join_by_sets(quarters)
+  finished = turned(tile, 0)
+  expect finished.strands().size == 1 and finished.ribbons().pieces.size == 32
+  expect swapped_lines(tile, finished).size == 32
+  expect tile.framework.lines.count(line => line.kind == :wall) == 8
+  expect finished.strands()[0].passes
+    .all(pass => (pass.level == :turned) == (tile.framework.lines[pass.line].kind == :wall))
+
+  var knot = copy finished
+  expect knot.join().is_empty() and look_alike(knot, finished)
+  expect knot.join_by_sets(quarters).is_empty() and look_alike(knot, finished)
+  expect knot.apply(Merge { line: 0, kind: :wall }) fails :same_strand
+  expect knot.join_by_sets(Symmetry { turns: 3 }) fails _
+  expect knot.turn_over(1) fails NoSuchStrand { number: 1 }
+  expect look_alike(knot, finished)
+}
+
+// Two pairs of rings.
+fn cut_strip() -> Knot {
+  var grid = Framework.grid(3, 1)
+  for y in [0.0, 1.0] { grid.mark(1.5, y, :cut) }
+  Knot(grid)
+}
+
+test "turning over one pair of rings leaves the other pair, and the merges, as they were" {
+  plain = cut_strip()
+  knot = turned(plain, 0)
+  expect knot.strands().size == 4 and swapped_lines(plain, knot) == [0, 3, 4, 5]
+  expect knot.merges() == plain.merges()
+}
+
+test "a merge or a step puts every crossing back to the usual hand" {
+  var fresh = cut_strip(), knot = turned(fresh, 0)
+  merges: List<Merge> = [
+    Merge { line: 1, kind: :crossing },
+    Merge { line: 6, kind: :crossing },
+    Merge { line: 0, kind: :wall },
+  ]
+
+  match each("join", "apply", "sets") {
+    "join" => expect knot.join() == merges and fresh.join() == merges
+    "apply" => {
+      knot.apply(merges[0])
+      fresh.apply(merges[0])
+    }
+    else =>
+      expect knot.join_by_sets(Symmetry { turns: 1 }) == fresh.join_by_sets(Symmetry { turns: 1 })
+  }
+
+  expect knot.strands().size < 4 and look_alike(knot, fresh)
 }
