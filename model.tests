@@ -9,6 +9,7 @@ import math
 import ./framework { Framework, Kind, Line }
 import ./geometry/plane
 import ./recount { Change }
+import ./strands { Pass, Strand }
 
 pub fn strand_count(framework: Framework) -> Int {
   walls = framework.lines.filter(line => line.kind == :wall)
@@ -128,4 +129,27 @@ pub fn after(take framework: Framework, changes: [Change]) -> Framework {
   }
 
   framework
+}
+
+// The lines whose crossings swap when a strand is turned over. Those are its own, and then all the
+// crossings of any strand that would otherwise stop going over and under by turns.
+pub fn swapped_lines(strands: [Strand], number: Size) -> List<Size> {
+  var swapped = Set.of(crossings(strands[number]).map(pass => pass.line))
+  while strands.first_where(strand => not alternates(strand, swapped)) is some(broken) {
+    swapped.extend(crossings(broken).map(pass => pass.line))
+  }
+
+  swapped.keys().sorted()
+}
+
+fn crossings(strand: Strand) -> List<Pass> { strand.passes.filter(pass => pass.level != :turned) }
+
+// Whether a strand would go over and under by turns, if the crossings at these lines were swapped.
+pub fn alternates(strand: Strand, swapped: Set<Size> = Set()) -> Bool {
+  is_over = crossings(strand).map(pass => (pass.level == :over) != swapped.has(pass.line))
+  for i in 0..is_over.size {
+    if is_over[i] == is_over[(i + 1) % is_over.size] { return false }
+  }
+
+  true
 }

@@ -4,6 +4,7 @@ import math { tau }
 import random
 import ./framework { Framework, Kind, Line }
 import ./geometry/plane { Point }
+import ./knotwork { Knot }
 import ./symmetry { Symmetry }
 
 // Lattices have lines that are exactly in line, scattered dots make slivers, and a mix of scales
@@ -42,6 +43,16 @@ pub fn Recipe.framework(self) -> Framework {
   }
 
   framework
+}
+
+// Weaves the framework, and turns over its first strand and some of the others.
+pub fn Recipe.turned_knot(self) -> Knot {
+  var knot = Knot(@framework()), rng = random.new(@seed)
+  for number in 0..knot.strands().size {
+    if number == 0 or rng.chance(0.25) { knot.turn_over(number) }
+  }
+
+  knot
 }
 
 // Dots evenly round circles of radius 2 and 3. The inner circle's lines come first, then the outer

@@ -2,6 +2,8 @@ import ./geometry/curves { backward }
 import ./knotwork {
   Curve, Framework, Knot, Level, Line, Merge, NoSuchStrand, Point, Strand, Symmetry,
 }
+import ./model
+import ./samples { Recipe }
 
 fn add_triangle(edit shape: Framework, corners: [(F64, F64); 3]) {
   first = shape.dots.size
@@ -191,4 +193,42 @@ test "a merge or a step puts every crossing back to the usual hand" {
   }
 
   expect knot.strands().size < 4 and look_alike(knot, fresh)
+}
+
+test "turning over swaps a strand's crossings, and only the others that have to" (recipe: Recipe) {
+  for before in [Knot(recipe.framework()), recipe.turned_knot()] {
+    for number in 0..before.strands().size {
+      swapped = model.swapped_lines(before.strands(), number)
+      var expected = copy before.strands()
+      for edit strand in expected {
+        for edit pass in strand.passes {
+          if swapped.has(pass.line) {
+            pass.level = if pass.level == :over { :under } else { :over }
+          }
+        }
+      }
+
+      knot = turned(before, number)
+      expect knot.strands() == expected and expected.all(strand => model.alternates(strand))
+      expect knot.framework == before.framework and knot.merges() == before.merges()
+      expect turned(knot, number).strands() == before.strands()
+    }
+  }
+}
+
+test "a knot that was turned over is joined as a fresh one is, if there's anything to join" (
+  recipe: Recipe,
+) {
+  before = recipe.turned_knot()
+  for is_by_sets in [false, true] {
+    var knot = copy before, fresh = Knot(before.framework)
+    if is_by_sets {
+      expect knot.join_by_sets(Symmetry { turns: 1 }) == fresh.join_by_sets(Symmetry { turns: 1 })
+    } else {
+      expect knot.join() == fresh.join()
+    }
+
+    expect knot.strands()
+      == if before.merges().is_empty() { before.strands() } else { fresh.strands() }
+  }
 }
