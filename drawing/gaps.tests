@@ -108,6 +108,15 @@ test "given sizes only cut gaps in the same curves, and are refused only if an e
   check_sizes(knot, sizes_for(knot, boldness, gap))
 }
 
+test "after turning over, each gap is cut in the ribbon that's now underneath" (
+  recipe: Recipe,
+  boldness: Boldness,
+  gap: Sixteenths,
+) {
+  knot = recipe.turned_knot()
+  check_sizes(knot, sizes_for(knot, boldness, gap))
+}
+
 test "sizes aren't refused when there's only a short stretch for an end to fit in" {
   (seed, layout, share, gap) = each(
     (2, samples.Layout.mixed_scales, 5.0, 0.25),
@@ -140,7 +149,9 @@ fn Wedge.framework(self) -> Framework {
 test "in a tight corner, the default sizes fit, and bolder ones leave their gaps or are refused" (
   wedge: Wedge,
 ) {
-  knot = Knot(wedge.framework())
+  var knot = Knot(wedge.framework())
+  for boldness in 0..=32 by 8 { check_sizes(knot, sizes_for(knot, boldness, 4)) }
+  knot.turn_over(0)
   for boldness in 0..=32 by 8 { check_sizes(knot, sizes_for(knot, boldness, 4)) }
 }
 

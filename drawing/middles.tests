@@ -34,6 +34,12 @@ test "no middles meet, at the default sizes or in a hairline with no gap" (recip
   expect meetings_in(hairline(knot)).is_empty()
 }
 
+test "no middles meet after turning over" (recipe: Recipe) {
+  knot = recipe.turned_knot()
+  expect meetings_in(knot.ribbons()).is_empty()
+  expect meetings_in(hairline(knot)).is_empty()
+}
+
 test "where a gap is too small for floats to hold, middles meet only at crossings" (
   recipe: Recipe,
 ) {

@@ -2,6 +2,7 @@ import ../arms { Corners }
 import ../framework { Framework, Kind, Line }
 import ../geometry/plane { Point, Segment }
 import ../knotwork { Knot }
+import ../model
 import ../samples { Recipe }
 import ./inspection
 import ./stretches { hairline, stretches_of }
@@ -157,6 +158,26 @@ test "seen from either dot, the ribbon that starts on the left is on top" (recip
   }
 }
 
+test "turning over draws the other hand at the crossings that swap, and at no others" (
+  recipe: Recipe,
+  pick: u8,
+) {
+  var knot = Knot(recipe.framework())
+  if knot.strands().is_empty() { return }
+
+  number = Int(pick) % knot.strands().size
+  swapped = model.swapped_lines(knot.strands(), number)
+  knot.turn_over(number)
+  lines = knot.framework.segments()
+  for stretch in stretches_of(knot, hairline(knot)) {
+    (first, last) = (stretch.path[0], stretch.path[stretch.path.size - 1])
+    expect veers_right(last.to - last.second_control, lines[stretch.over])
+      != swapped.has(stretch.over)
+    expect veers_right(first.first_control - first.from, lines[stretch.under])
+      == swapped.has(stretch.under)
+  }
+}
+
 // Whether a ribbon with this heading goes from a line's left to its right, as it goes along it.
 fn veers_right(heading: Point, line: Segment) -> Bool {
   along = line.to - line.from
@@ -177,6 +198,15 @@ fn are_apart(ribbons: Ribbons) -> Bool {
 
 test "at the default width, there's clear space between any two pieces" (recipe: Recipe) {
   expect are_apart(Knot(recipe.framework()).ribbons())
+}
+
+test "after turning over, the default sizes are the same, and pieces are smooth and apart" (
+  recipe: Recipe,
+) {
+  knot = recipe.turned_knot()
+  (ribbons, usual) = (knot.ribbons(), Knot(knot.framework).ribbons())
+  expect ribbons.width == usual.width and ribbons.gap == usual.gap and are_apart(ribbons)
+  check_pieces(knot)
 }
 
 test "pieces are apart in the rare frameworks that once brought them too near" {
