@@ -45,7 +45,8 @@ pub type Paint = picture.Paint
 pub type Knot { pub readonly framework: Framework, corners: Corners, tracing: Tracing }
   claim @corners.circles_each_dot(@framework.lines)
   claim @tracing.is_right(@framework.lines, @corners)
-  claim @tracing == strands.trace(@framework.lines, @corners)
+  claim @tracing.has_paths_of(strands.trace(@framework.lines, @corners))
+  claim @tracing.is_woven()
 
 // Weaves a knot, or fails if the framework isn't planar as it's drawn.
 pub fn Knot.new(take framework: Framework) -> Knot fails Flaw {
@@ -177,7 +178,8 @@ pub fn Knot.join_by_sets(edit self, symmetry: Symmetry) -> List<Step> fails Flaw
   loop {
     invariant @corners.circles_each_dot(@framework.lines)
     invariant @tracing.is_right(@framework.lines, @corners)
-      and @tracing == strands.trace(@framework.lines, @corners)
+      and @tracing.has_paths_of(strands.trace(@framework.lines, @corners))
+      and @tracing.is_woven()
     invariant @framework.lines == steps.after(old @framework.lines, made)
     invariant steps.are_unmixed(@framework.lines, sets)
       and steps.respects_sets(@framework.lines, old @framework.lines, sets)
@@ -213,7 +215,7 @@ pub fn Knot.join_by_sets(edit self, symmetry: Symmetry) -> List<Step> fails Flaw
 // Do this last, since a merge or a step of joining by sets puts back the usual hand everywhere.
 pub fn Knot.turn_over(edit self, strand: Int) fails NoSuchStrand {
   if not (0 <= strand < @strands().size) { fail NoSuchStrand { number: strand } }
-  motifs.turn_over(edit @tracing, strand)
+  motifs.turn_over(@framework.lines, @corners, edit @tracing, strand)
 }
 
 // Returns the ribbon as smooth pieces, with a gap at each underpass. Sizes are in the framework's

@@ -66,15 +66,9 @@ pub proof fn every_crossing_has_one_upper_and_one_lower_pass(knot: Knot, line: S
   claim count_passes(knot, line, :over) == expected
   claim count_passes(knot, line, :under) == expected
 
-  every_arm_is_used_once(knot, 4 * line)
-  every_arm_is_used_once(knot, 4 * line + 1)
-  prove every strand in knot.strands() {
-    every pass in strand.passes {
-      (pass.line == line and pass.level == :over) == (expected == 1 and pass.uses(4 * line))
-        and (pass.line == line and pass.level == :under)
-          == (expected == 1 and pass.uses(4 * line + 1))
-    }
-  }
+  spec is_swapped = knot.tracing.has_other_hand_at(4 * line)
+  one_pass_at_level(knot, line, :over, if is_swapped { 4 * line + 1 } else { 4 * line })
+  one_pass_at_level(knot, line, :under, if is_swapped { 4 * line } else { 4 * line + 1 })
 }
 
 // Where an arm is in the diagram at the top of arms.stet. These don't use the code's own helpers.
@@ -97,9 +91,10 @@ proof fn levels_so_far(knot: Knot, strand: Size, done: Size) {
   spec passes = knot.strands()[strand].passes
   spec levels = crossing_levels(passes[..done])
   spec next = passes[if done == passes.size { 0 } else { done }]
+  spec top = if knot.strands()[strand].has_other_hand() { 1 } else { 0 }
 
   claim every i, level in levels {
-    level == if (passes[0].entry + i) % 2 == 0 { :over } else { :under }
+    level == if (passes[0].entry + i) % 2 == top { :over } else { :under }
   }
 
   claim next.entry % 2 == (passes[0].entry + levels.size) % 2
@@ -110,5 +105,23 @@ proof fn levels_so_far(knot: Knot, strand: Size, done: Size) {
 
     // Only a barrier leaves a strand coming in on the same side as before.
     prove (next.entry % 2 == last.entry % 2) == (last.level == :turned)
+  }
+}
+
+// The only pass at this level of a crossing is the one that uses this arm.
+proof fn one_pass_at_level(knot: Knot, line: Size, level: Level, arm: Size) {
+  require line < knot.framework.lines.size and level != :turned
+  require arm
+    == 4 * line + if (level == :over) == knot.tracing.has_other_hand_at(4 * line) { 1 } else { 0 }
+
+  spec is_crossing = knot.framework.lines[line].kind == :crossing
+
+  claim count_passes(knot, line, level) == if is_crossing { 1 } else { 0 }
+
+  every_arm_is_used_once(knot, arm)
+  prove every strand in knot.strands() {
+    every pass in strand.passes {
+      (pass.line == line and pass.level == level) == (is_crossing and pass.uses(arm))
+    }
   }
 }

@@ -83,7 +83,7 @@ fn of_kind(lines: [Line], tracing: Tracing, kind: Kind) -> List<Merge> {
 // Returns merges that can be made one after another, and leave none to make.
 pub fn plan(lines: [Line], corners: Corners, tracing: Tracing) -> List<Merge> {
   proved require tracing.is_right(lines, corners)
-  proved require tracing == trace(lines, corners)
+  proved require tracing.has_paths_of(trace(lines, corners))
   spec finished = all_changed(lines, result)
 
   claim every merge in result { merge.line < lines.size and not lines[merge.line].is_locked }

@@ -30,7 +30,7 @@ pub fn next(
   sets: [List<Size>],
   is_on_rim: [Bool],
 ) -> Step? {
-  proved require tracing.is_right(lines, corners) and tracing == trace(lines, corners)
+  proved require tracing.is_right(lines, corners) and tracing.has_paths_of(trace(lines, corners))
   proved require are_sets(sets, lines.size)
   claim if result is some(step) { is_step(lines, corners, sets, step) }
   claim if result is none {

@@ -38,7 +38,7 @@ pub fn pass_from(lines: [Line], entry: Size) -> Pass {
 // Returns the strands in the order of the first line that each comes to.
 pub fn trace(lines: [Line], corners: Corners) -> Tracing {
   require corners.partners.size == 4 * lines.size
-  claim result.is_right(lines, corners)
+  claim result.is_right(lines, corners) and result.has_usual_hand()
   claim never panics
   claim terminates
 
@@ -52,6 +52,8 @@ pub fn trace(lines: [Line], corners: Corners) -> Tracing {
   for start in 0..arm_count {
     // Between strands there are no loose ends.
     invariant tracing.is_right_so_far(lines, corners, is_used)
+
+    invariant tracing.has_usual_hand()
 
     // No arm is skipped, so by the end they're all in strands.
     invariant every arm in 0..start { is_used[arm] }
@@ -72,6 +74,7 @@ fn Tracing.add_strand(
   proved require @is_right_so_far(lines, corners, is_used)
   require @strands.size <= start < is_used.size and not is_used[start]
   claim @is_right_so_far(lines, corners, is_used) and @strands.size == old @strands.size + 1
+  claim if (old self).has_usual_hand() { @has_usual_hand() }
   claim every arm in 0..is_used.size {
     if arm == start or (old is_used)[arm] { is_used[arm] }
   }
@@ -102,6 +105,7 @@ fn Tracing.add_strand(
       @holds(lines, pass, @strands.size, i) and is_used[pass.entry] and is_used[pass.exit]
     }
 
+    invariant every pass in passes { not pass.has_other_hand() }
     invariant every i in 1..passes.size { corners.partners[passes[i - 1].exit] == passes[i].entry }
 
     // The two ends of this strand are the only loose ones, so it can't run into a used arm.
@@ -135,11 +139,24 @@ fn Tracing.add_strand(
 
 pub spec fn Pass.uses(self, arm: Int) -> Bool { @entry == arm or @exit == arm }
 
+// Whether two passes are the same, except perhaps that one is over and the other under.
+pub spec fn Pass.has_path_of(self, other: Pass) -> Bool {
+  @line == other.line
+    and @entry == other.entry
+    and @exit == other.exit
+    and (@level == :turned) == (other.level == :turned)
+}
+
+pub spec fn Pass.has_other_hand(self) -> Bool {
+  @level == if @entry % 2 == 0 { :under } else { :over }
+}
+
 pub spec fn Strand.after(self, pass: Int) -> Int {
   if pass + 1 == @passes.size { 0 } else { pass + 1 }
 }
 
 // Whether these are the strands that the lines and corners make, and `places` is their index.
+// It doesn't say which passes are on top.
 pub spec fn Tracing.is_right(self, lines: [Line], corners: Corners) -> Bool {
   @has_closed_strands(lines, corners) and every arm in 0..@places.size { @finds(arm) }
 }
@@ -174,7 +191,7 @@ pub spec fn Tracing.holds(self, lines: [Line], pass: Pass, strand: Int, index: I
   pass.entry < @places.size
     and pass.exit < @places.size
     and @places.size == 4 * lines.size
-    and pass == pass_from(lines, pass.entry)
+    and pass.has_path_of(pass_from(lines, pass.entry))
     and @places[pass.entry].strand == strand
     and @places[pass.entry].pass == index
     and @places[pass.exit] == @places[pass.entry]
@@ -186,4 +203,39 @@ pub spec fn Tracing.finds(self, arm: Int) -> Bool {
     and place.strand < @strands.size
     and place.pass < @strands[place.strand].passes.size
     and @strands[place.strand].passes[place.pass].uses(arm)
+}
+
+// Whether two tracings are the same, except perhaps for which passes are on top.
+pub spec fn Tracing.has_paths_of(self, other: Tracing) -> Bool {
+  @places == other.places and @strands.size == other.strands.size and every s, strand in @strands {
+    strand.passes.size == other.strands[s].passes.size
+      and every i, pass in strand.passes { pass.has_path_of(other.strands[s].passes[i]) }
+  }
+}
+
+pub spec fn Tracing.has_usual_hand(self) -> Bool {
+  every strand in @strands {
+    every pass in strand.passes { not pass.has_other_hand() }
+  }
+}
+
+// Whether each strand keeps one hand all along it, and the two passes of each crossing agree.
+pub spec fn Tracing.is_woven(self) -> Bool {
+  (every strand in @strands { strand.has_one_hand() }) and every line in 0..@places.size / 4 {
+    @has_other_hand_at(4 * line) == @has_other_hand_at(4 * line + 1)
+  }
+}
+
+pub spec fn Strand.has_one_hand(self) -> Bool {
+  every pass in @passes {
+    if pass.level != :turned { pass.has_other_hand() == @has_other_hand() }
+  }
+}
+
+pub spec fn Strand.has_other_hand(self) -> Bool {
+  any pass in @passes { pass.has_other_hand() }
+}
+
+pub spec fn Tracing.has_other_hand_at(self, arm: Int) -> Bool {
+  @finds(arm) and @strands[@places[arm].strand].passes[@places[arm].pass].has_other_hand()
 }

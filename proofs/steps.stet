@@ -157,7 +157,7 @@ pub proof fn a_step_keeps_sets(
 // When each line is alone in its set, every merge is a step. So with no steps, no setting has
 // fewer.
 pub proof fn none_has_fewer(lines: [Line], corners: Corners, tracing: Tracing, sets: [List<Size>]) {
-  require tracing.is_right(lines, corners) and tracing == trace(lines, corners)
+  require tracing.is_right(lines, corners) and tracing.has_paths_of(trace(lines, corners))
   require are_sets(sets, lines.size) and every set in sets { set.size == 1 }
   require every step: Step { not is_step(lines, corners, sets, step) }
   claim every setting: List<Line> {
