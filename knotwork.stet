@@ -50,7 +50,9 @@ pub type Knot { pub readonly framework: Framework, corners: Corners, tracing: Tr
 
 // Weaves a knot, or fails if the framework isn't planar as it's drawn.
 pub fn Knot.new(take framework: Framework) -> Knot fails Flaw {
-  claim if succeeds { identical(result.framework, old framework) }
+  claim if succeeds {
+    identical(result.framework, old framework) and result.is_fresh()
+  }
 
   framework.check()
   corners = Corners.of(framework)
@@ -80,6 +82,7 @@ pub fn Knot.apply(edit self, merge: Merge) fails Refusal {
       and not (old @framework.lines)[merge.line].is_locked
       and @framework.lines == merges.changed(old @framework.lines, merge)
       and identical(@framework.dots, old @framework.dots)
+      and @is_fresh()
   }
 
   proof merges.refusals_are_right(@framework.lines, @corners, @tracing)
@@ -105,6 +108,7 @@ pub fn Knot.join(edit self) -> List<Merge> {
   }
 
   claim every merge: Merge { not @can_apply(merge) }
+  claim if result.is_empty() { identical(self, old self) } else { @is_fresh() }
 
   // No setting of the unlocked lines has fewer strands, however many of them it changes.
   claim every setting: List<Line> {
@@ -160,6 +164,9 @@ pub fn Knot.join_by_sets(edit self, symmetry: Symmetry) -> List<Step> fails Flaw
   }
 
   claim if succeeds { @strands().size <= (old self).strands().size - result.size }
+  claim if succeeds {
+    if result.is_empty() { identical(self, old self) } else { @is_fresh() }
+  }
 
   // With one turn and no mirror, no setting of the unlocked lines has fewer strands.
   claim if succeeds and symmetry.turns == 1 and symmetry.mirror is none {
@@ -180,6 +187,8 @@ pub fn Knot.join_by_sets(edit self, symmetry: Symmetry) -> List<Step> fails Flaw
     invariant @tracing.is_right(@framework.lines, @corners)
       and @tracing.has_paths_of(strands.trace(@framework.lines, @corners))
       and @tracing.is_woven()
+    invariant @tracing
+      == if made.is_empty() { old @tracing } else { strands.trace(@framework.lines, @corners) }
     invariant @framework.lines == steps.after(old @framework.lines, made)
     invariant steps.are_unmixed(@framework.lines, sets)
       and steps.respects_sets(@framework.lines, old @framework.lines, sets)
@@ -214,6 +223,22 @@ pub fn Knot.join_by_sets(edit self, symmetry: Symmetry) -> List<Step> fails Flaw
 // that's linked to it by a chain of crossings is turned over too, so that they all still alternate.
 // Do this last, since a merge or a step of joining by sets puts back the usual hand everywhere.
 pub fn Knot.turn_over(edit self, strand: Int) fails NoSuchStrand {
+  claim succeeds == (0 <= strand < (old self).strands().size)
+  claim if fails { identical(self, old self) }
+  claim identical(@framework, old @framework) and identical(@corners, old @corners)
+  claim @tracing.has_paths_of(old @tracing)
+  claim if succeeds {
+    motifs.is_turned_over(@strands()[strand], (old self).strands()[strand])
+  }
+
+  // The rest of the design stays as it is.
+  claim if succeeds {
+    any motif: List<Size> {
+      motifs.is_motif(old @tracing, strand, motif)
+        and motifs.are_turned_over(@tracing, old @tracing, motif)
+    }
+  }
+
   if not (0 <= strand < @strands().size) { fail NoSuchStrand { number: strand } }
   motifs.turn_over(@framework.lines, @corners, edit @tracing, strand)
 }
@@ -234,6 +259,11 @@ pub spec fn Knot.can_apply(self, merge: Merge) -> Bool {
   @framework.lines.get(merge.line) is some(line)
     and not line.is_locked
     and merges.count(merges.changed(@framework.lines, merge), @corners) < @strands().size
+}
+
+// Whether the strands are just as they'd be traced afresh, with the usual hand at every crossing.
+pub spec fn Knot.is_fresh(self) -> Bool {
+  @tracing == strands.trace(@framework.lines, @corners) and @tracing.has_usual_hand()
 }
 
 // Whether a ribbon that leaves by one pass goes around a corner and straight on into the other.

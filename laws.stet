@@ -71,6 +71,17 @@ pub proof fn every_crossing_has_one_upper_and_one_lower_pass(knot: Knot, line: S
   one_pass_at_level(knot, line, :under, if is_swapped { 4 * line } else { 4 * line + 1 })
 }
 
+// A claim can't make a call that edits, so this one is on a function that makes the calls.
+fn turning_over_twice_changes_nothing(edit knot: Knot, strand: Int) fails NoSuchStrand {
+  claim succeeds == (0 <= strand < (old knot).strands().size)
+  claim identical(knot, old knot)
+
+  knot.turn_over(strand)
+  spec once = knot.tracing
+  knot.turn_over(strand)
+  proof motifs.back_again(old knot.tracing, once, knot.tracing, strand)
+}
+
 // Where an arm is in the diagram at the top of arms.stet. These don't use the code's own helpers.
 pub spec fn is_above(arm: Size) -> Bool { arm % 4 == 0 or arm % 4 == 3 }
 pub spec fn is_before_middle(arm: Size) -> Bool { arm % 4 == 0 or arm % 4 == 1 }

@@ -25,6 +25,10 @@ pub fn turn_over(lines: [Line], corners: Corners, edit tracing: Tracing, strand:
   claim tracing.is_right(lines, corners)
     and tracing.is_woven()
     and tracing.has_paths_of(old tracing)
+  claim is_turned_over(tracing.strands[strand], (old tracing).strands[strand])
+  claim any motif: List<Size> {
+    is_motif(old tracing, strand, motif) and are_turned_over(tracing, old tracing, motif)
+  }
 
   motif = motif_of(lines, corners, tracing, strand)
   for at, number in motif {
