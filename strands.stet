@@ -52,7 +52,6 @@ pub fn trace(lines: [Line], corners: Corners) -> Tracing {
   for start in 0..arm_count {
     // Between strands there are no loose ends.
     invariant tracing.is_right_so_far(lines, corners, is_used)
-
     invariant tracing.has_usual_hand()
 
     // No arm is skipped, so by the end they're all in strands.
@@ -118,8 +117,11 @@ fn Tracing.add_strand(
     }
 
     invariant is_used[start] == (passes.size > 0)
-    invariant passes.size < is_used.size and passes.size <= is_used.count(used => used)
+    invariant passes.size <= is_used.count(used => used)
     decreases is_used.count(used => not used)
+
+    // The list has room for another pass. Other proofs need that, to know that tracing returns.
+    prove passes.size < is_used.size by { fewer_are_used(is_used, entry) }
 
     pass = pass_from(lines, entry)
     place = Place { strand: @strands.size, pass: passes.size }
@@ -135,6 +137,11 @@ fn Tracing.add_strand(
   }
 
   @strands.push(Strand { passes })
+}
+
+proof fn fewer_are_used(is_used: [Bool], arm: Size) {
+  require arm < is_used.size and not is_used[arm]
+  claim is_used.count(used => used) < is_used.size
 }
 
 pub spec fn Pass.uses(self, arm: Int) -> Bool { @entry == arm or @exit == arm }
