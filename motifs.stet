@@ -32,6 +32,7 @@ pub fn turn_over(lines: [Line], corners: Corners, edit tracing: Tracing, strand:
 
   motif = motif_of(lines, corners, tracing, strand)
   for at, number in motif {
+    // No strand is listed twice, so none is turned back again.
     invariant are_turned_over(tracing, old tracing, motif[..at])
 
     swap_levels(edit tracing.strands[number])

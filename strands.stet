@@ -52,6 +52,8 @@ pub fn trace(lines: [Line], corners: Corners) -> Tracing {
   for start in 0..arm_count {
     // Between strands there are no loose ends.
     invariant tracing.is_right_so_far(lines, corners, is_used)
+
+    // Only turning over gives a crossing the other hand.
     invariant tracing.has_usual_hand()
 
     // No arm is skipped, so by the end they're all in strands.
@@ -104,7 +106,6 @@ fn Tracing.add_strand(
       @holds(lines, pass, @strands.size, i) and is_used[pass.entry] and is_used[pass.exit]
     }
 
-    invariant every pass in passes { not pass.has_other_hand() }
     invariant every i in 1..passes.size { corners.partners[passes[i - 1].exit] == passes[i].entry }
 
     // The two ends of this strand are the only loose ones, so it can't run into a used arm.

@@ -24,8 +24,6 @@ proof fn strands_at_each_line(lines: [Line], corners: Corners, tracing: Tracing)
       pass.line < lines.size
         and (s == strands_at(tracing, pass.line).0 or s == strands_at(tracing, pass.line).1)
     }
-  } by {
-    merges.two_strands_at_most(lines, corners, tracing, pass.line)
   }
 
   claim every line in 0..lines.size {
@@ -78,21 +76,8 @@ proof fn same_motif(
   require is_motif(once, strand, second) and are_turned_over(twice, once, second)
   claim twice == before
 
-  prove once.has_paths_of(before) and before.has_paths_of(once)
-
-  same_crossings(before, once)
   motif_is_within(before, strand, first, second, first.size)
   motif_is_within(once, strand, second, first, second.size)
-  prove every s, was in before.strands { twice.strands[s] == was }
-}
-
-proof fn same_crossings(one: Tracing, other: Tracing) {
-  require one.has_paths_of(other)
-  claim every a in 0..one.strands.size {
-    every b in 0..one.strands.size {
-      cross(one.strands[a], one.strands[b]) == cross(other.strands[a], other.strands[b])
-    }
-  }
 }
 
 // A chain of crossings can't lead out of a group that crosses no others.
