@@ -1,4 +1,4 @@
-// Prints one of four designs as an SVG file, and logs the changes that joining makes.
+// Prints one of five designs as an SVG file, and logs the changes that joining makes.
 //
 //     demo panel > panel.svg
 
@@ -80,14 +80,30 @@ fn rosette() -> Knot {
   Knot(wheel)
 }
 
+// Two trefoils that face each other, as true mirror images.
+fn pair() -> Knot {
+  var triangles = Framework {}
+  for (heel, toe) in [(0.0, 4.0), (10.0, 6.0)] {
+    a = triangles.add_dot(heel, 0.0)
+    b = triangles.add_dot(toe, 0.0)
+    c = triangles.add_dot(heel, 3.0)
+    for (from, to) in [(a, b), (b, c), (c, a)] { triangles.lines.push(Line { from, to }) }
+  }
+
+  var knot = Knot(triangles)
+  knot.turn_over(1)
+  knot
+}
+
 fn main() -> u8 {
   knot = match Env.args() {
     ["panel"] => panel()
     ["tile"] => tile()
     ["wreath"] => wreath()
     ["rosette"] => rosette()
+    ["pair"] => pair()
     else => {
-      Log.line("usage: demo panel|tile|wreath|rosette")
+      Log.line("usage: demo panel|tile|wreath|rosette|pair")
       return 2
     }
   }

@@ -14,3 +14,8 @@ test "the tile ends as one loop, and still has its quarter turns" {
     }
   }
 }
+
+test "the pair's trefoils are woven opposite ways" {
+  // In the usual hand, each would start by going over.
+  expect pair().strands().map(strand => strand.passes[0].level) == [:over, :under]
+}
