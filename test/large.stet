@@ -1,4 +1,5 @@
-// Weaves, joins and draws frameworks that are large or awkward, and logs how long each takes.
+// Weaves, joins, turns over and draws frameworks that are large or awkward, and logs how long each
+// takes.
 
 import knotwork { Framework, Knot, Line }
 import math { tau }
@@ -46,8 +47,40 @@ fn joins_and_draws(name: Str, take framework: Framework) -> Bool {
     and ribbons.pieces.size == knot.framework.lines.count(line => line.kind == :crossing)
 }
 
+// Every strand of a plain square grid crosses every other, so they're all one motif.
+fn turns_over_a_large_motif() -> Bool {
+  plain = Knot(Framework.grid(300, 300))
+  var knot = copy plain
+  started = Clock.monotonic()
+  knot.turn_over(150)
+  Log.line(
+    "one motif of {knot.strands().size} strands: turned over in {Clock.monotonic() - started}"
+  )
+  is_all_swapped(plain, knot)
+}
+
+// Cutting every second line of a row leaves figures of eight, each a motif of its own.
+fn turns_over_many_motifs() -> Bool {
+  var row = Framework.grid(179_999, 0)
+  for line in 1..row.lines.size by 2 { row.lines[line].kind = :cut }
+  plain = Knot(row)
+  var knot = copy plain
+  started = Clock.monotonic()
+  for strand in 0..knot.strands().size { knot.turn_over(strand) }
+  Log.line("{knot.strands().size} motifs: each turned over in {Clock.monotonic() - started} in all")
+  knot.strands().size == 90_000 and is_all_swapped(plain, knot)
+}
+
+fn is_all_swapped(before: Knot, after: Knot) -> Bool {
+  before.strands().flat_map(strand => strand.passes.map(pass => pass.level == :over))
+    == after.strands().flat_map(strand => strand.passes.map(pass => pass.level == :under))
+}
+
 fn main() -> u8 {
-  if joins_and_draws("grid", large_grid()) and joins_and_draws("wheel", wheel(1500)) {
+  if joins_and_draws("grid", large_grid())
+      and joins_and_draws("wheel", wheel(1500))
+      and turns_over_a_large_motif()
+      and turns_over_many_motifs() {
     0
   } else {
     1
