@@ -76,8 +76,19 @@ proof fn same_motif(
   require is_motif(once, strand, second) and are_turned_over(twice, once, second)
   claim twice == before
 
+  // The same strands cross before and after. Without this, the proof takes a long search.
+  same_crossings(once, before)
   motif_is_within(before, strand, first, second, first.size)
   motif_is_within(once, strand, second, first, second.size)
+}
+
+proof fn same_crossings(one: Tracing, other: Tracing) {
+  require one.has_paths_of(other)
+  claim every a in 0..one.strands.size {
+    every b in 0..one.strands.size {
+      cross(one.strands[a], one.strands[b]) == cross(other.strands[a], other.strands[b])
+    }
+  }
 }
 
 // A chain of crossings can't lead out of a group that crosses no others.
