@@ -24,7 +24,7 @@ For any other shape, start from `Framework {}`, call `add_dot(x, y)`, and push a
 for each line. demo/main.stet does that for a wreath and a rosette:
 
     stet build demo/main.stet -o tmp/demo
-    tmp/demo wreath > tmp/wreath.svg     # or panel, tile or rosette
+    tmp/demo wreath > tmp/wreath.svg     # or panel, tile, rosette or pair
 
 ## Lines
 Two ribbons come to the middle of each line. Its `kind` says what they do there.
@@ -60,7 +60,8 @@ A `Symmetry` has a number of equal `turns`, and may have a `mirror`, whose angle
 the x axis toward the y axis, as in `Symmetry { turns: 1, mirror: 90.0 }`. Its center is the average
 of the dots that have lines. It fits if every turn, with and without the mirror, sends each line
 onto exactly one line. Each end may miss by a thousandth of the shortest line's length. Crossings
-keep their hand, so a mirror matches barriers, and not overs and unders.
+keep their hand, so a mirror matches barriers, and not overs and unders. For those, see
+[Turning a strand over](#turning-a-strand-over).
 
 A step gives a new kind to one set, or to two at once, and leaves fewer strands. A set with any
 locked line is never changed. Each step is chosen by these preferences, in order:
@@ -91,6 +92,38 @@ With 1 turn and no mirror there are no pairs to try, so 100 by 100 takes half a 
 for 180,000 lines with 4 turns and a mirror, and 2 s for a wheel of 1,500 spokes with as many turns
 and a mirror.
 
+## Turning a strand over
+Every crossing starts with the same hand, so two motifs that face each other aren't mirror images
+until one is turned over. This is the demo's pair of trefoils:
+
+```stet
+import local/knotwork { Framework, Knot, Line }
+
+fn main() {
+  var triangles = Framework {}
+  for (heel, toe) in [(0.0, 4.0), (10.0, 6.0)] {  // They face each other across x = 5.
+    a = triangles.add_dot(heel, 0.0)
+    b = triangles.add_dot(toe, 0.0)
+    c = triangles.add_dot(heel, 3.0)
+    for (from, to) in [(a, b), (b, c), (c, a)] { triangles.lines.push(Line { from, to }) }
+  }
+
+  var knot = Knot(triangles)
+  knot.turn_over(1)  // The right one now goes under wherever it went over.
+  Console.print(knotwork.svg(knot.ribbons()))
+}
+```
+
+**The strand's whole motif is turned over:** that's the strand, those that it crosses, those that
+they cross, and so on. Anything less would leave a strand going over or under twice running. So turn
+over just one strand of each motif, since a second would turn it back. To reverse part of a design,
+keep it apart from the rest, or fence it off with barriers so that none of its strands crosses out.
+
+**Turn over last.** A merge, or a step of joining by sets, renumbers the strands, and puts every
+crossing back to the usual hand. A call that's refused, or a join that has nothing to do, leaves the
+crossings as they are. The framework doesn't record a hand, so `Knot(knot.framework)` has the usual
+one too.
+
 ## Calls
 | Call | What it does |
 |-|-|
@@ -103,6 +136,7 @@ and a mirror.
 | `knot.apply(merge)` | Makes one merge. It fails with a `Refusal` if that isn't a merge now. |
 | `knot.join()` | Makes merges until there are none left, and returns them. That leaves one loop, unless the framework is in separate parts or locks keep strands apart. Lock the lines that you want kept. |
 | `knot.join_by_sets(symmetry)` | Makes steps until there are none left, and returns them in order. A step has one or two `changes`, each with a set's `lines` and their new `kind`. It fails as `sets` does, or with `:mixed_kinds` and the first line of the first set whose kinds differ, and then changes nothing. |
+| `knot.turn_over(strand)` | Swaps over and under at every crossing of a strand, and of the rest of its motif. It takes the strand's number in `strands()`, from 0. Numbers, paths, default sizes and merges stay the same. It fails with `NoSuchStrand`, and changes nothing, if no strand has that number. |
 | `knot.framework` | The framework, with the merges and steps that have been made. |
 | `knot.ribbons(width, gap)` | Returns `pieces`, with the `width` and `gap` that it used. Both sizes are optional. A piece is a list of cubic Bézier `curves`, to stroke with butt ends in any order. It fails with a `Misfit`. |
 | `knotwork.svg(ribbons, paint)` | Returns an SVG file, with a color for each strand. `paint` is optional. |
@@ -115,10 +149,10 @@ A grid of 180,000 lines is woven and joined in a third of a second, and drawn in
 350 MB. The time grows with the square of the number of long lines that lie close together. So a
 wheel with 1,500 spokes takes about 2 s to draw, 250 nested squares take 5 s, and 1,000 take 80 s.
 Each `mark` or `apply` goes through the whole framework, so to change many lines, edit `lines` or
-call `join`.
+call `join`. `turn_over` only goes through its motif, and takes about 5 ms for that whole grid.
 
 ## What's proved
-For every knot (laws.stet, and the claims in knotwork.stet):
+For every knot, turned over or not (laws.stet, and the claims in knotwork.stet):
 - Every strand closes, and each stretch of ribbon is in exactly one strand, once.
 - A strand only goes from a line to one that shares a dot with it.
 - A strand never gets through a wall or past the middle of a cut, and at a crossing it does both.
@@ -138,6 +172,12 @@ For every knot (laws.stet, and the claims in knotwork.stet):
 - It stops only when no change of one unlocked set or two would lower the number of strands. With
   one turn and no mirror, no setting of the unlocked lines has fewer.
 - It's refused just when `sets` is, or a set has mixed kinds, and then it changes nothing.
+- `turn_over` makes each of the strand's overs an under, and each under an over. It does the same to
+  just the strands that are linked to it by a chain of crossings, and changes nothing else. It's
+  refused just when no strand has the number, and then it changes nothing.
+- Turning the same strand over twice gives back the knot as it was.
+- A new knot has the usual hand at every crossing. After a merge or a step, the strands are just as
+  they'd be traced afresh, with the usual hand. A join that has nothing to do changes nothing.
 
 And a `mark` that succeeds sets the kind of one line, sets its lock if `is_locked` is given, and
 changes nothing else. So without `is_locked`, every lock stays as it was. A `mark` that fails
@@ -159,8 +199,8 @@ Where the proofs stop:
 - That planar frameworks are accepted and others refused, compared with whole-number arithmetic.
 - That lines are taken in the right order around each dot. Strand counts are compared with a model
   that works them out by linear algebra.
-- The order that merges are listed in, and that `join` leaves one loop for each part of an unlocked
-  framework that's in several.
+- The order that merges are listed in, that turning over keeps that order, and that `join` leaves
+  one loop for each part of an unlocked framework that's in several.
 - That `mark` accepts a good request, even for a locked line, and picks the nearest line, compared
   with whole numbers.
 - Which symmetries fit, which lines make a set, the order of the sets and the line that a refusal
@@ -171,8 +211,10 @@ Where the proofs stop:
 - Which lines are on the rim, and which step is preferred, compared with a model that tries every
   change of one set or two.
 - All of the drawing, on generated frameworks of up to 12 dots and a few hand-made ones:
-  - Pieces are smooth, go through the lines that their strand was traced through, all cross with
-    the same hand, end beside their underpasses, and don't touch each other at the default sizes.
+  - Pieces are smooth, go through the lines that their strand was traced through, cross with the
+    usual hand unless they're turned over, end beside their underpasses, and don't touch each other
+    at the default sizes. Turning over doesn't change those sizes, and the facing trefoils above
+    are mirror images to within 0.01.
   - Other sizes, from a sixteenth of the default width to 16 times it, leave the curves where they
     were. Each end leaves its gap from the part of the upper ribbon that's near the crossing and
     before any barrier, and `too_wide` names a line where an end has no room, both to within 5% of
