@@ -76,7 +76,7 @@ proof fn same_motif(
   require is_motif(once, strand, second) and are_turned_over(twice, once, second)
   claim twice == before
 
-  // The same strands cross before and after. Without this, the proof takes a long search.
+  // The same strands cross before and after.
   same_crossings(once, before)
   motif_is_within(before, strand, first, second, first.size)
   motif_is_within(once, strand, second, first, second.size)
@@ -92,8 +92,8 @@ proof fn same_crossings(one: Tracing, other: Tracing) {
 }
 
 // A chain of crossings can't lead out of a group that crosses no others.
-proof fn motif_is_within(tracing: Tracing, strand: Int, motif: [Size], group: [Size], done: Size) {
-  require is_motif(tracing, strand, motif) and done <= motif.size
+proof fn motif_is_within(tracing: Tracing, strand: Int, motif: [Size], group: [Size], done: Int) {
+  require is_motif(tracing, strand, motif) and 0 <= done <= motif.size
   require is_closed(tracing, group) and group.first() == strand
   claim every i in 0..done { group.has(motif[i]) }
 
