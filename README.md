@@ -152,45 +152,57 @@ Each `mark` or `apply` goes through the whole framework, so to change many lines
 call `join`. `turn_over` only goes through its motif, and takes about 5 ms for that whole grid.
 
 ## What's proved
-For every knot, turned over or not (laws.stet, and the claims in knotwork.stet):
-- Every strand closes, and each stretch of ribbon is in exactly one strand, once.
+The proofs are about the strands that `strands()` returns, whether or not they've been turned over.
+Nothing is proved of `ribbons` or `svg`. The claims are in laws.stet, knotwork.stet and
+framework.stet.
+
+Weaving:
+- Every strand closes, and no stretch of ribbon is left out or used twice.
 - A strand only goes from a line to one that shares a dot with it.
-- A strand never gets through a wall or past the middle of a cut, and at a crossing it does both.
+- A strand never gets through a wall, or past the middle of a cut. At a crossing, it goes through
+  the line and on past its middle.
 - Every strand goes over and under by turns, all the way round.
 - Each crossing has exactly one upper and one lower pass, and a barrier has neither.
-- `merges` misses none: it returns just the changes of one unlocked line that leave fewer strands.
-- `apply` accepts just what `merges` returns. Each merge lowers the number of strands by exactly
-  one, and changes only the kind of one unlocked line. A refused one changes nothing.
-- Each of `join`'s merges lowers the number by exactly one, locked lines stay as they were, and
-  `merges` has nothing left to suggest afterward.
-- Neither `apply` nor `join` puts a lock on or takes one off.
-- `join` leaves as few strands as the locks allow. No setting of the unlocked lines has fewer.
-- If there are lines, and they're all connected and none is locked, `join` leaves exactly one loop.
-- Each of `join_by_sets`'s steps gives a new kind to one whole set or two, and lowers the number of
-  strands. The knot's lines are what those steps make of them, and every set ends all of one kind.
-- `join_by_sets` never changes a locked line, another line of its set, or any lock.
-- It stops only when no change of one unlocked set or two would lower the number of strands. With
-  one turn and no mirror, no setting of the unlocked lines has fewer.
-- It's refused just when `sets` is, or a set has mixed kinds, and then it changes nothing.
-- `turn_over` makes each of the strand's overs an under, and each under an over. It does the same to
-  just the strands that are linked to it by a chain of crossings, and changes nothing else. It's
-  refused just when no strand has the number, and then it changes nothing.
-- Turning the same strand over twice gives back the knot as it was.
-- A new knot has the usual hand at every crossing. After a merge or a step, the strands are just as
-  they'd be traced afresh, with the usual hand. A join that has nothing to do changes nothing.
 
-And a `mark` that succeeds sets the kind of one line, sets its lock if `is_locked` is given, and
-changes nothing else. So without `is_locked`, every lock stays as it was. A `mark` that fails
-changes nothing (framework.stet). `mark_set` does the same to the lines of one set. `sets` puts each
-line in exactly one set, in order, and with one turn and no mirror each is alone. It refuses 0
-turns, and an angle that isn't finite.
+Merging:
+- `merges` returns every change of one unlocked line that would leave fewer strands, and no others.
+- `apply` accepts just those. Each lowers the number of strands by exactly one, and changes only the
+  kind of that line. A refused one changes nothing.
+- Each of `join`'s merges lowers the number by exactly one, and locked lines stay as they were.
+- `join` leaves as few strands as the locks allow: no other choice of kinds for the unlocked lines
+  has fewer. If there are lines, and they're all connected and unlocked, that's exactly one loop.
+- Neither `apply` nor `join` puts a lock on or takes one off.
+
+Joining by sets:
+- Each step gives a new kind to one whole set or two, and lowers the number of strands. Nothing else
+  in the framework changes, and every set ends up all of one kind.
+- It never changes a locked line, another line of that line's set, or any lock.
+- It stops only when no change of one unlocked set or two would lower the number of strands. With
+  one turn and no mirror, that's as few as the locks allow.
+- It fails only if `sets` does, or if a set has mixed kinds. It always fails then, and changes
+  nothing.
+
+Turning over:
+- `turn_over` makes each of the strand's overs an under, and each under an over. It does the same to
+  the rest of the strand's motif, and changes nothing else.
+- It fails if no strand has the number, and only then. A call that fails changes nothing.
+- Turning the same strand over twice gives back the knot as it was.
+- In a new knot, nothing is turned over. A merge, or a step of joining by sets, undoes all turning
+  over. A join that has nothing to do changes nothing.
+
+Marking, and listing sets:
+- A `mark` that succeeds sets the kind of one line, sets its lock only if `is_locked` is given, and
+  changes nothing else. `mark_set` does the same to every line of one set. If either fails, it
+  changes nothing.
+- `sets` puts each line in exactly one set, and lists each set's lines in order. With one turn and
+  no mirror, each line is alone. Fewer than one turn, or an angle that isn't finite, is refused.
 
 Where the proofs stop:
-- They're about how the ribbon is tied together, and not about where it lies on the page. They show
-  that the corners at each dot make one ring of its lines, but not that the ring is in the order
-  that those lines lie in.
-- They start from a `Knot`, so they don't say which frameworks are accepted.
-- They take the sets as `sets` finds them. That those are the symmetry's is only tested.
+- They say how the ribbon is tied together, and not where it lies on the page. That a strand goes on
+  to the *next* line around a dot is only tested. So is the hand that a crossing is drawn with.
+- They don't show that a picture is symmetric, or that two facing motifs are mirror images.
+- They don't say which frameworks, marks or symmetries are accepted, or which line a mark picks.
+- They take the sets as `sets` finds them. That those are the symmetry's sets is only tested.
 - They're about calls that return. Indexes and sums that aren't proved safe are checked at run time.
   So are the rules on records that you build: a `Paint` has a color, a `Piece` has a curve and
   `Ribbons` have a width above 0. Breaking one of those stops the program.
