@@ -63,3 +63,50 @@ share no code with the package.
 - No lines, and the extremes of strand numbers, turns, angles, places to mark, widths and gaps.
 - Times for long borders, rings, combs, and stretched, polar and framed grids, of up to 100,000
   lines.
+
+## 2027-01-07, second review, at de1aea4
+One more bug, in the drawing. The code hasn't changed, so the three above still stand.
+
+### Bugs
+**4. Two copies of one motif can be drawn with different shapes.**
+- Input: the dots (0, 0), (10, 0), (0, 10), (10, 20), (10, 10), joined in that order by a crossing
+  and three cuts. Add the same again, 30 further along x. Call `ribbons()`.
+- Right answer: the second copy is the first, moved by 30. The coordinates are whole numbers, the
+  copies are far apart and nothing is turned or mirrored. The repeats of a border have to match.
+- What it did: the loop around (0, 10) is a plain oval, and the one around (30, 10) has a deep dent.
+  They differ by 1.75 near (33.6, 9.3), with a ribbon 1.53 wide. Drawn alone, the first copy has a
+  default width of 1.53, and the second 1.89.
+- Also: units matter. The first copy, at a tenth of the size, has the dent and a width of 0.189.
+  About 1 in 600 small grids with diagonals changed by over a quarter of a width when moved by 10,
+  and about as many when scaled by 10. No square, stretched or triangular grid did. Try this input
+  on any cure for bugs 1 and 2.
+
+### For the owner to decide
+- A bend may come to a point in a corner that's hardly a sliver. The triangle (1, 7), (0, 5),
+  (3, 2), with walls on its first and third sides and a crossing on its second, has corners of 23
+  degrees or more. At the default width, one bend has a radius of a fortieth of that width, and
+  looks like a knob. Rule 6 calls ribbons smooth, and NOTES.md excuses only slivers.
+- README.md says that `svg` has "a color for each strand", but six colors are used in turn. Strands
+  0 and 6 of a 6 by 6 grid get the same one, so they can pass for one loop. README.md doesn't give
+  the fields of `Paint`.
+- `svg` draws y downward, which only the comments in the code say. NOTES.md gives the usual hand
+  with y upward, so someone who follows it to copy a carving gets it upside down, in the other hand.
+
+### What was tried
+All of it ran in a separate project that installed the package with `stet add`, and isn't committed.
+- README.md's three examples as they're written, the public types, and `stet prove deps`.
+- 90,000 frameworks of kinds that are hard on floats: lines from 1 to a million long, stretched up
+  to 10,000 times, up to 30 million from the origin, or with dots almost in line. In either hand,
+  none panicked or was `too_wide`. In 46,000 more of the first three kinds, no piece had a kink,
+  crossed a wall or a ribbon, or touched another piece.
+- Searches that nudged dots toward a failure at the default sizes. Two pieces never came nearer than
+  0.18 of a width, and none was refused. But that has little to spare: some were `too_wide` at 3%
+  over the default width.
+- 6,000 frameworks at rising widths and gaps: none was refused at one size and drawn at a larger
+  one.
+- 20,000 frameworks against copies that were moved, scaled or renumbered, which found bug 4.
+- 600 wreaths that were tilted, rounded to four places and often far from the origin. Their sets,
+  and their steps with 1 turn, were the same as before.
+- Times for `join_by_sets` with mirrors, and on borders, friezes, and triangular and polar grids.
+  All were in line with README.md's table, or faster. The large grid took 336 MB, where it says 350.
+- No SVG file was shown in a browser or an editor.
