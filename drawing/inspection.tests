@@ -7,10 +7,19 @@ import ../geometry/plane { Point, Segment, side_of }
 const steps_per_curve = 20
 
 pub fn fine_steps(path: [Curve]) -> List<Segment> {
-  path.flat_map(curve => List.filled_by(steps_per_curve, step => Segment {
-    from: point_on(curve, F64(step) / F64(steps_per_curve)),
-    to: point_on(curve, F64(step + 1) / F64(steps_per_curve)),
-  }))
+  path.flat_map(curve => steps_along(curve, steps_per_curve))
+}
+
+// Steps that stray no further than this from the path.
+pub fn steps_within(path: [Curve], error: F64) -> List<Segment> {
+  path.flat_map(curve => steps_along(curve, max(1, steps_to_stay_within(curve, error))))
+}
+
+fn steps_along(curve: Curve, count: Size) -> List<Segment> {
+  List.filled_by(count, step => Segment {
+    from: point_on(curve, F64(step) / F64(count)),
+    to: point_on(curve, F64(step + 1) / F64(count)),
+  })
 }
 
 fn point_on(curve: Curve, t: F64) -> Point {
