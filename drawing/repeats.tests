@@ -1,0 +1,174 @@
+// The same shape is drawn the same way, wherever it stands and however it's listed.
+
+import math { tau }
+import ../framework { Framework, Kind, Line }
+import ../geometry/curves { Curve }
+import ../geometry/plane { Point, point }
+import ../knotwork { Knot }
+import ./matching { are_alike }
+import ./ribbons { Ribbons }
+
+// Mirrors in the y axis if asked to, and then turns, scales and shifts.
+data Motion {
+  is_mirrored: Bool = false,
+  degrees: F64 = 0.0,
+  scale: F64 = 1.0,
+  shift: Point = Point.zero(),
+}
+
+fn mirror_in(x: F64) -> Motion { Motion { is_mirrored: true, shift: point(2.0 * x, 0.0) } }
+
+fn Motion.move(self, p: Point) -> Point {
+  angle = @degrees.to_radians()
+  flipped = point(if @is_mirrored { -p.x } else { p.x }, p.y)
+  flipped.rotate(point(angle.cos(), angle.sin())) * @scale + @shift
+}
+
+fn Motion.framework(self, take shape: Framework) -> Framework {
+  for edit dot in shape.dots { dot = @move(dot) }
+  shape
+}
+
+fn Motion.picture(self, take drawn: Ribbons) -> Ribbons {
+  drawn.width *= @scale
+  for edit piece in drawn.pieces {
+    piece.curves = piece.curves.map(curve => Curve {
+      from: @move(curve.from),
+      first_control: @move(curve.first_control),
+      second_control: @move(curve.second_control),
+      to: @move(curve.to),
+    })
+  }
+
+  drawn
+}
+
+// Joins each dot to the next. With as many kinds as dots, the last is joined to the first.
+fn chain(dots: [(F64, F64)], kinds: [Kind]) -> Framework {
+  Framework {
+    dots: dots.map(((x, y)) => point(x, y)),
+    lines: List.filled_by(kinds.size, i => Line {
+      from: i,
+      to: (i + 1) % dots.size,
+      kind: kinds[i],
+    }),
+  }
+}
+
+// The framework, and after it a copy that has been moved.
+fn with_copy(shape: Framework, motion: Motion) -> Framework {
+  count = shape.dots.size
+  Framework {
+    dots: shape.dots + motion.framework(shape).dots,
+    lines: shape.lines
+      + shape.lines.map(line => Line { ..line, from: line.from + count, to: line.to + count }),
+  }
+}
+
+// Whether the motion sends the first half of the pieces onto the second half.
+fn has_matching_halves(drawn: Ribbons, motion: Motion) -> Bool {
+  half = drawn.pieces.size / 2
+  are_alike(motion.picture(Ribbons { ..drawn, pieces: drawn.pieces[..half] }), Ribbons {
+    ..drawn,
+    pieces: drawn.pieces[half..],
+  })
+}
+
+// Whether moving a framework and then drawing it is the same as drawing it and then moving that.
+fn is_drawn_alike(shape: Framework, motion: Motion) -> Bool {
+  are_alike(motion.picture(Knot(shape).ribbons()), Knot(motion.framework(shape)).ribbons())
+}
+
+fn hook() -> Framework {
+  chain(
+    [(0.0, 0.0), (10.0, 0.0), (0.0, 10.0), (10.0, 20.0), (10.0, 10.0)],
+    [:crossing, :cut, :cut, :cut],
+  )
+}
+
+test "two copies of a motif match, side by side or drawn alone" {
+  along = Motion { shift: point(30.0, 0.0) }
+  knot = Knot(with_copy(hook(), along))
+  expect knot.strands().size == 8 and has_matching_halves(knot.ribbons(), along)
+  expect is_drawn_alike(hook(), along)
+}
+
+test "a motif matches itself in other units" {
+  expect is_drawn_alike(hook(), Motion { scale: 0.1 })
+
+  var fork = chain(
+    [(1.0, 0.0), (0.0, 0.0), (1.0, 1.0), (0.0, 2.0), (1.0, 2.0)],
+    [:wall, :cut, :cut, :crossing],
+  )
+  fork.lines.push(Line { from: 1, to: fork.add_dot(0.0, 1.0) })
+  expect is_drawn_alike(fork, Motion { scale: each(10.0, 25.4) })
+}
+
+fn facing_trefoils(dots: [(F64, F64)], mirror: Motion) -> Knot {
+  var knot = Knot(with_copy(chain(dots, [:crossing, :crossing, :crossing]), mirror))
+  knot.turn_over(1)
+  knot
+}
+
+test "facing trefoils match once one is turned over" {
+  drawn = facing_trefoils([(0.0, 0.0), (5.0, 5.0), (1.0, 4.0)], mirror_in(7.0)).ribbons(0.2)
+  expect drawn.pieces.size == 6 and has_matching_halves(drawn, mirror_in(7.0))
+}
+
+test "facing trefoils with two equal sides match at the default width" {
+  drawn = facing_trefoils([(0.0, 0.0), (6.0, 0.0), (3.0, 2.0)], mirror_in(8.0)).ribbons()
+  expect drawn.pieces.size == 6 and has_matching_halves(drawn, mirror_in(8.0))
+}
+
+test "facing rings with barriers match once one is turned over" {
+  ring =
+    chain([(3.0, 1.0), (4.0, 0.0), (3.0, 3.0), (0.0, 2.0)], [:wall, :crossing, :cut, :crossing])
+  var knot = Knot(with_copy(ring, mirror_in(5.0)))
+  knot.turn_over(1)
+  expect knot.strands().size == 2 and has_matching_halves(knot.ribbons(), mirror_in(5.0))
+}
+
+test "facing sides of two strands each match once both of one side's are turned over" {
+  side = Framework {
+    dots: [point(3.0, 2.0), point(0.0, 1.0), point(1.0, 1.0), point(4.0, 0.0)],
+    lines: [
+      Line { from: 0, to: 1 },
+      Line { from: 2, to: 0, kind: :cut },
+      Line { from: 3, to: 2 },
+      Line { from: 0, to: 3, kind: :cut },
+    ],
+  }
+
+  var knot = Knot(with_copy(side, mirror_in(6.0)))
+  for strand in [2, 3] { knot.turn_over(strand) }
+  expect knot.strands().size == 4 and has_matching_halves(knot.ribbons(), mirror_in(6.0))
+}
+
+fn has_turns(drawn: Ribbons, turns: Int) -> Bool {
+  are_alike(Motion { degrees: 360.0 / F64(turns) }.picture(drawn), drawn)
+}
+
+test "a wheel of three spokes matches itself after a third of a turn" {
+  var wheel = Framework {}
+  hub = wheel.add_dot(0.0, 0.0)
+  for i in 0..3 {
+    angle = tau * F64(i) / 3.0
+    dot = wheel.add_dot(angle.sin(), angle.cos())
+    wheel.lines.extend([Line { from: hub, to: dot }, Line { from: dot, to: dot % 3 + 1 }])
+  }
+
+  expect has_turns(Knot(wheel).ribbons(), 3)
+}
+
+test "a pinwheel matches itself after a fifth of a turn" {
+  var pinwheel = Framework {}
+  for i in 0..5 {
+    angle = tau * F64(i) / 5.0
+    inner = pinwheel.add_dot(4.0 * angle.cos(), 4.0 * angle.sin())
+    outer = pinwheel.add_dot(5.0 * angle.cos(), 5.0 * angle.sin())
+    pinwheel.lines.push(Line { from: inner, to: (inner + 2) % 10 })
+    pinwheel.lines.push(Line { from: inner, to: (outer + 8) % 10 })
+  }
+
+  expect has_turns(Knot(pinwheel).ribbons(), 5)
+}
