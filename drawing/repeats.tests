@@ -1,10 +1,12 @@
 // The same shape is drawn the same way, wherever it stands and however it's listed.
 
 import math { tau }
+import random
 import ../framework { Framework, Kind, Line }
 import ../geometry/curves { Curve }
 import ../geometry/plane { Point, point }
 import ../knotwork { Knot }
+import ../samples { Pattern, Recipe }
 import ./matching { are_alike }
 import ./ribbons { Ribbons }
 
@@ -148,16 +150,21 @@ fn has_turns(drawn: Ribbons, turns: Int) -> Bool {
   are_alike(Motion { degrees: 360.0 / F64(turns) }.picture(drawn), drawn)
 }
 
-test "a wheel of three spokes matches itself after a third of a turn" {
-  var wheel = Framework {}
-  hub = wheel.add_dot(0.0, 0.0)
-  for i in 0..3 {
-    angle = tau * F64(i) / 3.0
-    dot = wheel.add_dot(angle.sin(), angle.cos())
-    wheel.lines.extend([Line { from: hub, to: dot }, Line { from: dot, to: dot % 3 + 1 }])
+fn wheel(spokes: Size, rim: Kind = :crossing, spoke: Kind = :crossing) -> Framework {
+  var shape = Framework {}
+  hub = shape.add_dot(0.0, 0.0)
+  for i in 0..spokes {
+    angle = tau * F64(i) / F64(spokes)
+    dot = shape.add_dot(angle.sin(), angle.cos())
+    shape.lines.push(Line { from: hub, to: dot, kind: spoke })
+    shape.lines.push(Line { from: dot, to: dot % spokes + 1, kind: rim })
   }
 
-  expect has_turns(Knot(wheel).ribbons(), 3)
+  shape
+}
+
+test "a wheel of three spokes matches itself after a third of a turn" {
+  expect has_turns(Knot(wheel(3)).ribbons(), 3)
 }
 
 test "a pinwheel matches itself after a fifth of a turn" {
@@ -171,4 +178,99 @@ test "a pinwheel matches itself after a fifth of a turn" {
   }
 
   expect has_turns(Knot(pinwheel).ribbons(), 5)
+}
+
+// Whether each line is a crossing that doesn't have the usual hand.
+fn turned_lines(knot: Knot) -> List<Bool> {
+  var turned = List.filled(knot.framework.lines.size, false)
+  for number, strand in Knot(knot.framework).strands() {
+    for i, pass in strand.passes {
+      if pass.level != knot.strands()[number].passes[i].level { turned[pass.line] = true }
+    }
+  }
+
+  turned
+}
+
+// Moves a knot, and lists its dots, its lines and their ends in a new order. The same motifs are
+// turned over as before, or in a mirror image, all the others.
+fn remade(knot: Knot, motion: Motion, edit rng: random.Rng) -> Knot {
+  (shape, was_turned) = (knot.framework, turned_lines(knot))
+  var new_dots = List.filled_by(shape.dots.size, i => Size(i))
+  var old_lines = List.filled_by(shape.lines.size, i => Size(i))
+  rng.shuffle(edit new_dots)
+  rng.shuffle(edit old_lines)
+
+  var moved = copy shape
+  for i, dot in shape.dots { moved.dots[new_dots[i]] = motion.move(dot) }
+  for i, edit line in moved.lines {
+    was = shape.lines[old_lines[i]]
+    line = Line { ..was, from: new_dots[was.from], to: new_dots[was.to] }
+    if rng.chance(0.5) { swap(edit line.from, edit line.to) }
+  }
+
+  fresh = Knot(moved)
+  var made = copy fresh
+  for number, strand in fresh.strands() {
+    crossing = strand.passes.first_where(pass => pass.level != :turned) else continue
+    should_turn = was_turned[old_lines[crossing.line]] != motion.is_mirrored
+    if should_turn and made.strands()[number] == strand { made.turn_over(number) }
+  }
+
+  made
+}
+
+// Draws a knot again in some other place, units, facing and order, and then its mirror image too.
+fn check_redrawing(knot: Knot, seed: u64) {
+  var rng = random.new(seed)
+  drawn = knot.ribbons()
+  for is_mirrored in [false, true] {
+    scale = [1.0, 0.1, 25.4, 1e-60, 3e70][rng.below(5)]
+    distance = [0.0, 30.0, 1e6 * drawn.width][rng.below(3)]
+    motion = Motion {
+      is_mirrored,
+      degrees: if rng.chance(0.5) { 45.0 * F64(rng.below(8)) } else { 360.0 * rng.float() },
+      scale,
+      shift: point(rng.float() - 0.5, rng.float() - 0.5) * (distance * scale),
+    }
+
+    expect are_alike(motion.picture(drawn), remade(knot, motion, edit rng).ribbons())
+  }
+}
+
+test "any framework's picture depends only on its shape, and on what's turned over" (
+  recipe: Recipe,
+  seed: u64,
+) {
+  check_redrawing(recipe.turned_knot(), seed)
+}
+
+test "a rosette's picture depends only on its shape" (pattern: Pattern, seed: u64) {
+  check_redrawing(Knot(pattern.ornament().framework), seed)
+}
+
+// Lines of one length, straight angles and the like are rare among the samples, and common here.
+test "the picture of each corner or triangle on small whole numbers depends only on its shape" {
+  (first, second) = (each(Kind.all), each(Kind.all))
+  var seed: u64 = 0
+  for (x, y) in [(1.0, 0.0), (1.0, 1.0), (2.0, 0.0), (2.0, 1.0), (4.0, 3.0)] {
+    for other in Framework.grid(4, 4).dots {
+      dots = [(x, y), (0.0, 0.0), (other.x - 2.0, other.y - 2.0)]
+      for shape in [chain(dots, [first, second]), chain(dots, [first, second, :crossing])] {
+        // Some of these have one line on top of another.
+        knot = Knot(shape) catch _ { continue }
+        seed += 1
+        check_redrawing(knot, seed)
+      }
+    }
+  }
+}
+
+test "each regular wheel matches itself after a turn" {
+  turns = each(3..=12)
+  for rim in Kind.all {
+    for spoke in Kind.all {
+      expect has_turns(Knot(wheel(turns, rim, spoke)).ribbons(), turns)
+    }
+  }
 }
