@@ -8,10 +8,10 @@ import ../arms { Corners, is_left }
 import ../geometry/box_tree { Bounds }
 import ../geometry/curves { Curve, Pose }
 import ../geometry/plane { Point, Segment }
+import ../geometry/ties { is_at_least, is_under }
 import ./layout { Arm, Layout }
 
-// A corner that's wider than this, in radians, needs two curves to get around its dot. It's not a
-// round angle, so that rounding errors don't treat a regular figure's corners differently.
+// A corner that's wider than this, in radians, needs two curves to get around its dot.
 const wide_angle = 3.5
 
 // A free curve's distance to its own lines is at most this share of its distance to any other.
@@ -44,7 +44,7 @@ fn Corner.new(first: Arm, second: Arm) -> Corner {
 
 fn Corner.bend(self, layout: Layout) -> List<Curve> {
   // A free curve would give the outside of a walled corner an ear.
-  if @first.kind == :wall and @second.kind == :wall and @angle >= wide_angle {
+  if @first.kind == :wall and @second.kind == :wall and is_at_least(@angle, wide_angle) {
     return @hugging_path()
   }
 
@@ -73,7 +73,7 @@ fn Corner.free_path(self, fullness: F64) -> List<Curve> {
   start = @first.gate()
   end = Pose { at: @second.gate().at, heading: -@second.gate().heading }
   longest_handle = fullness * (@first.half.span.length() + @second.half.span.length()) / 2.0
-  if @angle < wide_angle { return [curves.between(start, end, longest_handle)] }
+  if is_under(@angle, wide_angle) { return [curves.between(start, end, longest_handle)] }
 
   outward = @direction(@angle / 2.0)
   reach = fullness * (loop_size(@first) + loop_size(@second)) / 2.0
@@ -86,12 +86,17 @@ fn Corner.free_path(self, fullness: F64) -> List<Curve> {
 fn Corner.tucked_path(self, fullness: F64) -> List<Curve>? {
   is_outward = @first.half.span.length() < @second.half.span.length()
   (short, long) = if is_outward { (@first, @second) } else { (@second, @first) }
+
+  // Between lines of one length, there's no telling which way it should lean.
+  if is_at_least(short.half.span.length(), long.half.span.length()) { return none }
+
   from_dot = short.gate().at - @dot()
-  turn_radius = from_dot.dot(long.sideways) - long.offset
-  along = from_dot.dot(long.outward) + turn_radius
-  if @angle >= pi or turn_radius <= 0.0 or along >= long.half.span.length() - 2.0 * long.offset {
-    return none
-  }
+  across = from_dot.dot(long.sideways)
+  along = from_dot.dot(long.outward) + (across - long.offset)
+  has_room_to_turn = is_under(@angle, pi)
+    and is_under(long.offset, across)
+    and is_under(along + 2.0 * long.offset, long.half.span.length())
+  if not has_room_to_turn { return none }
 
   beside = Pose {
     at: @dot() + long.outward * along + long.sideways * long.offset,
@@ -120,7 +125,7 @@ fn Corner.hugging_path(self) -> List<Curve> {
   offset = min(@first.offset, @second.offset)
 
   // The path's sides are all `offset` from the dot. One turn won't do for a very wide corner.
-  turn_count = if @angle < 1.55 * pi { 1 } else { 2 }
+  turn_count = if is_under(@angle, 1.55 * pi) { 1 } else { 2 }
   turn = (@angle - pi) / F64(turn_count)
   var points: List<Point> = [@first.gate().at, @first.shoulder()]
   for i in 0..turn_count {
@@ -138,20 +143,29 @@ fn Corner.distance_to(self, p: Point) -> F64 {
 
 // A path that keeps turning left around the dot can't cross itself, or either of its lines.
 fn Corner.keeps_off_own_lines(self, steps: [Segment]) -> Bool {
-  steps.all(step => (step.from - @dot()).cross(step.to - step.from) > 0.0)
+  steps.all(step => @turns_left(step))
     and steps.all(step => is_clear_of(@first, step.to) and is_clear_of(@second, step.to))
+}
+
+// A step that heads straight toward the dot, or away from it, is a tie.
+fn Corner.turns_left(self, step: Segment) -> Bool {
+  least_miss = ties.margin * min(@first.offset, @second.offset)
+  (step.from - @dot()).cross(step.to - step.from) > least_miss * step.length()
 }
 
 // Away from its gate, a ribbon has to leave room for the one on the line's other side.
 fn is_clear_of(arm: Arm, p: Point) -> Bool {
-  arm.half.span.distance_to(p) >= min(arm.offset / 2.0, (p - arm.gate().at).length() / 3.0)
+  is_at_least(
+    arm.half.span.distance_to(p),
+    min(arm.offset / 2.0, (p - arm.gate().at).length() / 3.0),
+  )
 }
 
 fn Corner.keeps_off_other_lines(self, steps: [Segment], layout: Layout) -> Bool {
   strays = steps.map(step => max(@distance_to(step.from), @distance_to(step.to)))
   var area = Bounds.of(steps[0])
   for i, step in steps {
-    area = area.joined(Bounds.of(step).grown(strays[i] / nearness))
+    area = area.joined(Bounds.of(step).grown(ties.bound(strays[i] / nearness)))
   }
 
   for other in layout.halves_near(area) {
@@ -161,10 +175,10 @@ fn Corner.keeps_off_other_lines(self, steps: [Segment], layout: Layout) -> Bool 
     is_own_line = other.line == @first.half.line or other.line == @second.half.line
     for i, step in steps {
       is_too_near = if is_own_line {
-        (i > 0 and other.span.distance_to(step.from) <= @distance_to(step.from))
+        (i > 0 and is_at_least(@distance_to(step.from), other.span.distance_to(step.from)))
           or @brushes_past(step, other.span.from)
       } else {
-        nearness * other.span.gap_to(step) <= strays[i]
+        is_at_least(strays[i], nearness * other.span.gap_to(step))
       }
 
       if is_too_near { return false }
@@ -178,5 +192,5 @@ fn Corner.keeps_off_other_lines(self, steps: [Segment], layout: Layout) -> Bool 
 // clear.
 fn Corner.brushes_past(self, step: Segment, far_dot: Point) -> Bool {
   nearest = step.from.mix(step.to, step.distance_along(far_dot) / step.length())
-  nearness * (nearest - far_dot).length() <= @distance_to(nearest)
+  is_at_least(@distance_to(nearest), nearness * (nearest - far_dot).length())
 }

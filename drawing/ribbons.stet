@@ -3,6 +3,7 @@
 import ../arms { is_left }
 import ../geometry/curves { Curve }
 import ../geometry/plane { Segment }
+import ../geometry/ties { is_at_least }
 import ../strands { Pass, Strand }
 import ./bends { Bends }
 import ./layout { Layout }
@@ -107,8 +108,8 @@ fn Cutter.clear_part(self, path: [Curve], under: Pass, looks: Size) -> List<Curv
     end = Segment { from: pose.at - to_edge, to: pose.at + to_edge }
 
     // The middle is tested first, since the end of an absurdly wide ribbon would overflow.
-    upper.all(step => step.distance_to(pose.at) >= clearance)
-      and upper.all(step => step.gap_to(end) >= clearance)
+    upper.all(step => is_at_least(step.distance_to(pose.at), clearance))
+      and upper.all(step => is_at_least(step.gap_to(end), clearance))
   })
 
   rest
@@ -122,7 +123,7 @@ fn Cutter.stub(self, arm: Size, reach: F64, looks: Size) -> List<Segment> {
     bend,
     looks,
     reach / 10.0,
-    pose => (pose.at - bend[0].from).length() >= reach,
+    pose => is_at_least((pose.at - bend[0].from).length(), reach),
   )
   if parts is some((near, _)) { curves.chords(near) } else { curves.chords(bend) }
 }

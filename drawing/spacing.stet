@@ -4,6 +4,7 @@ import ../arms { line_of, through }
 import ../geometry/box_tree { Bounds, BoxTree }
 import ../geometry/curves { Curve }
 import ../geometry/plane { Segment }
+import ../geometry/ties { is_under }
 import ./bends { Bends }
 import ./layout { Layout }
 
@@ -55,7 +56,9 @@ fn straight_run(path: [Curve]) -> F64 {
   heading = (path[0].first_control - start).normalize_or_zero()
   for step in curves.chords(path) {
     way = step.to - step.from
-    if way.dot(heading) < way.cross(heading).abs() { return (step.middle() - start).length() }
+    if is_under(way.dot(heading), way.cross(heading).abs()) {
+      return (step.middle() - start).length()
+    }
   }
 
   F64.infinity()
@@ -93,7 +96,7 @@ fn Track.nearest_approach(self, other: Track, limit: F64) -> F64 {
       is_next_to_it = other_step.from == step.to or other_step.to == step.to
       if distance < nearest and not is_next_to_it {
         way = @way_to(along, other, other_along + other_step.distance_along(step.to))
-        if distance < direct_share * way { nearest = distance }
+        if is_under(distance, direct_share * way) { nearest = distance }
       }
 
       other_along += other_step.length()

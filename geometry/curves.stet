@@ -2,6 +2,7 @@
 
 import ./box_tree { Bounds }
 import ./plane { Point, Segment }
+import ./ties { is_at_least, is_under }
 
 // The curve leaves `from` toward `first_control`, and comes to `to` from `second_control`.
 pub data Curve { from: Point, first_control: Point, second_control: Point, to: Point }
@@ -108,7 +109,8 @@ pub fn backward(path: [Curve]) -> List<Curve> { path.reversed().map(curve => cur
 pub fn chords(path: [Curve], tolerance: F64 = F64.infinity()) -> List<Segment> {
   var steps = List<Segment>()
   for curve in path {
-    count = (curve.sag() / tolerance).sqrt().ceil().to_int_clamped(chords_per_curve, most_chords)
+    count =
+      ties.ceil((curve.sag() / tolerance).sqrt()).to_int_clamped(chords_per_curve, most_chords)
     var from = curve.from
     for step in 1..=count {
       to = if step == count { curve.to } else { curve.point_at(F64(step) / F64(count)) }
@@ -142,7 +144,7 @@ pub fn split_where(
 
       var low = F64(step - 1) / F64(looks)
       for _ in 0..float_bits {
-        if (curve.point_at(high) - curve.point_at(low)).length() <= tolerance { break }
+        if is_at_least(tolerance, (curve.point_at(high) - curve.point_at(low)).length()) { break }
         middle = (low + high) / 2.0
         if is_far_enough(curve.pose_at(middle)) { high = middle } else { low = middle }
       }
@@ -175,7 +177,7 @@ pub fn rounded(points: [Point], radius: F64) -> List<Curve> {
   for i in 1..points.size - 2 {
     leg = Segment { from: points[i], to: points[i + 1] }
     share = radius / leg.length()
-    if share > 0.42 {
+    if is_under(0.42, share) {
       path.push(Curve.rounding(from, leg.from, leg.middle()))
       from = leg.middle()
     } else {
