@@ -141,9 +141,11 @@ fn Corner.distance_to(self, p: Point) -> F64 {
   min(@first.half.span.distance_to(p), @second.half.span.distance_to(p))
 }
 
-// A path that keeps turning left around the dot can't cross itself, or either of its lines.
+// A path that keeps turning left around the dot can't cross itself, or either of its lines. Its
+// start is tested as well as its end, since a mirror swaps them.
 fn Corner.keeps_off_own_lines(self, steps: [Segment]) -> Bool {
   steps.all(step => @turns_left(step))
+    and is_clear_of(@second, steps[0].from)
     and steps.all(step => is_clear_of(@first, step.to) and is_clear_of(@second, step.to))
 }
 

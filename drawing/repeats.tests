@@ -234,7 +234,9 @@ fn check_redrawing(knot: Knot, seed: u64) {
       shift: point(rng.float() - 0.5, rng.float() - 0.5) * (distance * scale),
     }
 
-    expect are_alike(motion.picture(drawn), remade(knot, motion, edit rng).ribbons())
+    // With no lines there's nothing for the width to scale with.
+    expected = if knot.framework.lines.is_empty() { drawn } else { motion.picture(drawn) }
+    expect are_alike(expected, remade(knot, motion, edit rng).ribbons())
   }
 }
 
@@ -246,7 +248,11 @@ test "any framework's picture depends only on its shape, and on what's turned ov
 }
 
 test "a rosette's picture depends only on its shape" (pattern: Pattern, seed: u64) {
-  check_redrawing(Knot(pattern.ornament().framework), seed)
+  knot = Knot(pattern.ornament().framework)
+
+  // A line may be aimed right at a dot, and miss it only by rounding. That has no picture.
+  _ = knot.ribbons() catch :too_cramped(_) { return }
+  check_redrawing(knot, seed)
 }
 
 // Lines of one length, straight angles and the like are rare among the samples, and common here.

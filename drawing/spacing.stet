@@ -3,7 +3,7 @@
 import ../arms { line_of, through }
 import ../geometry/box_tree { Bounds, BoxTree }
 import ../geometry/curves { Curve }
-import ../geometry/plane { Segment }
+import ../geometry/plane { Point, Segment }
 import ../geometry/ties { is_under }
 import ./bends { Bends }
 import ./layout { Layout }
@@ -84,23 +84,31 @@ fn gate_number(layout: Layout, arm: Size) -> Int {
 }
 
 // The least distance that counts from this track's points to the other track, or else the limit.
+// Both of its ends are among the points, since a mirror swaps them.
 fn Track.nearest_approach(self, other: Track, limit: F64) -> F64 {
-  var nearest = limit, along = 0.0
+  var nearest = @approach_from(@steps[0].from, 0.0, other, limit), along = 0.0
   for step in @steps {
     along += step.length()
-    if not other.bounds.grown(nearest).touches(Bounds { low: step.to, high: step.to }) { continue }
+    nearest = @approach_from(step.to, along, other, nearest)
+  }
 
-    var other_along = 0.0
-    for other_step in other.steps {
-      distance = other_step.distance_to(step.to)
-      is_next_to_it = other_step.from == step.to or other_step.to == step.to
-      if distance < nearest and not is_next_to_it {
-        way = @way_to(along, other, other_along + other_step.distance_along(step.to))
-        if is_under(distance, direct_share * way) { nearest = distance }
-      }
+  nearest
+}
 
-      other_along += other_step.length()
+// The same, for just the point that's this far along.
+fn Track.approach_from(self, p: Point, along: F64, other: Track, limit: F64) -> F64 {
+  if not other.bounds.grown(limit).touches(Bounds { low: p, high: p }) { return limit }
+
+  var nearest = limit, other_along = 0.0
+  for step in other.steps {
+    distance = step.distance_to(p)
+    is_next_to_it = step.from == p or step.to == p
+    if distance < nearest and not is_next_to_it {
+      way = @way_to(along, other, other_along + step.distance_along(p))
+      if is_under(distance, direct_share * way) { nearest = distance }
     }
+
+    other_along += step.length()
   }
 
   nearest
