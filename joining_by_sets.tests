@@ -115,6 +115,20 @@ test "the lines around a hole are changed last" {
     == lines.map(line => Step { changes: [Change { lines: [line], kind: :wall }] })
 }
 
+test "a grid of walls is joined by opening one line at each step, in order" {
+  var grid = Framework.grid(50, 50)
+  for edit line in grid.lines { line.kind = :wall }
+  var knot = Knot(grid)
+  expect knot.strands().size == 2501
+
+  // Plain joining also opens the first wall that will do.
+  var plain = copy knot
+  expected =
+    plain.join().map(merge => Step { changes: [Change { lines: [merge.line], kind: :crossing }] })
+  expect knot.join_by_sets(no_symmetry) == expected
+  expect expected.size == 2500 and knot.strands().size == 1
+}
+
 // Checks each step against the model's, and that the model has none left at the end.
 fn expect_steps_of_model(shape: Framework, symmetry: Symmetry) {
   sets = shape.sets(symmetry)

@@ -19,6 +19,23 @@ fn joins_a_grid_in_time() -> Bool {
   strand_count == 22 and knot.strands().size == 2 and is_rim_clear and took <= 10s
 }
 
+// Barriers make many strands, and so many steps. README.md gives a fraction of this time.
+fn joins_barriers_in_time(name: Str, take grid: Framework, limit: Duration) -> Bool {
+  started = Clock.monotonic()
+  var knot = Knot(grid)
+  strand_count = knot.strands().size
+  step_count = knot.join_by_sets(Symmetry { turns: 1 }).size
+  took = Clock.monotonic() - started
+  Log.line("{name} with 1 turn: {step_count} steps in {took}")
+  step_count == strand_count - 1 and knot.strands().size == 1 and took <= limit
+}
+
+fn walled_grid(side: Size) -> Framework {
+  var grid = Framework.grid(side, side)
+  for edit line in grid.lines { line.kind = :wall }
+  grid
+}
+
 // About 180,000 lines, in sets of eight, and of four along the mirrors.
 fn lists_and_marks_a_large_grid() -> Bool {
   started = Clock.monotonic()
@@ -31,5 +48,11 @@ fn lists_and_marks_a_large_grid() -> Bool {
 }
 
 fn main() -> u8 {
-  if joins_a_grid_in_time() and lists_and_marks_a_large_grid() { 0 } else { 1 }
+  if joins_a_grid_in_time()
+      and joins_barriers_in_time("100 by 100 walls", walled_grid(100), 5s)
+      and lists_and_marks_a_large_grid() {
+    0
+  } else {
+    1
+  }
 }
