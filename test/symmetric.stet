@@ -1,6 +1,7 @@
 // Joins large frameworks by sets, and logs how long each takes.
 
-import knotwork { Framework, Knot, Symmetry }
+import knotwork { Framework, Kind, Knot, Symmetry }
+import random
 
 // The ticket's size, at which every step has to search the pairs of sets.
 fn joins_a_grid_in_time() -> Bool {
@@ -19,21 +20,30 @@ fn joins_a_grid_in_time() -> Bool {
   strand_count == 22 and knot.strands().size == 2 and is_rim_clear and took <= 10s
 }
 
-// Barriers make many strands, and so many steps. README.md gives a fraction of this time.
-fn joins_barriers_in_time(name: Str, take grid: Framework, limit: Duration) -> Bool {
-  started = Clock.monotonic()
+// Barriers make many strands, and so many steps. The limit is several times README.md's figure.
+fn joins_with_one_turn_in_time(side: Size, kinds: [Kind]) -> Bool {
+  var grid = Framework.grid(side, side), rng = random.new(1)
+  for edit line in grid.lines { line.kind = kinds[rng.below(kinds.size)] }
   var knot = Knot(grid)
   strand_count = knot.strands().size
+
+  started = Clock.monotonic()
   step_count = knot.join_by_sets(Symmetry { turns: 1 }).size
   took = Clock.monotonic() - started
-  Log.line("{name} with 1 turn: {step_count} steps in {took}")
-  step_count == strand_count - 1 and knot.strands().size == 1 and took <= limit
+  Log.line("{side} by {side} of {kinds} with 1 turn: {step_count} steps in {took}")
+  step_count == strand_count - 1 and knot.strands().size == 1 and took <= 5s
 }
 
-fn walled_grid(side: Size) -> Framework {
-  var grid = Framework.grid(side, side)
-  for edit line in grid.lines { line.kind = :wall }
-  grid
+fn joins_any_barriers_in_time() -> Bool {
+  mixes: List<List<Kind>> = [
+    [:wall],
+    [:cut],
+    [:crossing],
+    [:wall, :cut],
+    [:crossing, :crossing, :wall, :cut],
+  ]
+
+  [100, 300].all(side => mixes.all(kinds => joins_with_one_turn_in_time(side, kinds)))
 }
 
 // About 180,000 lines, in sets of eight, and of four along the mirrors.
@@ -48,9 +58,7 @@ fn lists_and_marks_a_large_grid() -> Bool {
 }
 
 fn main() -> u8 {
-  if joins_a_grid_in_time()
-      and joins_barriers_in_time("100 by 100 walls", walled_grid(100), 5s)
-      and lists_and_marks_a_large_grid() {
+  if joins_a_grid_in_time() and joins_any_barriers_in_time() and lists_and_marks_a_large_grid() {
     0
   } else {
     1
