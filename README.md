@@ -77,8 +77,10 @@ Join again with less symmetry to finish. A 5 by 5 grid stops at two loops with 4
 it again with `Symmetry { turns: 1 }` adds one wall and leaves one. One turn with no mirror always
 fits, leaves as few loops as `join` does, and still spares the rim where it can.
 
-Joining by sets is much slower than `join`, since a step may have to try every pair of sets. A plain
-square grid with 2 turns does that at each step, so doubling its side takes about 30 times as long:
+With 1 turn and no mirror, joining by sets is about as quick as `join`, whatever the barriers: 100 by
+100 takes 0.01 s, and 300 by 300 about 0.1 s. With any more symmetry it's much slower, since a step
+may have to try every pair of sets. A plain square grid with 2 turns does that at each step, so
+doubling its side takes about 30 times as long:
 
 | Plain grid | 2 turns | 4 turns |
 |-|-|-|
@@ -87,10 +89,10 @@ square grid with 2 turns does that at each step, so doubling its side takes abou
 | 41 by 41 | 30 s | 20 s |
 | 51 by 51 | 1 to 2 minutes | 40 s |
 
-With 1 turn and no mirror there are no pairs to try, so 100 by 100 takes half a second, and 300 by
-300 about 25 s. Each of the three calls first checks every line against every turn. That takes 0.6 s
-for 180,000 lines with 4 turns and a mirror, and 2 s for a wheel of 1,500 spokes with as many turns
-and a mirror.
+A design with thousands of strands is slow too, since each step goes through every line. With 2
+turns, a 100 by 100 grid of walls takes about 10 s. Each of the three calls first checks every line
+against every turn. That takes 0.6 s for 180,000 lines with 4 turns and a mirror, and 2 s for a
+wheel of 1,500 spokes with as many turns and a mirror.
 
 ## Turning a strand over
 Every crossing starts with the same hand, so two motifs that face each other aren't mirror images

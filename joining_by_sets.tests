@@ -161,6 +161,11 @@ test "a marked grid is joined by the steps that trying everything prefers" (seed
   }
 
   expect_steps_of_model(grid, symmetry)
+  if turns == 1 { expect_steps_of_model(grid, no_symmetry) }
+}
+
+test "with no symmetry, the steps are those that trying everything prefers" (recipe: Recipe) {
+  expect_steps_of_model(recipe.framework(), no_symmetry)
 }
 
 test "with one turn and no mirror, as few strands are left as plain joining leaves" (

@@ -125,7 +125,7 @@ pub fn Knot.join(edit self) -> List<Merge> {
     merges.one_loop(old @framework.lines, @framework.lines, @corners, @tracing)
   }
 
-  plan = merges.plan(@framework.lines, @corners, @tracing)
+  plan = merges.plan(@framework.lines, @corners, @tracing, merges.all(@framework.lines, @tracing))
   for at, merge in plan {
     // The prover can find this by itself, but only after a long search.
     invariant @framework.lines == merges.all_changed(old @framework.lines, plan[..at])
@@ -182,6 +182,14 @@ pub fn Knot.join_by_sets(edit self, symmetry: Symmetry) -> List<Step> fails Flaw
 
   is_on_rim = rim.of(@framework, @corners)
   var made = List<Step>()
+
+  // With no symmetry, the steps can all be found at once, and the search below only confirms that
+  // none is left.
+  if symmetry.moves_nothing() {
+    made = steps.make_merges(edit @framework.lines, @corners, @tracing, sets, is_on_rim)
+    if not made.is_empty() { @tracing = strands.trace(@framework.lines, @corners) }
+  }
+
   loop {
     invariant @corners.circles_each_dot(@framework.lines)
     invariant @tracing.is_right(@framework.lines, @corners)

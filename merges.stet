@@ -80,10 +80,15 @@ fn of_kind(lines: [Line], tracing: Tracing, kind: Kind) -> List<Merge> {
   found
 }
 
-// Returns merges that can be made one after another, and leave none to make.
-pub fn plan(lines: [Line], corners: Corners, tracing: Tracing) -> List<Merge> {
+// Returns merges that can be made one after another, and leave none to make. The options are all
+// the merges that there are now, and each is taken in its turn if it's still a merge.
+pub fn plan(lines: [Line], corners: Corners, tracing: Tracing, options: [Merge]) -> List<Merge> {
   proved require tracing.is_right(lines, corners)
   proved require tracing.has_paths_of(trace(lines, corners))
+  proved require every merge: Merge {
+    options.has(merge) == (refusal(lines, tracing, merge) is none)
+  }
+
   spec finished = all_changed(lines, result)
 
   claim every merge in result { merge.line < lines.size and not lines[merge.line].is_locked }
@@ -97,7 +102,6 @@ pub fn plan(lines: [Line], corners: Corners, tracing: Tracing) -> List<Merge> {
 
   // The strands aren't traced again after each merge. It's enough to know which have been joined.
   var joined = UnionFind(), chosen = List<Merge>()
-  options = all(lines, tracing)
   for at, merge in options {
     invariant mirrors(joined, lines, corners, tracing, chosen)
     invariant every made in chosen { made.line < lines.size and not lines[made.line].is_locked }

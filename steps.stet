@@ -38,10 +38,49 @@ pub fn next(
   }
 
   options = options_for(lines, sets)
-  sparing = options.filter(
-    change => change.kind == :crossing or not change.lines.any(line => is_on_rim[line])
-  )
+  sparing =
+    options.filter(change => change.lines.all(line => spares_rim(line, change.kind, is_on_rim)))
   best_step(lines, corners, tracing, sparing) else best_step(lines, corners, tracing, options)
+}
+
+fn spares_rim(line: Size, kind: Kind, is_on_rim: [Bool]) -> Bool {
+  kind == :crossing or not is_on_rim[line]
+}
+
+// Makes and returns the steps that `next` would choose, when each line is alone in its set. Every
+// step is then a merge, which leaves one strand fewer, and no merge opens the way for another. So
+// it's enough to go through the merges once, starting with those that spare the rim.
+pub fn make_merges(
+  edit lines: [Line],
+  corners: Corners,
+  tracing: Tracing,
+  sets: [List<Size>],
+  is_on_rim: [Bool],
+) -> List<Step> {
+  proved require tracing.is_right(lines, corners) and tracing.has_paths_of(trace(lines, corners))
+  proved require are_sets(sets, lines.size) and every set in sets { set.size == 1 }
+  claim lines == after(old lines, result)
+  claim are_unmixed(lines, sets) and respects_sets(lines, old lines, sets)
+  claim every at, step in result { is_step(after(old lines, result[..at]), corners, sets, step) }
+  claim count(lines, corners) == tracing.strands.size - result.size
+
+  options = merges.all(lines, tracing)
+  sparing = options.filter(merge => spares_rim(merge.line, merge.kind, is_on_rim))
+  plan = merges.plan(lines, corners, tracing, sparing + options)
+  var made = List<Step>()
+  for done, merge in plan {
+    invariant made.size == done and lines == merges.all_changed(old lines, plan[..done])
+    invariant lines == after(old lines, made)
+    invariant every at, step in made { is_step(after(old lines, made[..at]), corners, sets, step) }
+
+    step = Step { changes: [Change { lines: [merge.line], kind: merge.kind }] }
+    prove merges.changed(lines, merge) == merges.all_changed(old lines, plan[..done + 1])
+    proof a_merge_is_a_step(lines, corners, sets, merge, step)
+    make(edit lines, step)
+    made.push(step)
+  }
+
+  made
 }
 
 // Makes a step's changes.

@@ -154,8 +154,31 @@ pub proof fn a_step_keeps_sets(
   }
 }
 
-// When each line is alone in its set, every merge is a step. So with no steps, no setting has
-// fewer.
+// When each line is alone in its set, every merge is a step.
+proof fn a_merge_is_a_step(
+  lines: [Line],
+  corners: Corners,
+  sets: [List<Size>],
+  merge: Merge,
+  step: Step,
+) {
+  spec change = Change { lines: [merge.line], kind: merge.kind }
+
+  require are_sets(sets, lines.size) and every set in sets { set.size == 1 }
+  require merge.line < lines.size and not lines[merge.line].is_locked
+  require count(merges.changed(lines, merge), corners) < count(lines, corners)
+  require step == Step { changes: [change] }
+
+  claim is_step(lines, corners, sets, step)
+  claim all_changed(lines, step.changes) == merges.changed(lines, merge)
+
+  prove any set in sets { set.has(merge.line) and set == change.lines }
+  prove changed(lines, change) == merges.changed(lines, merge)
+  prove if lines[merge.line].kind == merge.kind { merges.changed(lines, merge) == lines }
+  one_or_two_changes(lines, [change])
+}
+
+// So with no steps, no setting has fewer strands.
 pub proof fn none_has_fewer(lines: [Line], corners: Corners, tracing: Tracing, sets: [List<Size>]) {
   require tracing.is_right(lines, corners) and tracing.has_paths_of(trace(lines, corners))
   require are_sets(sets, lines.size) and every set in sets { set.size == 1 }
@@ -168,10 +191,7 @@ pub proof fn none_has_fewer(lines: [Line], corners: Corners, tracing: Tracing, s
   prove every merge: Merge { merges.refusal(lines, tracing, merge) is not none } by {
     if merges.refusal(lines, tracing, merge) is none {
       spec change = Change { lines: [merge.line], kind: merge.kind }
-      prove any set in sets { set.has(merge.line) and set == change.lines }
-      prove changed(lines, change) == merges.changed(lines, merge)
-      one_or_two_changes(lines, [change])
-      prove is_step(lines, corners, sets, Step { changes: [change] })
+      a_merge_is_a_step(lines, corners, sets, merge, Step { changes: [change] })
     }
   }
 
