@@ -30,6 +30,29 @@ fn wheel(spokes: Size) -> Framework {
   framework
 }
 
+// Squares around one center, with a corner of the nth at n times (x, y).
+fn nested_squares(count: Size, x: F64, y: F64) -> Framework {
+  var framework = Framework {}
+  for n in 1..=count {
+    first = framework.dots.size
+    for i, (across, up) in [(x, y), (-y, x), (-x, -y), (y, -x)] {
+      dot = framework.add_dot(F64(n) * across, F64(n) * up)
+      framework.lines.push(Line { from: dot, to: first + (i + 1) % 4 })
+    }
+  }
+
+  framework
+}
+
+fn draws_in_time(name: Str, take framework: Framework, limit: Duration) -> Bool {
+  knot = Knot(framework)
+  started = Clock.monotonic()
+  pieces = knot.ribbons().pieces
+  took = Clock.monotonic() - started
+  Log.line("{name}: {pieces.size} pieces drawn in {took}")
+  not pieces.is_empty() and took <= limit
+}
+
 fn joins_and_draws(name: Str, take framework: Framework) -> Bool {
   started = Clock.monotonic()
   var knot = Knot(framework)
@@ -79,6 +102,7 @@ fn is_all_swapped(before: Knot, after: Knot) -> Bool {
 fn main() -> u8 {
   if joins_and_draws("grid", large_grid())
       and joins_and_draws("wheel", wheel(1500))
+      and draws_in_time("nested squares", nested_squares(250, 1.0, 1.0), 5s)
       and turns_over_a_large_motif()
       and turns_over_many_motifs() {
     0
