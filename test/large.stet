@@ -44,13 +44,20 @@ fn nested_squares(count: Size, x: F64, y: F64) -> Framework {
   framework
 }
 
-fn draws_in_time(name: Str, take framework: Framework, limit: Duration) -> Bool {
-  knot = Knot(framework)
+// The limit is several times README.md's figure.
+fn draws_squares_in_time(count: Size, x: F64, y: F64, limit: Duration) -> Bool {
+  knot = Knot(nested_squares(count, x, y))
   started = Clock.monotonic()
   pieces = knot.ribbons().pieces
   took = Clock.monotonic() - started
-  Log.line("{name}: {pieces.size} pieces drawn in {took}")
-  not pieces.is_empty() and took <= limit
+  Log.line("{count} nested squares through ({x}, {y}): drawn in {took}")
+  pieces.size == 4 * count and took <= limit
+}
+
+// They're upright, on their corners and in between.
+fn draws_squares_whichever_way_they_face() -> Bool {
+  [(1.0, 1.0), (1.0, 0.0), (2.0, 1.0)].all(((x, y)) => draws_squares_in_time(250, x, y, 5s))
+    and draws_squares_in_time(1000, 1.0, 1.0, 40s)
 }
 
 fn joins_and_draws(name: Str, take framework: Framework) -> Bool {
@@ -102,7 +109,7 @@ fn is_all_swapped(before: Knot, after: Knot) -> Bool {
 fn main() -> u8 {
   if joins_and_draws("grid", large_grid())
       and joins_and_draws("wheel", wheel(1500))
-      and draws_in_time("nested squares", nested_squares(250, 1.0, 1.0), 5s)
+      and draws_squares_whichever_way_they_face()
       and turns_over_a_large_motif()
       and turns_over_many_motifs() {
     0
