@@ -149,7 +149,8 @@ A wider ribbon may overlap its neighbors, and an end may then touch the ribbon t
 
 A grid of 180,000 lines is woven and joined in a third of a second, and drawn in about 5 s and
 350 MB. The time grows with the square of the number of long lines that lie close together. So a
-wheel with 1,500 spokes takes about 2 s to draw, 250 nested squares take 5 s, and 1,000 take 80 s.
+wheel with 1,500 spokes takes about 1 s to draw, 250 nested squares take under 1 s, and 1,000 take
+4 s. Long lines are slower when they slant: those 1,000 take 15 s if they stand on their corners.
 Each `mark` or `apply` goes through the whole framework, so to change many lines, edit `lines` or
 call `join`. `turn_over` only goes through its motif, and takes about 5 ms for that whole grid.
 

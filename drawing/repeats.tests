@@ -180,6 +180,23 @@ test "a pinwheel matches itself after a fifth of a turn" {
   expect has_turns(Knot(pinwheel).ribbons(), 5)
 }
 
+test "a hundred nested squares match themselves after a quarter turn" {
+  var squares = Framework {}
+  for i in 1..=100 {
+    first = squares.dots.size
+    for corner, (x, y) in [(i, i), (-i, i), (-i, -i), (i, -i)] {
+      squares.lines.push(Line {
+        from: squares.add_dot(F64(x), F64(y)),
+        to: first + (corner + 1) % 4,
+      })
+    }
+  }
+
+  knot = Knot(squares)
+  drawn = knot.ribbons()
+  expect knot.strands().size == 200 and drawn.pieces.size == 400 and has_turns(drawn, 4)
+}
+
 // Whether each line is a crossing that doesn't have the usual hand.
 fn turned_lines(knot: Knot) -> List<Bool> {
   var turned = List.filled(knot.framework.lines.size, false)

@@ -23,14 +23,20 @@ const direct_share = 0.38
 // than an eighth of a circle before then.
 const straight_widths = 1.5
 
-// A bend as straight steps, and the gates at its start and end.
-type Track { steps: List<Segment>, length: F64, bounds: Bounds, gates: [Int; 2] }
+// A long bend is split into tracks of this many steps. One box around all of it would take in every
+// ribbon that it goes around, however far away.
+const steps_per_track = 8
+
+// A stretch of a bend, as straight steps. `exits` has the gates at the bend's start and end, and
+// how far along the bend each is from the start of the track.
+type Track { bend: Size, steps: List<Segment>, bounds: Bounds, exits: [(Int, F64); 2] }
 
 pub fn fitting_width(layout: Layout, bends: Bends) -> F64 {
   // With no lines there's nothing to fit, and any width will do.
   least_room = layout.rooms.min() else return 1.0
 
-  tracks = List.filled_by(bends.paths.size, half => Track(layout, bends, half))
+  var tracks = List<Track>()
+  for bend in 0..bends.paths.size { add_tracks(edit tracks, layout, bends, bend) }
   tree = BoxTree(tracks.map(track => track.bounds))
   var width = least_room * room_share
   for arm in 0..layout.corners.partners.size {
@@ -40,10 +46,12 @@ pub fn fitting_width(layout: Layout, bends: Bends) -> F64 {
   }
 
   var nearest = width / distance_share
-  for index, track in tracks {
+  for track in tracks {
     for other in tree.touching(track.bounds.grown(nearest)) {
       // A hairpin bend may touch itself. That only fills in its tip.
-      if other != index { nearest = track.nearest_approach(tracks[other], nearest) }
+      if tracks[other].bend != track.bend {
+        nearest = track.nearest_approach(tracks[other], nearest)
+      }
     }
   }
 
@@ -64,17 +72,22 @@ fn straight_run(path: [Curve]) -> F64 {
   F64.infinity()
 }
 
-fn Track.new(layout: Layout, bends: Bends, half: Size) -> Track {
-  (arm, partner) = (2 * half, layout.corners.partners[2 * half])
+fn add_tracks(edit tracks: List<Track>, layout: Layout, bends: Bends, bend: Size) {
+  (arm, partner) = (2 * bend, layout.corners.partners[2 * bend])
   room = min(layout.rooms[line_of(arm)], layout.rooms[line_of(partner)])
-  steps = curves.chords(bends.paths[half], tolerance: room / 100.0)
-  var length = 0.0, bounds = Bounds.of(steps[0])
-  for step in steps {
-    length += step.length()
-    bounds = bounds.joined(Bounds.of(step))
-  }
+  all_steps = curves.chords(bends.paths[bend], tolerance: room / 100.0)
+  length = all_steps.sum(step => step.length())
+  var along = 0.0
+  for steps in all_steps.chunks(steps_per_track) {
+    exits = [(gate_number(layout, arm), along), (gate_number(layout, partner), length - along)]
+    var bounds = Bounds.of(steps[0])
+    for step in steps {
+      along += step.length()
+      bounds = bounds.joined(Bounds.of(step))
+    }
 
-  Track { steps, length, bounds, gates: [gate_number(layout, arm), gate_number(layout, partner)] }
+    tracks.push(Track { bend, steps, bounds, exits })
+  }
 }
 
 // Arms that start at the same point have the same number.
@@ -114,7 +127,7 @@ fn Track.approach_from(self, p: Point, along: F64, other: Track, limit: F64) -> 
   nearest
 }
 
-// How far it is by ribbon between two points, without going along any third track.
+// How far it is by ribbon between two points, without going along any third bend.
 fn Track.way_to(self, along: F64, other: Track, other_along: F64) -> F64 {
   var way = F64.infinity()
   for (gate, distance) in @ways_out(along) {
@@ -127,5 +140,5 @@ fn Track.way_to(self, along: F64, other: Track, other_along: F64) -> F64 {
 }
 
 fn Track.ways_out(self, along: F64) -> [(Int, F64); 2] {
-  [(@gates[0], along), (@gates[1], @length - along)]
+  [(@exits[0].0, @exits[0].1 + along), (@exits[1].0, @exits[1].1 - along)]
 }
