@@ -17,6 +17,10 @@ const wide_angle = 3.5
 // A free curve's distance to its own lines is at most this share of its distance to any other.
 const nearness = 0.85
 
+// A line only counts as the short one of two if it's under this share of the other's length. That
+// allows for a regular figure whose coordinates were typed to a few places.
+const short_share = 0.997
+
 // The space between two lines at a dot. Turning left by `angle` leads from the first to the second.
 type Corner { first: Arm, second: Arm, angle: F64 }
 
@@ -88,7 +92,7 @@ fn Corner.tucked_path(self, fullness: F64) -> List<Curve>? {
   (short, long) = if is_outward { (@first, @second) } else { (@second, @first) }
 
   // Between lines of one length, there's no telling which way it should lean.
-  if is_at_least(short.half.span.length(), long.half.span.length()) { return none }
+  if is_at_least(short.half.span.length(), short_share * long.half.span.length()) { return none }
 
   from_dot = short.gate().at - @dot()
   across = from_dot.dot(long.sideways)

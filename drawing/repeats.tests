@@ -167,6 +167,12 @@ test "a wheel of three spokes matches itself after a third of a turn" {
   expect has_turns(Knot(wheel(3)).ribbons(), 3)
 }
 
+test "that wheel still matches itself if it's typed to three places" {
+  var typed = wheel(3)
+  typed.dots = [point(0.0, 0.0), point(0.0, 1.0), point(0.866, -0.5), point(-0.866, -0.5)]
+  expect has_turns(Knot(typed).ribbons(), 3)
+}
+
 test "a pinwheel matches itself after a fifth of a turn" {
   var pinwheel = Framework {}
   for i in 0..5 {
