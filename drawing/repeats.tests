@@ -270,6 +270,30 @@ test "any framework's picture depends only on its shape, and on what's turned ov
   check_redrawing(recipe.turned_knot(), seed)
 }
 
+fn picture_or_refusal(knot: Knot, width: F64) -> Ribbons? {
+  knot.ribbons(width) catch :too_wide(_) { return none }
+}
+
+test "a given width is drawn alike in a moved mirror image, or is refused in both" (
+  recipe: Recipe,
+  seed: u64,
+) {
+  var rng = random.new(seed)
+  knot = recipe.turned_knot()
+  width = knot.ribbons().width * [0.5, 1.5, 2.0, 4.0][rng.below(4)]
+  motion = Motion {
+    is_mirrored: true,
+    degrees: 360.0 * rng.float(),
+    scale: 25.4,
+    shift: point(3.0, 7.0),
+  }
+
+  drawn = picture_or_refusal(knot, width)
+  redrawn = picture_or_refusal(remade(knot, motion, edit rng), width * motion.scale)
+  expect (drawn is none) == (redrawn is none)
+  if drawn is some(a) and redrawn is some(b) { expect are_alike(motion.picture(a), b) }
+}
+
 test "a rosette's picture depends only on its shape" (pattern: Pattern, seed: u64) {
   knot = Knot(pattern.ornament().framework)
 

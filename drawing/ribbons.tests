@@ -3,7 +3,7 @@ import ../framework { Framework, Kind, Line }
 import ../geometry/plane { Point, Segment }
 import ../knotwork { Knot }
 import ../model
-import ../samples { Recipe }
+import ../samples { Pattern, Recipe }
 import ./inspection
 import ./stretches { hairline, stretches_of }
 
@@ -207,6 +207,22 @@ test "after turning over, the default sizes are the same, and pieces are smooth 
   (ribbons, usual) = (knot.ribbons(), Knot(knot.framework).ribbons())
   expect ribbons.width == usual.width and ribbons.gap == usual.gap and are_apart(ribbons)
   check_pieces(knot)
+}
+
+// Rosettes have many corners between lines of one length, which the other samples seldom do.
+test "in either hand, a rosette's pieces are smooth and apart, and their middles don't meet" (
+  pattern: Pattern,
+) {
+  var knot = Knot(pattern.ornament().framework)
+  for is_turned in [false, true] {
+    if is_turned and not knot.strands().is_empty() { knot.turn_over(0) }
+
+    // A line may be aimed right at a dot, and miss it only by rounding. That has no picture.
+    ribbons = knot.ribbons() catch :too_cramped(_) { return }
+    expect are_apart(ribbons)
+    expect inspection.meetings(ribbons.pieces.map(piece => piece.curves)).is_empty()
+    check_pieces(knot)
+  }
 }
 
 test "pieces are apart in the rare frameworks that once brought them too near" {

@@ -27,6 +27,30 @@ test "colors repeat, and only a closed piece is closed" {
   expect picture.count("#ff0000") == 2 and picture.count("#0000ff") == 1 and picture.count("Z") == 2
 }
 
+test "six colors are used in turn, unless more are given" {
+  ribbons = Knot(Framework.grid(6, 6)).ribbons()
+  eight = [0xb5483a, 0xd9a441, 0x7f9c3f, 0x2f7f6f, 0x3f6fae, 0x8a5a9e, 0xd98ab0, 0x8c8c8c]
+  for (paint, expected) in [
+    (Paint {}, 6),
+    (Paint { colors: eight.map(color => Color(color)) }, 7),
+  ] {
+    strands = read_picture(svg(ribbons, paint)).strokes.chunks(2).map(strokes => strokes[1].color)
+    expect strands.size == 7 and Set.of(strands).size == expected
+  }
+}
+
+test "in a picture, the usual hand has the ribbon on top of a level line rising to the right" {
+  [figure_of_eight] = read_picture(
+    svg(Knot(Framework.grid(1, 0)).ribbons(), Paint {})
+  ).strokes[0].runs else {
+    panic("there's one piece")
+  }
+
+  top = figure_of_eight.curves[figure_of_eight.curves.size / 2]
+  heading = top.first_control - top.from
+  expect heading.x * heading.y < 0.0  // In a file, y is downward.
+}
+
 test "a thin ribbon is written with enough digits to see" {
   picture = svg(Ribbons { width: 6e-7, gap: 1e-7, pieces: [stick(0, 0.0, 0)] }, Paint {})
   expect picture.contains("stroke-width=\"0.0001000\"")
