@@ -1,12 +1,7 @@
 # Notes
 
 ## Open questions
-- **Should turning a strand over also turn over the rest of its motif?** It does here. The ticket
-  asks only for that strand's crossings to swap. But if a strand that it crosses has other crossings
-  too, as in a 2 by 2 grid, that one would then go over or under twice running, which SPEC.md and
-  rule 2 forbid. So every strand that's linked to it by a chain of crossings is turned over with it.
-  That's the least change that keeps rule 2, and wherever the ticket's own swaps keep the rule, it's
-  just those. The other choices are to refuse such a strand, or to give up rule 2.
+None.
 
 ## Rules that must always hold
 1. Every strand closes, and no stretch of ribbon is left out or used twice.
@@ -29,9 +24,14 @@
 13. Joining by sets stops only when no step is left. With one turn and no mirror, that's as few
     strands as the locks allow.
 14. A call that refuses a symmetry, or a strand's number, changes nothing.
-15. When a strand is turned over, each of its overs becomes an under, and each under an over.
+15. When a strand is turned over, each of its overs becomes an under, and each under an over. Its
+    whole motif is turned over with it, and nothing else is.
 16. Turning the same strand over twice gives back the knot as it was.
 17. A knot in which nothing has been turned over has the usual hand at every crossing.
+18. A framework that's moved, scaled, turned or renumbered gives a picture that matches, within the
+    limit that README.md states.
+19. So does its mirror image, once every motif is turned over.
+20. The default sizes are never refused as too wide.
 
 ## Other rules
 - There are two kinds of barrier, walls and cuts. SPEC.md's "every other line" means every line that
@@ -43,12 +43,8 @@
 - `mark` takes the first line if several are equally near.
 - `mark` keeps the line's lock, on or off, unless `is_locked` is given. A lock stops merges, and
   never the designer, so marking a locked line still changes its kind.
-- Every crossing starts with the usual hand. Seen from either of a line's dots, with y upward, the
-  ribbon that starts on the left is on top. Turning over gives a motif the other hand.
 - Strands that only meet at a barrier are in different motifs.
 - A negative number is refused like any other that no strand has.
-- A gap is cut in the ribbon that's underneath now, so a width or gap over the defaults may be
-  `too_wide` for one hand and not for the other.
 - A merge may add a barrier, change one or take one away.
 - Merges are listed as changes to crossings, then to walls, then to cuts, each in the order of the
   lines. `join` takes them in that order, and makes no attempt to keep a design symmetrical.
@@ -63,6 +59,7 @@
   so the middle meets itself there. The triangle (0, 0), (3, 3), (1, 1.00000001) has one. It's still
   drawn.
 - Many long lines that lie close together may take as long to draw as README.md says.
+- A bend may lean toward the longer of its two lines, but not if their lengths are within 0.3%.
 - A line whose clear space is under a billionth of its coordinates is woven, but `ribbons` refuses
   it as `too_cramped`.
 - The default gap is a quarter of the width. A gap of 0 is allowed. If the width and the gap are

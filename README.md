@@ -35,6 +35,48 @@ Two ribbons come to the middle of each line. Its `kind` says what they do there.
 | `:wall` | Can't get through the line, so one runs along each side of it. |
 | `:cut` | Can't get past its middle, so each turns back around its own dot. |
 
+Lines may only touch at a dot that they share, and that's judged exactly. A dot that misses a line,
+however narrowly, doesn't touch it. So (0.3, 0.1), which floats can't hold, isn't on the line from
+(0, 0) to (3, 1). To make lines meet, end them at one dot.
+
+## Pictures
+`svg` draws x to the right and **y downward**, so a framework that was planned with y upward comes
+out flipped. Every crossing starts with the *usual hand*. In the picture, where a line is level, the
+ribbon on top rises to the right, like `/`. Where it's upright, the one on top falls, like `\`. That
+is, seen from either of a line's dots, the ribbon that starts on the right is on top. If you draw
+the curves yourself with y upward, it's the one that starts on the left.
+
+Strands take the colors in turn. There are six by default, so strands 0 and 6 share one. For more,
+give a `Paint` with as many `colors` as you like. It also has an `edge` color and a `background`.
+
+```stet
+paint = knotwork.Paint {
+  colors: [0xb5483a, 0xd9a441, 0x7f9c3f, 0x2f7f6f, 0x3f6fae, 0x8a5a9e, 0xd98ab0, 0x8c8c8c],
+}
+Console.print(knotwork.svg(knot.ribbons(), paint))
+```
+
+Ribbons have no kinks, but a bend in a narrow corner may come almost to a point, even at 23 degrees.
+
+### The same shape is drawn the same way
+A picture depends only on the framework's shape and kinds, and on what's turned over. If you move,
+scale or turn a framework, or list its dots, its lines or their ends in another order, its picture
+*matches*: every piece, ends included, is within a twentieth of the ribbon's width of its
+counterpart, and the default widths agree to 1%, allowing for scale. So does its mirror image, once
+every motif is turned over.
+
+So the repeats of a border match, and so do the turns of a rosette. But a ribbon makes way for lines
+that are near it, so a copy with closer neighbors may be drawn tighter.
+
+**Where that stops.** It covers frameworks on whole numbers up to 100, and regular rosettes whose
+dots are worked out with `sin` and `cos`. They may be in any units and face any way, as long as the
+coordinates keep a float's full precision, and are within a million default widths of the origin.
+- Coordinates that have been rounded, as by typing them or saving them to a few places, make a
+  slightly different shape. That nearly always matches too, but it may not, even if `sets` accepts
+  its symmetry. At four places, about one small rosette in a hundred has a bend that differs.
+- Any other shape matches too, unless it happens to be within a rounding error of where a bend
+  changes from one form to another. None has been found that is.
+
 ## Symmetric designs
 `join` takes the first lines that will do, so it spoils a symmetry. To keep one, mark and join whole
 *sets*: the lines that the symmetry sends onto each other. This is the demo's tile:
@@ -77,9 +119,9 @@ Join again with less symmetry to finish. A 5 by 5 grid stops at two loops with 4
 it again with `Symmetry { turns: 1 }` adds one wall and leaves one. One turn with no mirror always
 fits, leaves as few loops as `join` does, and still spares the rim where it can.
 
-With 1 turn and no mirror, joining by sets is about as quick as `join`, whatever the barriers: 100 by
-100 takes 0.01 s, and 300 by 300 about 0.1 s. With any more symmetry it's much slower, since a step
-may have to try every pair of sets. A plain square grid with 2 turns does that at each step, so
+With 1 turn and no mirror, joining by sets is about as quick as `join`, whatever the barriers: 100
+by 100 takes 0.01 s, and 300 by 300 about 0.1 s. With any more symmetry it's much slower, since a
+step may have to try every pair of sets. A plain square grid with 2 turns does that at each step, so
 doubling its side takes about 30 times as long:
 
 | Plain grid | 2 turns | 4 turns |
@@ -141,11 +183,13 @@ one too.
 | `knot.turn_over(strand)` | Swaps over and under at every crossing of a strand, and of the rest of its motif. It takes the strand's number in `strands()`, from 0. Numbers, paths, default sizes and merges stay the same. It fails with `NoSuchStrand`, and changes nothing, if no strand has that number. |
 | `knot.framework` | The framework, with the merges and steps that have been made. |
 | `knot.ribbons(width, gap)` | Returns `pieces`, with the `width` and `gap` that it used. Both sizes are optional. A piece is a list of cubic Bézier `curves`, to stroke with butt ends in any order. It fails with a `Misfit`. |
-| `knotwork.svg(ribbons, paint)` | Returns an SVG file, with a color for each strand. `paint` is optional. |
+| `knotwork.svg(ribbons, paint)` | Returns an SVG file, with y downward, whose strands take `paint`'s colors in turn. `paint` is optional. |
 
 The ribbon has one width throughout, and by default that's a width which fits the tightest place.
 So one sliver or near miss in a framework makes the whole ribbon thin. Give a width to override it.
 A wider ribbon may overlap its neighbors, and an end may then touch the ribbon that it goes under.
+The default sizes always fit. A width or gap that you give may fit one hand only, and be refused as
+`too_wide` once a motif is turned over, since the gaps are then cut in the other ribbons.
 
 A grid of 180,000 lines is woven and joined in a third of a second, and drawn in about 5 s and
 350 MB. The time grows with the square of the number of long lines that lie close together. So a
@@ -203,7 +247,8 @@ Marking, and listing sets:
 Where the proofs stop:
 - They say how the ribbon is tied together, and not where it lies on the page. That a strand goes on
   to the *next* line around a dot is only tested. So is the hand that a crossing is drawn with.
-- They don't show that a picture is symmetric, or that two facing motifs are mirror images.
+- They don't show that a picture is symmetric, that repeats match, or that two facing motifs are
+  mirror images.
 - They don't say which frameworks, marks or symmetries are accepted, or which line a mark picks.
 - They take the sets as `sets` finds them. That those are the symmetry's sets is only tested.
 - They're about calls that return. Indexes and sums that aren't proved safe are checked at run time.
@@ -230,6 +275,9 @@ Where the proofs stop:
     usual hand unless they're turned over, end beside their underpasses, and don't touch each other
     at the default sizes. Turning over doesn't change those sizes, and the facing trefoils above
     are mirror images to within 0.01.
+  - Pictures match when a framework is moved, scaled, turned, renumbered or mirrored. That's also
+    tried on generated rosettes, regular wheels, and corners and triangles on small whole numbers.
+    The demo's designs and a plain grid match saved pictures.
   - Other sizes, from a sixteenth of the default width to 16 times it, leave the curves where they
     were. Each end leaves its gap from the part of the upper ribbon that's near the crossing and
     before any barrier, and `too_wide` names a line where an end has no room, both to within 5% of

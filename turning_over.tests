@@ -118,7 +118,6 @@ test "a number that no strand has is refused, and changes nothing" {
   expect empty.turn_over(0) fails NoSuchStrand { number: 0 }
 }
 
-// See the open question in NOTES.md.
 test "strands that cross each other as well are turned over too, so that they still alternate" {
   plain = Knot(Framework.grid(2, 2))
   expect plain.strands().size == 3
