@@ -70,6 +70,8 @@ pub fn make_merges(
   var made = List<Step>()
   for done, merge in plan {
     invariant made.size == done and lines == merges.all_changed(old lines, plan[..done])
+
+    // The same lines, told as steps, each of which was a step when it was made.
     invariant lines == after(old lines, made)
     invariant every at, step in made { is_step(after(old lines, made[..at]), corners, sets, step) }
 

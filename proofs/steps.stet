@@ -171,11 +171,6 @@ proof fn a_merge_is_a_step(
 
   claim is_step(lines, corners, sets, step)
   claim all_changed(lines, step.changes) == merges.changed(lines, merge)
-
-  prove any set in sets { set.has(merge.line) and set == change.lines }
-  prove changed(lines, change) == merges.changed(lines, merge)
-  prove if lines[merge.line].kind == merge.kind { merges.changed(lines, merge) == lines }
-  one_or_two_changes(lines, [change])
 }
 
 // So with no steps, no setting has fewer strands.
