@@ -188,8 +188,8 @@ one too.
 The ribbon has one width throughout, and by default that's a width which fits the tightest place.
 So one sliver or near miss in a framework makes the whole ribbon thin. Give a width to override it.
 A wider ribbon may overlap its neighbors, and an end may then touch the ribbon that it goes under.
-The default sizes always fit. A width or gap that you give may fit one hand only, and be refused as
-`too_wide` once a motif is turned over, since the gaps are then cut in the other ribbons.
+The default sizes are never `too_wide`. A width or gap that you give may fit one hand only, and be
+refused once a motif is turned over, since the gaps are then cut in the other ribbons.
 
 A grid of 180,000 lines is woven and joined in a third of a second, and drawn in about 5 s and
 350 MB. The time grows with the square of the number of long lines that lie close together. So a
