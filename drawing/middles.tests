@@ -75,7 +75,7 @@ test "in a sliver, a hairpin's edges may overlap, but its middle doesn't meet it
   }
 }
 
-// This is a stated limit, in NOTES.md.
+// This is a stated limit, in README.md.
 test "where a hairpin is too narrow for floats to hold, middles meet only at its tip" {
   drawn = triangle(point(0.0, 0.0), point(3.0, 3.0), point(1.0, 1.00000001)).ribbons()
   tips = drawn.pieces
