@@ -1,5 +1,5 @@
 import random
-import ./knotwork { Asymmetry, Change, Framework, Kind, Knot, Step, Symmetry }
+import ./knotwork { Asymmetry, Change, Framework, Kind, Knot, Merge, Step, Symmetry }
 import ./model { after }
 import ./samples { Pattern, Recipe, lines_at, ring }
 
@@ -105,6 +105,21 @@ test "a barrier goes on the rim if there's no other step" {
   mirror = Symmetry { turns: 1, mirror: 90.0 }
   expect knot.join_by_sets(mirror) == [walls(grid, mirror, [(1.5, 0.0)])]
   expect knot.strands().size == 1
+}
+
+test "plain joining puts walls on the rim, where joining by sets with 1 turn spares it" {
+  var plain = Knot(Framework.grid(3, 3)), by_sets = copy plain
+  expect plain.strands().size == 4
+
+  on_rim: List<Size> = [0, 1, 2]
+  inside: List<Size> = [4, 6, 7]
+  expect plain.join() == on_rim.map(line => Merge { line, kind: :wall })
+  expect by_sets.join_by_sets(no_symmetry)
+    == inside.map(line => Step { changes: [Change { lines: [line], kind: :wall }] })
+  expect plain.strands().size == 1 and by_sets.strands().size == 1
+
+  rim = model.rim(Framework.grid(3, 3))
+  expect on_rim.all(line => rim.has(line)) and not inside.any(line => rim.has(line))
 }
 
 test "the lines around a hole are changed last" {

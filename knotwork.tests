@@ -162,3 +162,18 @@ test "marking a framework whose lines are all locked opens none of them to merge
   expect knot.apply(Merge { line: line_at(grid, 1.5, 1.0), kind: :crossing }) fails :locked
   expect knot.framework == grid
 }
+
+test "README.md's first example is joined by one merge, and drawn as 35 pieces" {
+  var grid = Framework.grid(5, 3)
+  grid.mark(2.5, 1.0, :wall, is_locked: true)
+  grid.mark(2.5, 2.0, :wall, is_locked: true)
+
+  var knot = Knot(grid)
+  expect knot.strands().size == 2
+  expect knot.join() == [Merge { line: 1, kind: :wall }] and knot.strands().size == 1
+
+  drawn = knot.ribbons()
+  expect drawn.pieces.size == 35
+  expect drawn.width.is_near(0.275, 1e-12) and drawn.gap.is_near(0.06875, 1e-12)
+  expect svg(drawn).contains(` width="1000.0" height="688.1" `)
+}

@@ -139,6 +139,14 @@ fn look_alike(a: Knot, b: Knot) -> Bool {
     and knotwork.svg(a.ribbons()) == knotwork.svg(b.ribbons())
 }
 
+test "turning over a second strand of one motif turns the motif back" {
+  plain = Knot(Framework.grid(2, 2))
+  once = turned(plain, 0)
+  twice = turned(once, 1)
+  expect once.strands() != plain.strands() and look_alike(twice, plain)
+  expect turned(twice, 2).strands() == once.strands()
+}
+
 test "a finished tile stays turned over when there's nothing to join, or a call is refused" {
   quarters = Symmetry { turns: 4 }
   var tile = Knot(Framework.grid(4, 4))

@@ -39,6 +39,13 @@ test "six colors are used in turn, unless more are given" {
   }
 }
 
+test "the default colors come in their order, each with the same dark edge" {
+  strokes = read_picture(svg(Knot(Framework.grid(6, 6)).ribbons(), Paint {})).strokes
+  expect strokes.chunks(2).map(pair => pair[1].color).join(" ")
+    == "#2f7f6f #d9a441 #b5483a #3f6fae #8a5a9e #7f9c3f #2f7f6f"
+  expect strokes.chunks(2).all(pair => pair[0].color == "#1f2624")
+}
+
 test "in a picture, the usual hand has the ribbon on top of a level line rising to the right" {
   [figure_of_eight] = read_picture(
     svg(Knot(Framework.grid(1, 0)).ribbons(), Paint {})
