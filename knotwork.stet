@@ -5,17 +5,17 @@ pub module
 part laws
 
 import ./arms { Corners }
+import ./changes { all_changed, changed }
 import ./drawing/layout { Layout }
 import ./drawing/ribbons
 import ./drawing/svg as picture
 import ./framework { is_connected }
 import ./geometry/curves
 import ./geometry/plane
-import ./merges
+import ./merges { changes_of_merges }
 import ./motifs
-import ./recount
 import ./rim
-import ./steps
+import ./steps { changes_of_steps }
 import ./strands { Tracing }
 import ./symmetry
 
@@ -31,7 +31,7 @@ pub type Pass = strands.Pass
 pub type Strand = strands.Strand
 pub type Merge = merges.Merge
 pub type Refusal = merges.Refusal
-pub type Change = recount.Change
+pub type Change = changes.Change
 pub type Step = steps.Step
 pub type NoSuchStrand = motifs.NoSuchStrand
 pub type Curve = curves.Curve
@@ -80,7 +80,7 @@ pub fn Knot.apply(edit self, merge: Merge) fails Refusal {
   claim if succeeds {
     @strands().size == (old self).strands().size - 1
       and not (old @framework.lines)[merge.line].is_locked
-      and @framework.lines == merges.changed(old @framework.lines, merge)
+      and @framework.lines == changed(old @framework.lines, merge.as_change())
       and identical(@framework.dots, old @framework.dots)
       and @is_fresh()
   }
@@ -95,7 +95,7 @@ pub fn Knot.apply(edit self, merge: Merge) fails Refusal {
 // Makes merges until there are none left, and returns them in order. That leaves one loop, unless
 // the framework is in separate parts, or locked lines keep strands apart.
 pub fn Knot.join(edit self) -> List<Merge> {
-  claim @framework.lines == merges.all_changed(old @framework.lines, result)
+  claim @framework.lines == all_changed(old @framework.lines, changes_of_merges(result))
   claim identical(@framework.dots, old @framework.dots) and identical(@corners, old @corners)
   claim every i, line in old @framework.lines {
     if line.is_locked { @framework.lines[i] == line }
@@ -103,7 +103,7 @@ pub fn Knot.join(edit self) -> List<Merge> {
 
   claim @strands().size == (old self).strands().size - result.size
   claim every made in 0..=result.size {
-    merges.count(merges.all_changed(old @framework.lines, result[..made]), @corners)
+    merges.count(all_changed(old @framework.lines, changes_of_merges(result[..made])), @corners)
       == (old self).strands().size - made
   }
 
@@ -127,9 +127,9 @@ pub fn Knot.join(edit self) -> List<Merge> {
 
   plan = merges.plan(@framework.lines, @corners, @tracing, merges.all(@framework.lines, @tracing))
   for at, merge in plan {
-    // The prover can find this by itself, but only after a long search.
-    invariant @framework.lines == merges.all_changed(old @framework.lines, plan[..at])
+    invariant @framework.lines == all_changed(old @framework.lines, changes_of_merges(plan[..at]))
 
+    proof merges.one_more_merge(old @framework.lines, plan, at)
     @framework.lines[merge.line].kind = merge.kind
   }
 
@@ -154,11 +154,16 @@ pub fn Knot.join_by_sets(edit self, symmetry: Symmetry) -> List<Step> fails Flaw
   }
 
   claim if succeeds and (old @framework).sets(symmetry) returns sets {
-    @framework.lines == steps.after(old @framework.lines, result)
+    @framework.lines == all_changed(old @framework.lines, changes_of_steps(result))
       and steps.are_unmixed(@framework.lines, sets)
       and steps.respects_sets(@framework.lines, old @framework.lines, sets)
       and (every at, step in result {
-        steps.is_step(steps.after(old @framework.lines, result[..at]), @corners, sets, step)
+        steps.is_step(
+          all_changed(old @framework.lines, changes_of_steps(result[..at])),
+          @corners,
+          sets,
+          step,
+        )
       })
       and every step: Step { not steps.is_step(@framework.lines, @corners, sets, step) }
   }
@@ -197,11 +202,16 @@ pub fn Knot.join_by_sets(edit self, symmetry: Symmetry) -> List<Step> fails Flaw
       and @tracing.is_woven()
     invariant @tracing
       == if made.is_empty() { old @tracing } else { strands.trace(@framework.lines, @corners) }
-    invariant @framework.lines == steps.after(old @framework.lines, made)
+    invariant @framework.lines == all_changed(old @framework.lines, changes_of_steps(made))
     invariant steps.are_unmixed(@framework.lines, sets)
       and steps.respects_sets(@framework.lines, old @framework.lines, sets)
     invariant every at, step in made {
-      steps.is_step(steps.after(old @framework.lines, made[..at]), @corners, sets, step)
+      steps.is_step(
+        all_changed(old @framework.lines, changes_of_steps(made[..at])),
+        @corners,
+        sets,
+        step,
+      )
     }
 
     invariant @tracing.strands.size <= (old self).strands().size - made.size
@@ -266,7 +276,7 @@ pub fn svg(drawn: Ribbons, paint: Paint = Paint {}) -> Text { picture.svg(drawn,
 pub spec fn Knot.can_apply(self, merge: Merge) -> Bool {
   @framework.lines.get(merge.line) is some(line)
     and not line.is_locked
-    and merges.count(merges.changed(@framework.lines, merge), @corners) < @strands().size
+    and merges.count(changed(@framework.lines, merge.as_change()), @corners) < @strands().size
 }
 
 // Whether the strands are just as they'd be traced afresh, with the usual hand at every crossing.

@@ -7,6 +7,7 @@ part proofs/merges, proofs/fewest, proofs/one_loop
 
 import graph { UnionFind }
 import ./arms { Corners, dot_of, line_of, through }
+import ./changes { Change, all_changed, changed }
 import ./framework { Kind, Line, is_connected, is_walk, reaches }
 import ./strands { Tracing, trace }
 
@@ -89,11 +90,12 @@ pub fn plan(lines: [Line], corners: Corners, tracing: Tracing, options: [Merge])
     options.has(merge) == (refusal(lines, tracing, merge) is none)
   }
 
-  spec finished = all_changed(lines, result)
+  spec finished = all_changed(lines, changes_of_merges(result))
 
   claim every merge in result { merge.line < lines.size and not lines[merge.line].is_locked }
   claim every made in 0..=result.size {
-    count(all_changed(lines, result[..made]), corners) == tracing.strands.size - made
+    count(all_changed(lines, changes_of_merges(result[..made])), corners)
+      == tracing.strands.size - made
   }
 
   claim every merge: Merge {
@@ -108,7 +110,8 @@ pub fn plan(lines: [Line], corners: Corners, tracing: Tracing, options: [Merge])
     invariant every made in chosen { is_settled(roots(tracing, joined), made.line) }
     invariant every tried in options[..at] { is_settled(roots(tracing, joined), tried.line) }
     invariant every made in 0..=chosen.size {
-      count(all_changed(lines, chosen[..made]), corners) == tracing.strands.size - made
+      count(all_changed(lines, changes_of_merges(chosen[..made])), corners)
+        == tracing.strands.size - made
     }
 
     spec before = joined
@@ -135,20 +138,7 @@ pub spec fn respects_locks(setting: [Line], lines: [Line]) -> Bool {
   }
 }
 
-// The lines after a series of changes.
-pub spec fn all_changed(lines: [Line], plan: [Merge]) -> [Line] {
-  claim result.size == lines.size
-  claim every i, line in lines {
-    result[i] == Line { ..line, kind: result[i].kind }
-      and (result[i] == line or any merge in plan { merge.line == i })
-  }
+pub spec fn Merge.as_change(self) -> Change { Change { lines: [@line], kind: @kind } }
 
-  last = plan.last() else return lines
-  changed(all_changed(lines, plan[..plan.size - 1]), last)
-}
-
-// The lines after a change.
-pub spec fn changed(lines: [Line], merge: Merge) -> [Line] {
-  line = lines.get(merge.line) else return lines
-  lines.with_item_at(merge.line, Line { ..line, kind: merge.kind })
-}
+// The changes that a series of merges makes, in order.
+pub spec fn changes_of_merges(plan: [Merge]) -> [Change] { plan.map(merge => merge.as_change()) }

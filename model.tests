@@ -6,9 +6,9 @@
 // Laplacian matrix. A cut is a line that's left out, and a wall is one whose dots are made one.
 
 import math
+import ./changes { Change }
 import ./framework { Framework, Kind, Line }
 import ./geometry/plane
-import ./recount { Change }
 import ./strands { Pass, Strand }
 
 pub fn strand_count(framework: Framework) -> Int {

@@ -8,12 +8,10 @@ part proofs/recount
 
 import graph { UnionFind }
 import ./arms { Corners, line_of, through }
+import ./changes { Change, changed }
 import ./framework { Kind, Line, are_in_order }
 import ./merges { count, first_arm, fit, numbers, strands_at }
 import ./strands { Place, Tracing, trace }
-
-// A change of some lines, all to one kind.
-pub data Change { lines: List<Size>, kind: Kind }
 
 // Whether two strands meet at any of the lines. If not, changing them can't lower the count.
 pub fn may_lower(tracing: Tracing, change: Change) -> Bool {
@@ -177,20 +175,4 @@ fn is_entry(tracing: Tracing, arm: Size) -> Bool {
 
 fn is_before(a: Place, b: Place) -> Bool {
   a.strand < b.strand or (a.strand == b.strand and a.pass < b.pass)
-}
-
-pub spec fn Change.has(self, line: Int) -> Bool {
-  any own in @lines { own == line }
-}
-
-// The lines after a change.
-pub spec fn changed(lines: [Line], change: Change) -> [Line] {
-  claim result.size == lines.size
-  claim every i, line in lines {
-    result[i] == if change.has(i) { Line { ..line, kind: change.kind } } else { line }
-  }
-
-  last = lines.last() else return lines
-  kind = if change.has(lines.size - 1) { change.kind } else { last.kind }
-  changed(lines[..lines.size - 1], change) + [Line { ..last, kind }]
 }

@@ -3,9 +3,10 @@
 part proofs/steps
 
 import ./arms { Corners }
+import ./changes { Change, all_changed, changed }
 import ./framework { Kind, Line, are_in_order, are_sets }
-import ./merges { Merge, count, numbers, respects_locks }
-import ./recount { Change, changed, count_after, may_lower }
+import ./merges { Merge, changes_of_merges, count, numbers, respects_locks }
+import ./recount { count_after, may_lower }
 import ./strands { Tracing, trace }
 
 // A change of one set, or of two at once, that leaves fewer strands.
@@ -59,9 +60,12 @@ pub fn make_merges(
 ) -> List<Step> {
   proved require tracing.is_right(lines, corners) and tracing.has_paths_of(trace(lines, corners))
   proved require are_sets(sets, lines.size) and every set in sets { set.size == 1 }
-  claim lines == after(old lines, result)
+  claim lines == all_changed(old lines, changes_of_steps(result))
   claim are_unmixed(lines, sets) and respects_sets(lines, old lines, sets)
-  claim every at, step in result { is_step(after(old lines, result[..at]), corners, sets, step) }
+  claim every at, step in result {
+    is_step(all_changed(old lines, changes_of_steps(result[..at])), corners, sets, step)
+  }
+
   claim count(lines, corners) == tracing.strands.size - result.size
 
   options = merges.all(lines, tracing)
@@ -69,14 +73,16 @@ pub fn make_merges(
   plan = merges.plan(lines, corners, tracing, sparing + options)
   var made = List<Step>()
   for done, merge in plan {
-    invariant made.size == done and lines == merges.all_changed(old lines, plan[..done])
+    invariant made.size == done and lines == all_changed(old lines, changes_of_merges(plan[..done]))
 
     // The same lines, told as steps, each of which was a step when it was made.
-    invariant lines == after(old lines, made)
-    invariant every at, step in made { is_step(after(old lines, made[..at]), corners, sets, step) }
+    invariant lines == all_changed(old lines, changes_of_steps(made))
+    invariant every at, step in made {
+      is_step(all_changed(old lines, changes_of_steps(made[..at])), corners, sets, step)
+    }
 
     step = Step { changes: [Change { lines: [merge.line], kind: merge.kind }] }
-    prove merges.changed(lines, merge) == merges.all_changed(old lines, plan[..done + 1])
+    proof merges.one_more_merge(old lines, plan, done)
     proof a_merge_is_a_step(lines, corners, sets, merge, step)
     make(edit lines, step)
     made.push(step)
@@ -89,19 +95,7 @@ pub fn make_merges(
 pub fn make(edit lines: [Line], step: Step) {
   claim lines == all_changed(old lines, step.changes)
 
-  for change in step.changes { set_kinds(edit lines, change) }
-}
-
-fn set_kinds(edit lines: [Line], change: Change) {
-  claim lines == changed(old lines, change)
-
-  for at, line in change.lines {
-    invariant lines.size == (old lines).size and every i, was in old lines {
-      lines[i] == if change.lines[..at].has(i) { Line { ..was, kind: change.kind } } else { was }
-    }
-
-    lines[line].kind = change.kind
-  }
+  for change in step.changes { changes.make(edit lines, change) }
 }
 
 // Returns each change of a set that has no locks, in the order that merges are listed in.
@@ -241,7 +235,7 @@ fn best_pair(
     // Two strands have to meet in one of the sets, and that one can be changed first.
     if not may_lower(tracing, change) { continue }
     var halfway = copy lines
-    set_kinds(edit halfway, change)
+    changes.make(edit halfway, change)
     second =
       best_change(halfway, corners, trace(halfway, corners), options, change.lines) else continue
     proof either_order(lines, change, options[second.option])
@@ -283,15 +277,5 @@ pub spec fn are_unmixed(lines: [Line], sets: [List<Size>]) -> Bool {
   }
 }
 
-// The lines after a series of steps.
-pub spec fn after(lines: [Line], made: [Step]) -> [Line] {
-  last = made.last() else return lines
-  all_changed(after(lines, made[..made.size - 1]), last.changes)
-}
-
-pub spec fn all_changed(lines: [Line], changes: [Change]) -> [Line] {
-  claim result.size == lines.size
-
-  last = changes.last() else return lines
-  changed(all_changed(lines, changes[..changes.size - 1]), last)
-}
+// The changes that a series of steps makes, in order.
+pub spec fn changes_of_steps(made: [Step]) -> [Change] { made.flat_map(step => step.changes) }

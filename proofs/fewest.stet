@@ -13,7 +13,7 @@ pub proof fn refusals_are_right(lines: [Line], corners: Corners, tracing: Tracin
     (refusal(lines, tracing, merge) is none)
       == (lines.get(merge.line) is some(line)
         and not line.is_locked
-        and count(changed(lines, merge), corners) < tracing.strands.size)
+        and count(changed(lines, merge.as_change()), corners) < tracing.strands.size)
   } by {
     if merge.line < lines.size { refusal_is_right(lines, corners, tracing, merge) }
   }
@@ -22,7 +22,7 @@ pub proof fn refusals_are_right(lines: [Line], corners: Corners, tracing: Tracin
 proof fn refusal_is_right(lines: [Line], corners: Corners, tracing: Tracing, merge: Merge) {
   require tracing.is_right(lines, corners) and merge.line < lines.size
 
-  spec after = changed(lines, merge)
+  spec after = changed(lines, merge.as_change())
 
   claim (refusal(lines, tracing, merge) is none)
     == (not lines[merge.line].is_locked and count(after, corners) < tracing.strands.size)

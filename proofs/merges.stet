@@ -137,14 +137,14 @@ proof fn new_numbers_fit_old_lines(
   after: Tracing,
 ) {
   require before.is_right(lines, corners) and refusal(lines, before, merge) is none
-  require after.is_right(changed(lines, merge), corners)
+  require after.is_right(changed(lines, merge.as_change()), corners)
   claim fit(numbers(after), lines, corners)
   claim every arm in 4 * merge.line..4 * merge.line + 4 {
     numbers(after)[arm] == numbers(after)[4 * merge.line]
   }
 
   spec labels = numbers(after)
-  numbers_fit(changed(lines, merge), corners, after)
+  numbers_fit(changed(lines, merge.as_change()), corners, after)
 
   prove every arm in 4 * merge.line..4 * merge.line + 4 { fit_pass(labels, lines, arm) } by {
     the_long_way_round(labels, lines, corners, before, arm)
@@ -161,7 +161,7 @@ spec fn renumbered(strand: Int, kept: Int, gone: Int) -> Int {
 pub proof fn still_fit(labels: [Int], lines: [Line], corners: Corners, merge: Merge) {
   require fit(labels, lines, corners) and merge.line < lines.size and labels.size == 4 * lines.size
   require every arm in 4 * merge.line..4 * merge.line + 4 { labels[arm] == labels[4 * merge.line] }
-  claim fit(labels, changed(lines, merge), corners)
+  claim fit(labels, changed(lines, merge.as_change()), corners)
 }
 
 pub proof fn two_strands_at_most(lines: [Line], corners: Corners, tracing: Tracing, line: Size) {
@@ -185,7 +185,7 @@ pub proof fn one_strand_fewer(
   after: Tracing,
 ) {
   require before.is_right(lines, corners) and refusal(lines, before, merge) is none
-  require after.is_right(changed(lines, merge), corners)
+  require after.is_right(changed(lines, merge.as_change()), corners)
 
   spec kept = strands_at(before, merge.line).0
   spec gone = strands_at(before, merge.line).1
@@ -205,7 +205,7 @@ pub proof fn one_strand_fewer(
     }
   } by {
     if numbers(after)[a] == numbers(after)[b] {
-      one_label_for_each_strand(merged, changed(lines, merge), corners, after, a, b)
+      one_label_for_each_strand(merged, changed(lines, merge.as_change()), corners, after, a, b)
     }
 
     prove every c in 0..merged.size {
@@ -247,7 +247,10 @@ spec fn mirrors(
   tracing: Tracing,
   plan: [Merge],
 ) -> Bool {
-  group_alike(roots(tracing, joined), numbers(trace(all_changed(lines, plan), corners)))
+  group_alike(
+    roots(tracing, joined),
+    numbers(trace(all_changed(lines, changes_of_merges(plan)), corners)),
+  )
 }
 
 // Whether all four arms of a line have the same label.
@@ -285,18 +288,18 @@ proof fn plan_grows(
   }
 
   claim mirrors(after, lines, corners, tracing, plan + [merge])
-  claim count(all_changed(lines, plan + [merge]), corners)
-    == count(all_changed(lines, plan), corners) - 1
+  claim count(all_changed(lines, changes_of_merges(plan + [merge])), corners)
+    == count(all_changed(lines, changes_of_merges(plan)), corners) - 1
 
-  spec now = all_changed(lines, plan)
+  spec now = all_changed(lines, changes_of_merges(plan))
   spec traced = trace(now, corners)
-  prove all_changed(lines, plan + [merge]) == changed(now, merge)
+  prove all_changed(lines, changes_of_merges(plan + [merge])) == changed(now, merge.as_change())
   two_strands_at_most(lines, corners, tracing, merge.line)
   two_strands_at_most(now, corners, traced, merge.line)
   prove not is_settled(roots(tracing, before), merge.line)
   prove not is_settled(numbers(traced), merge.line)
   prove refusal(now, traced, merge) is none
-  one_strand_fewer(now, corners, traced, merge, trace(changed(now, merge), corners))
+  one_strand_fewer(now, corners, traced, merge, trace(changed(now, merge.as_change()), corners))
   spec kept = strands_at(traced, merge.line).0
   spec gone = strands_at(traced, merge.line).1
   prove every arm in 0..tracing.places.size {
@@ -308,4 +311,13 @@ proof fn plan_grows(
     roots(tracing, after),
     numbers(traced).map(strand => renumbered(strand, kept, gone)),
   )
+}
+
+// Making one more merge of a plan is one more change. The prover is slow to see this by itself.
+pub proof fn one_more_merge(lines: [Line], plan: [Merge], done: Size) {
+  require done < plan.size
+  claim all_changed(lines, changes_of_merges(plan[..done + 1]))
+    == changed(all_changed(lines, changes_of_merges(plan[..done])), plan[done].as_change())
+
+  prove changes_of_merges(plan[..done + 1])[..done] == changes_of_merges(plan[..done])
 }

@@ -30,10 +30,10 @@ spec fn is_settled(tracing: Tracing, change: Change) -> Bool {
   }
 }
 
-proof fn one_or_two_changes(lines: [Line], changes: [Change]) {
-  claim if changes.size == 1 { all_changed(lines, changes) == changed(lines, changes[0]) }
-  claim if changes.size == 2 {
-    all_changed(lines, changes) == changed(changed(lines, changes[0]), changes[1])
+proof fn one_or_two_changes(lines: [Line], series: [Change]) {
+  claim if series.size == 1 { all_changed(lines, series) == changed(lines, series[0]) }
+  claim if series.size == 2 {
+    all_changed(lines, series) == changed(changed(lines, series[0]), series[1])
   }
 }
 
@@ -162,15 +162,13 @@ proof fn a_merge_is_a_step(
   merge: Merge,
   step: Step,
 ) {
-  spec change = Change { lines: [merge.line], kind: merge.kind }
-
   require are_sets(sets, lines.size) and every set in sets { set.size == 1 }
   require merge.line < lines.size and not lines[merge.line].is_locked
-  require count(merges.changed(lines, merge), corners) < count(lines, corners)
-  require step == Step { changes: [change] }
+  require count(changed(lines, merge.as_change()), corners) < count(lines, corners)
+  require step == Step { changes: [merge.as_change()] }
 
   claim is_step(lines, corners, sets, step)
-  claim all_changed(lines, step.changes) == merges.changed(lines, merge)
+  claim all_changed(lines, step.changes) == changed(lines, merge.as_change())
 }
 
 // So with no steps, no setting has fewer strands.
@@ -185,8 +183,7 @@ pub proof fn none_has_fewer(lines: [Line], corners: Corners, tracing: Tracing, s
   merges.refusals_are_right(lines, corners, tracing)
   prove every merge: Merge { merges.refusal(lines, tracing, merge) is not none } by {
     if merges.refusal(lines, tracing, merge) is none {
-      spec change = Change { lines: [merge.line], kind: merge.kind }
-      a_merge_is_a_step(lines, corners, sets, merge, Step { changes: [change] })
+      a_merge_is_a_step(lines, corners, sets, merge, Step { changes: [merge.as_change()] })
     }
   }
 
