@@ -5,6 +5,8 @@ import ./geometry/plane { Point, Segment }
 import ./symmetry { Asymmetry, Symmetry }
 
 // What the two ribbons that come to the middle of a line do there. Walls and cuts are the barriers.
+// Merges and steps are listed and preferred in the order of these cases. Crossings are first, since
+// removing a barrier adds to the weave.
 pub type Kind =
   // They cross each other.
   | crossing

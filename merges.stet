@@ -50,19 +50,17 @@ pub fn strands_at(tracing: Tracing, line: Size) -> (Size, Size) {
   (first, if second != first { second } else { tracing.places[4 * line + 2].strand })
 }
 
-// Returns every merge. Those that remove a barrier are first, since they add to the weave.
+// Returns every merge, in the order of the kinds and then of the lines.
 pub fn all(lines: [Line], tracing: Tracing) -> List<Merge> {
   require tracing.places.size == 4 * lines.size
   claim every merge: Merge {
     result.has(merge) == (refusal(lines, tracing, merge) is none)
   }
 
-  of_kind(lines, tracing, :crossing)
-    + of_kind(lines, tracing, :wall)
-    + of_kind(lines, tracing, :cut)
+  Kind.all.flat_map(kind => merges_to(kind, lines, tracing))
 }
 
-fn of_kind(lines: [Line], tracing: Tracing, kind: Kind) -> List<Merge> {
+fn merges_to(kind: Kind, lines: [Line], tracing: Tracing) -> List<Merge> {
   require tracing.places.size == 4 * lines.size
   claim every merge: Merge {
     result.has(merge) == (merge.kind == kind and refusal(lines, tracing, merge) is none)
@@ -107,8 +105,8 @@ pub fn plan(lines: [Line], corners: Corners, tracing: Tracing, options: [Merge])
   for at, merge in options {
     invariant mirrors(joined, lines, corners, tracing, chosen)
     invariant every made in chosen { made.line < lines.size and not lines[made.line].is_locked }
-    invariant every made in chosen { is_settled(roots(tracing, joined), made.line) }
-    invariant every tried in options[..at] { is_settled(roots(tracing, joined), tried.line) }
+    invariant every made in chosen { has_one_label(roots(tracing, joined), made.line) }
+    invariant every tried in options[..at] { has_one_label(roots(tracing, joined), tried.line) }
     invariant every made in 0..=chosen.size {
       count(all_changed(lines, changes_of_merges(chosen[..made])), corners)
         == tracing.strands.size - made

@@ -102,10 +102,10 @@ pub fn make(edit lines: [Line], step: Step) {
 fn options_for(lines: [Line], sets: [List<Size>]) -> List<Change> {
   claim every change: Change { result.has(change) == is_allowed(lines, sets, change) }
 
-  of_kind(lines, sets, :crossing) + of_kind(lines, sets, :wall) + of_kind(lines, sets, :cut)
+  Kind.all.flat_map(kind => options_to(kind, lines, sets))
 }
 
-fn of_kind(lines: [Line], sets: [List<Size>], kind: Kind) -> List<Change> {
+fn options_to(kind: Kind, lines: [Line], sets: [List<Size>]) -> List<Change> {
   claim every change: Change {
     result.has(change) == (change.kind == kind and is_allowed(lines, sets, change))
   }
@@ -212,7 +212,7 @@ fn best_pair(
 
   claim if result is none {
     every a in options {
-      is_settled(tracing, a)
+      has_one_strand_per_line(tracing, a)
         or every b in options { not pair_lowers(lines, corners, tracing.strands.size, a, b) }
     }
   }
@@ -227,7 +227,7 @@ fn best_pair(
 
     invariant if best is none {
       every a in options[..first] {
-        is_settled(tracing, a)
+        has_one_strand_per_line(tracing, a)
           or every b in options { not pair_lowers(lines, corners, tracing.strands.size, a, b) }
       }
     }

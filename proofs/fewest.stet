@@ -36,7 +36,7 @@ proof fn refusal_is_right(lines: [Line], corners: Corners, tracing: Tracing, mer
     if lines[merge.line].kind != merge.kind {
       // Only the strands of its two passes come to a line, and here they're the same.
       two_strands_at_most(lines, corners, tracing, merge.line)
-      still_fit(numbers(tracing), lines, corners, merge)
+      still_fit(numbers(tracing), lines, corners, merge.as_change())
     }
 
     no_fewer_strands(lines, corners, tracing, after)
@@ -51,17 +51,17 @@ pub proof fn none_has_fewer(lines: [Line], corners: Corners, tracing: Tracing) {
     if respects_locks(setting, lines) { count(setting, corners) >= tracing.strands.size }
   } by {
     numbers_fit(lines, corners, tracing)
-    unlocked_lines_are_settled(lines, corners, tracing)
+    unlocked_lines_have_one_strand(lines, corners, tracing)
     no_fewer_strands(lines, corners, tracing, setting)
   }
 }
 
 // When there are no merges left, one strand has all four arms of each unlocked line.
-pub proof fn unlocked_lines_are_settled(lines: [Line], corners: Corners, tracing: Tracing) {
+pub proof fn unlocked_lines_have_one_strand(lines: [Line], corners: Corners, tracing: Tracing) {
   require tracing.is_right(lines, corners)
   require every merge: Merge { refusal(lines, tracing, merge) is not none }
   claim every line in 0..lines.size {
-    if not lines[line].is_locked { is_settled(numbers(tracing), line) }
+    if not lines[line].is_locked { has_one_label(numbers(tracing), line) }
   } by {
     spec other_kind: Kind = if lines[line].kind == :wall { :cut } else { :wall }
     prove refusal(lines, tracing, Merge { line, kind: other_kind }) is not none

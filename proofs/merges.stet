@@ -157,11 +157,11 @@ spec fn renumbered(strand: Int, kept: Int, gone: Int) -> Int {
   if number > gone { number - 1 } else { number }
 }
 
-// Labels still fit after a change to a line whose four arms have the same one.
-pub proof fn still_fit(labels: [Int], lines: [Line], corners: Corners, merge: Merge) {
-  require fit(labels, lines, corners) and merge.line < lines.size and labels.size == 4 * lines.size
-  require every arm in 4 * merge.line..4 * merge.line + 4 { labels[arm] == labels[4 * merge.line] }
-  claim fit(labels, changed(lines, merge.as_change()), corners)
+// Labels still fit after a change, if all four arms of each changed line have the same one.
+pub proof fn still_fit(labels: [Int], lines: [Line], corners: Corners, change: Change) {
+  require fit(labels, lines, corners) and labels.size == 4 * lines.size
+  require every line in change.lines { has_one_label(labels, line) }
+  claim fit(labels, changed(lines, change), corners)
 }
 
 pub proof fn two_strands_at_most(lines: [Line], corners: Corners, tracing: Tracing, line: Size) {
@@ -196,7 +196,7 @@ pub proof fn one_strand_fewer(
 
   numbers_fit(lines, corners, before)
 
-  still_fit(merged, lines, corners, merge)
+  still_fit(merged, lines, corners, merge.as_change())
   new_numbers_fit_old_lines(lines, corners, before, merge, after)
 
   prove every a in 0..merged.size {
@@ -254,7 +254,7 @@ spec fn mirrors(
 }
 
 // Whether all four arms of a line have the same label.
-spec fn is_settled(labels: [Int], line: Int) -> Bool {
+pub spec fn has_one_label(labels: [Int], line: Int) -> Bool {
   0 <= line
     and 4 * line + 4 <= labels.size
     and labels[4 * line] == labels[4 * line + 1] == labels[4 * line + 2] == labels[4 * line + 3]
@@ -296,8 +296,8 @@ proof fn plan_grows(
   prove all_changed(lines, changes_of_merges(plan + [merge])) == changed(now, merge.as_change())
   two_strands_at_most(lines, corners, tracing, merge.line)
   two_strands_at_most(now, corners, traced, merge.line)
-  prove not is_settled(roots(tracing, before), merge.line)
-  prove not is_settled(numbers(traced), merge.line)
+  prove not has_one_label(roots(tracing, before), merge.line)
+  prove not has_one_label(numbers(traced), merge.line)
   prove refusal(now, traced, merge) is none
   one_strand_fewer(now, corners, traced, merge, trace(changed(now, merge.as_change()), corners))
   spec kept = strands_at(traced, merge.line).0

@@ -14,8 +14,8 @@ pub proof fn one_loop(before: [Line], lines: [Line], corners: Corners, tracing: 
 
   spec labels = numbers(tracing)
   numbers_fit(lines, corners, tracing)
-  unlocked_lines_are_settled(lines, corners, tracing)
-  prove every line in 0..lines.size { is_settled(labels, line) }
+  unlocked_lines_have_one_strand(lines, corners, tracing)
+  prove every line in 0..lines.size { has_one_label(labels, line) }
   prove every walk: List<Size> {
     if is_walk(before, walk) { labels[4 * walk[walk.size - 1]] == labels[4 * walk[0]] }
   } by {
@@ -31,7 +31,7 @@ pub proof fn one_loop(before: [Line], lines: [Line], corners: Corners, tracing: 
 
 proof fn one_label_along(lines: [Line], corners: Corners, labels: [Int], walk: [Size], step: Size) {
   require corners.circles_each_dot(lines) and fit_corners(labels, corners)
-  require every line in 0..lines.size { is_settled(labels, line) }
+  require every line in 0..lines.size { has_one_label(labels, line) }
   require is_walk(lines, walk) and step < walk.size
   claim labels[4 * walk[step]] == labels[4 * walk[0]]
 
@@ -49,7 +49,7 @@ proof fn one_label_where_lines_meet(
   b: Size,
 ) {
   require corners.circles_each_dot(lines) and fit_corners(labels, corners)
-  require every line in 0..lines.size { is_settled(labels, line) }
+  require every line in 0..lines.size { has_one_label(labels, line) }
   require a < lines.size and b < lines.size and lines[a].meets(lines[b])
   claim labels[4 * a] == labels[4 * b]
 

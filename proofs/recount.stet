@@ -77,7 +77,7 @@ spec fn is_tied(tied: UnionFind, tracing: Tracing, snips: [Place], kind: Kind, a
 }
 
 // A label that fits the changed lines is carried along a strand for as long as it isn't snipped.
-proof fn carried(
+proof fn carried_between_snips(
   lines: [Line],
   corners: Corners,
   tracing: Tracing,
@@ -95,7 +95,7 @@ proof fn carried(
   claim labels[entry_at(tracing, strand, to)] == labels[entry_at(tracing, strand, from)]
 
   if from < to {
-    carried(lines, corners, tracing, snips, change, labels, strand, from, to - 1)
+    carried_between_snips(lines, corners, tracing, snips, change, labels, strand, from, to - 1)
     spec pass = tracing.strands[strand].passes[to - 1]
     prove tracing.holds(lines, pass, strand, to - 1)
     prove corners.partners[pass.exit] == entry_at(tracing, strand, to)
@@ -125,13 +125,14 @@ proof fn one_label_for_each_stretch(
   spec size = tracing.strands[strand].passes.size
   prove labels[arm] == labels[entry_at(tracing, strand, pass)]
   if n < 0 {
-    carried(lines, corners, tracing, snips, change, labels, strand, 0, pass)
+    carried_between_snips(lines, corners, tracing, snips, change, labels, strand, 0, pass)
   } else {
-    if snips[n].pass < pass {
-      carried(lines, corners, tracing, snips, change, labels, strand, snips[n].pass + 1, pass)
+    spec from = snips[n].pass + 1
+    if from <= pass {
+      carried_between_snips(lines, corners, tracing, snips, change, labels, strand, from, pass)
     } else {
-      carried(lines, corners, tracing, snips, change, labels, strand, snips[n].pass + 1, size)
-      carried(lines, corners, tracing, snips, change, labels, strand, 0, pass)
+      carried_between_snips(lines, corners, tracing, snips, change, labels, strand, from, size)
+      carried_between_snips(lines, corners, tracing, snips, change, labels, strand, 0, pass)
     }
   }
 }

@@ -23,7 +23,7 @@ spec fn pair_lowers(lines: [Line], corners: Corners, limit: Int, a: Change, b: C
 }
 
 // Whether only one strand comes to each of the lines.
-spec fn is_settled(tracing: Tracing, change: Change) -> Bool {
+spec fn has_one_strand_per_line(tracing: Tracing, change: Change) -> Bool {
   every line in change.lines {
     line < tracing.places.size / 4
       and merges.strands_at(tracing, line).0 == merges.strands_at(tracing, line).1
@@ -42,22 +42,16 @@ proof fn either_order(lines: [Line], a: Change, b: Change) {
   claim changed(changed(lines, a), b) == changed(changed(lines, b), a)
 }
 
-// Labels that are the same on all four arms of each changed line still fit afterward.
-proof fn still_fit(
+// Only the strands of its two passes come to a line, so if they're the same, it has one label.
+proof fn changed_lines_have_one_label(
   lines: [Line],
   corners: Corners,
   tracing: Tracing,
-  others: [Line],
   change: Change,
 ) {
-  require tracing.is_right(lines, corners) and is_settled(tracing, change)
-  require others.size == lines.size and merges.fit(numbers(tracing), others, corners)
-  claim merges.fit(numbers(tracing), changed(others, change), corners)
-
-  prove every arm in 0..tracing.places.size {
-    merges.fit_pass(numbers(tracing), changed(others, change), arm)
-  } by {
-    merges.two_strands_at_most(lines, corners, tracing, arm / 4)
+  require tracing.is_right(lines, corners) and has_one_strand_per_line(tracing, change)
+  claim every line in change.lines { merges.has_one_label(numbers(tracing), line) } by {
+    merges.two_strands_at_most(lines, corners, tracing, line)
   }
 }
 
@@ -67,11 +61,12 @@ proof fn one_change_needs_two_strands(
   tracing: Tracing,
   change: Change,
 ) {
-  require tracing.is_right(lines, corners) and is_settled(tracing, change)
+  require tracing.is_right(lines, corners) and has_one_strand_per_line(tracing, change)
   claim count(changed(lines, change), corners) >= tracing.strands.size
 
   merges.numbers_fit(lines, corners, tracing)
-  still_fit(lines, corners, tracing, lines, change)
+  changed_lines_have_one_label(lines, corners, tracing, change)
+  merges.still_fit(numbers(tracing), lines, corners, change)
   merges.no_fewer_strands(lines, corners, tracing, changed(lines, change))
 }
 
@@ -82,14 +77,18 @@ proof fn two_changes_need_two_strands(
   a: Change,
   b: Change,
 ) {
-  require tracing.is_right(lines, corners) and is_settled(tracing, a) and is_settled(tracing, b)
+  require tracing.is_right(lines, corners)
+    and has_one_strand_per_line(tracing, a)
+    and has_one_strand_per_line(tracing, b)
   claim count(changed(changed(lines, a), b), corners) >= tracing.strands.size
 
   merges.numbers_fit(lines, corners, tracing)
 
   // The old strands' numbers fit after each of the two changes.
-  still_fit(lines, corners, tracing, lines, a)
-  still_fit(lines, corners, tracing, changed(lines, a), b)
+  changed_lines_have_one_label(lines, corners, tracing, a)
+  merges.still_fit(numbers(tracing), lines, corners, a)
+  changed_lines_have_one_label(lines, corners, tracing, b)
+  merges.still_fit(numbers(tracing), changed(lines, a), corners, b)
   merges.no_fewer_strands(lines, corners, tracing, changed(changed(lines, a), b))
 }
 
@@ -100,7 +99,8 @@ proof fn no_step_lowers(lines: [Line], corners: Corners, tracing: Tracing, optio
   require tracing.is_right(lines, corners) and are_apart(options, lines.size)
   require every change in options { count(changed(lines, change), corners) >= limit }
   require every a in options {
-    is_settled(tracing, a) or every b in options { not pair_lowers(lines, corners, limit, a, b) }
+    has_one_strand_per_line(tracing, a)
+      or every b in options { not pair_lowers(lines, corners, limit, a, b) }
   }
 
   claim every step: Step { not lowers(lines, corners, limit, options, step) } by {
