@@ -15,7 +15,7 @@ import ./geometry/plane
 import ./merges { changes_of_merges }
 import ./motifs
 import ./rim
-import ./steps { changes_of_steps }
+import ./steps
 import ./strands { Tracing }
 import ./symmetry
 
@@ -109,13 +109,7 @@ pub fn Knot.join(edit self) -> List<Merge> {
 
   claim every merge: Merge { not @can_apply(merge) }
   claim if result.is_empty() { identical(self, old self) } else { @is_fresh() }
-
-  // No setting of the unlocked lines has fewer strands, however many of them it changes.
-  claim every setting: List<Line> {
-    if merges.respects_locks(setting, old @framework.lines) {
-      merges.count(setting, @corners) >= @strands().size
-    }
-  }
+  claim merges.is_fewest(@strands().size, old @framework.lines, @corners)
 
   // A connected framework with no locks becomes one loop, whatever barriers it started with.
   claim if is_connected(old @framework.lines)
@@ -148,24 +142,15 @@ pub fn Knot.join_by_sets(edit self, symmetry: Symmetry) -> List<Step> fails Flaw
   claim if fails { identical(self, old self) }
   claim identical(@framework.dots, old @framework.dots) and identical(@corners, old @corners)
   claim merges.respects_locks(@framework.lines, old @framework.lines)
+
+  // It fails just when `sets` does, or a set has mixed kinds.
   claim if succeeds { (old @framework).sets(symmetry) returns _ }
   claim if (old @framework).sets(symmetry) returns sets {
     succeeds == steps.are_unmixed(old @framework.lines, sets)
   }
 
   claim if succeeds and (old @framework).sets(symmetry) returns sets {
-    @framework.lines == all_changed(old @framework.lines, changes_of_steps(result))
-      and steps.are_unmixed(@framework.lines, sets)
-      and steps.respects_sets(@framework.lines, old @framework.lines, sets)
-      and (every at, step in result {
-        steps.is_step(
-          all_changed(old @framework.lines, changes_of_steps(result[..at])),
-          @corners,
-          sets,
-          step,
-        )
-      })
-      and every step: Step { not steps.is_step(@framework.lines, @corners, sets, step) }
+    steps.is_joined_by(result, @framework.lines, old @framework.lines, @corners, sets)
   }
 
   claim if succeeds { @strands().size <= (old self).strands().size - result.size }
@@ -173,68 +158,19 @@ pub fn Knot.join_by_sets(edit self, symmetry: Symmetry) -> List<Step> fails Flaw
     if result.is_empty() { identical(self, old self) } else { @is_fresh() }
   }
 
-  // With one turn and no mirror, no setting of the unlocked lines has fewer strands.
   claim if succeeds and symmetry.turns == 1 and symmetry.mirror is none {
-    every setting: List<Line> {
-      if merges.respects_locks(setting, old @framework.lines) {
-        merges.count(setting, @corners) >= @strands().size
-      }
-    }
+    merges.is_fewest(@strands().size, old @framework.lines, @corners)
   }
 
   sets = @framework.sets(symmetry)
   if steps.first_mixed(@framework.lines, sets) is some(line) { fail Asymmetry.mixed_kinds(line) }
 
   is_on_rim = rim.of(@framework, @corners)
-  var made = List<Step>()
-
-  // With no symmetry, the steps can all be found at once, and the search below only confirms that
-  // none is left.
   if symmetry.moves_nothing() {
-    made = steps.make_merges(edit @framework.lines, @corners, @tracing, sets, is_on_rim)
-    if not made.is_empty() { @tracing = strands.trace(@framework.lines, @corners) }
+    steps.join_by_merges(edit @framework.lines, @corners, edit @tracing, sets, is_on_rim)
+  } else {
+    steps.join_by_search(edit @framework.lines, @corners, edit @tracing, sets, is_on_rim)
   }
-
-  loop {
-    invariant @corners.circles_each_dot(@framework.lines)
-    invariant @tracing.is_right(@framework.lines, @corners)
-      and @tracing.has_paths_of(strands.trace(@framework.lines, @corners))
-      and @tracing.is_woven()
-    invariant @tracing
-      == if made.is_empty() { old @tracing } else { strands.trace(@framework.lines, @corners) }
-    invariant @framework.lines == all_changed(old @framework.lines, changes_of_steps(made))
-    invariant steps.are_unmixed(@framework.lines, sets)
-      and steps.respects_sets(@framework.lines, old @framework.lines, sets)
-    invariant every at, step in made {
-      steps.is_step(
-        all_changed(old @framework.lines, changes_of_steps(made[..at])),
-        @corners,
-        sets,
-        step,
-      )
-    }
-
-    invariant @tracing.strands.size <= (old self).strands().size - made.size
-    decreases @tracing.strands.size
-
-    step = steps.next(@framework.lines, @corners, @tracing, sets, is_on_rim) else break
-    proof steps.a_step_keeps_sets(old @framework.lines, @framework.lines, @corners, sets, step)
-    steps.make(edit @framework.lines, step)
-    @tracing = strands.trace(@framework.lines, @corners)
-    made.push(step)
-  }
-
-  prove if symmetry.turns == 1 and symmetry.mirror is none {
-    every setting: List<Line> {
-      if merges.respects_locks(setting, @framework.lines) {
-        merges.count(setting, @corners) >= @tracing.strands.size
-      }
-    }
-  } by {
-    steps.none_has_fewer(@framework.lines, @corners, @tracing, sets)
-  }
-
-  made
 }
 
 // Makes a strand go under wherever it went over, and over wherever it went under. Every strand

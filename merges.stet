@@ -136,6 +136,13 @@ pub spec fn respects_locks(setting: [Line], lines: [Line]) -> Bool {
   }
 }
 
+// Whether no setting of the unlocked lines has fewer strands than this, however many it changes.
+pub spec fn is_fewest(strand_count: Int, lines: [Line], corners: Corners) -> Bool {
+  every setting: List<Line> {
+    if respects_locks(setting, lines) { count(setting, corners) >= strand_count }
+  }
+}
+
 pub spec fn Merge.as_change(self) -> Change { Change { lines: [@line], kind: @kind } }
 
 // The changes that a series of merges makes, in order.

@@ -5,7 +5,7 @@ part proofs/steps
 import ./arms { Corners }
 import ./changes { Change, all_changed, changed }
 import ./framework { Kind, Line, are_in_order, are_sets }
-import ./merges { Merge, changes_of_merges, count, numbers, respects_locks }
+import ./merges { Merge, changes_of_merges, count, is_fewest, numbers, respects_locks }
 import ./recount { count_after, may_lower }
 import ./strands { Tracing, trace }
 
@@ -23,8 +23,92 @@ pub fn first_mixed(lines: [Line], sets: [List<Size>]) -> Size? {
   set[0]
 }
 
+// Makes the preferred step until there are none left, and returns the steps in order.
+pub fn join_by_search(
+  edit lines: [Line],
+  corners: Corners,
+  edit tracing: Tracing,
+  sets: [List<Size>],
+  is_on_rim: [Bool],
+) -> List<Step> {
+  proved require tracing.is_right(lines, corners) and tracing.has_paths_of(trace(lines, corners))
+  proved require are_sets(sets, lines.size) and are_unmixed(lines, sets)
+  claim is_joined_by(result, lines, old lines, corners, sets)
+  claim tracing == if result.is_empty() { old tracing } else { trace(lines, corners) }
+  claim tracing.strands.size <= (old tracing).strands.size - result.size
+
+  var made = List<Step>()
+  loop {
+    invariant tracing.is_right(lines, corners) and tracing.has_paths_of(trace(lines, corners))
+    invariant tracing == if made.is_empty() { old tracing } else { trace(lines, corners) }
+    invariant lines == all_changed(old lines, changes_of_steps(made))
+    invariant are_unmixed(lines, sets) and respects_sets(lines, old lines, sets)
+    invariant are_steps_in_turn(made, old lines, corners, sets)
+    invariant tracing.strands.size <= (old tracing).strands.size - made.size
+    decreases tracing.strands.size
+
+    step = next(lines, corners, tracing, sets, is_on_rim) else break
+    proof a_step_keeps_sets(old lines, lines, corners, sets, step)
+    proof one_more_step(old lines, corners, sets, made, step)
+    make(edit lines, step)
+    tracing = trace(lines, corners)
+    made.push(step)
+  }
+
+  made
+}
+
+// Does the same much faster, when each line is alone in its set. Every step is then a merge, which
+// leaves one strand fewer, and no merge opens the way for another. So it's enough to go through the
+// merges once, starting with those that spare the rim.
+pub fn join_by_merges(
+  edit lines: [Line],
+  corners: Corners,
+  edit tracing: Tracing,
+  sets: [List<Size>],
+  is_on_rim: [Bool],
+) -> List<Step> {
+  proved require tracing.is_right(lines, corners) and tracing.has_paths_of(trace(lines, corners))
+  proved require are_sets(sets, lines.size) and every set in sets { set.size == 1 }
+  claim is_joined_by(result, lines, old lines, corners, sets)
+  claim tracing == if result.is_empty() { old tracing } else { trace(lines, corners) }
+  claim tracing.strands.size == (old tracing).strands.size - result.size
+  claim is_fewest(tracing.strands.size, old lines, corners)
+
+  options = merges.all(lines, tracing)
+  sparing = options.filter(merge => spares_rim(merge.line, merge.kind, is_on_rim))
+  plan = merges.plan(lines, corners, tracing, sparing + options)
+  var made = List<Step>()
+  for done, merge in plan {
+    invariant made.size == done and lines == all_changed(old lines, changes_of_merges(plan[..done]))
+
+    // The same lines, told as steps.
+    invariant lines == all_changed(old lines, changes_of_steps(made))
+    invariant are_steps_in_turn(made, old lines, corners, sets)
+
+    step = Step { changes: [Change { lines: [merge.line], kind: merge.kind }] }
+    proof merges.one_more_merge(old lines, plan, done)
+    proof a_merge_is_a_step(lines, corners, sets, merge, step)
+    proof one_more_step(old lines, corners, sets, made, step)
+    make(edit lines, step)
+    made.push(step)
+  }
+
+  // Tracing again would undo any turning over.
+  if not made.is_empty() { tracing = trace(lines, corners) }
+  proof merges.none_has_fewer(lines, corners, trace(lines, corners))
+  proof the_fewest_leave_no_step(lines, corners, sets)
+  made
+}
+
+fn make(edit lines: [Line], step: Step) {
+  claim lines == all_changed(old lines, step.changes)
+
+  for change in step.changes { changes.make(edit lines, change) }
+}
+
 // Returns the step to make next, if there's any. Each set has to be all of one kind.
-pub fn next(
+fn next(
   lines: [Line],
   corners: Corners,
   tracing: Tracing,
@@ -46,56 +130,6 @@ pub fn next(
 
 fn spares_rim(line: Size, kind: Kind, is_on_rim: [Bool]) -> Bool {
   kind == :crossing or not is_on_rim[line]
-}
-
-// Makes and returns the steps that `next` would choose, when each line is alone in its set. Every
-// step is then a merge, which leaves one strand fewer, and no merge opens the way for another. So
-// it's enough to go through the merges once, starting with those that spare the rim.
-pub fn make_merges(
-  edit lines: [Line],
-  corners: Corners,
-  tracing: Tracing,
-  sets: [List<Size>],
-  is_on_rim: [Bool],
-) -> List<Step> {
-  proved require tracing.is_right(lines, corners) and tracing.has_paths_of(trace(lines, corners))
-  proved require are_sets(sets, lines.size) and every set in sets { set.size == 1 }
-  claim lines == all_changed(old lines, changes_of_steps(result))
-  claim are_unmixed(lines, sets) and respects_sets(lines, old lines, sets)
-  claim every at, step in result {
-    is_step(all_changed(old lines, changes_of_steps(result[..at])), corners, sets, step)
-  }
-
-  claim count(lines, corners) == tracing.strands.size - result.size
-
-  options = merges.all(lines, tracing)
-  sparing = options.filter(merge => spares_rim(merge.line, merge.kind, is_on_rim))
-  plan = merges.plan(lines, corners, tracing, sparing + options)
-  var made = List<Step>()
-  for done, merge in plan {
-    invariant made.size == done and lines == all_changed(old lines, changes_of_merges(plan[..done]))
-
-    // The same lines, told as steps, each of which was a step when it was made.
-    invariant lines == all_changed(old lines, changes_of_steps(made))
-    invariant every at, step in made {
-      is_step(all_changed(old lines, changes_of_steps(made[..at])), corners, sets, step)
-    }
-
-    step = Step { changes: [Change { lines: [merge.line], kind: merge.kind }] }
-    proof merges.one_more_merge(old lines, plan, done)
-    proof a_merge_is_a_step(lines, corners, sets, merge, step)
-    make(edit lines, step)
-    made.push(step)
-  }
-
-  made
-}
-
-// Makes a step's changes.
-pub fn make(edit lines: [Line], step: Step) {
-  claim lines == all_changed(old lines, step.changes)
-
-  for change in step.changes { changes.make(edit lines, change) }
 }
 
 // Returns each change of a set that has no locks, in the order that merges are listed in.
@@ -249,6 +283,34 @@ fn best_pair(
   (earlier, later)
 }
 
+// What joining by sets promises: these steps, and nothing else, led from the lines at first to the
+// lines now. The sets are still whole, locks were heeded, and no step is left.
+pub spec fn is_joined_by(
+  made: [Step],
+  lines: [Line],
+  at_first: [Line],
+  corners: Corners,
+  sets: [List<Size>],
+) -> Bool {
+  lines == all_changed(at_first, changes_of_steps(made))
+    and are_steps_in_turn(made, at_first, corners, sets)
+    and are_unmixed(lines, sets)
+    and respects_sets(lines, at_first, sets)
+    and every step: Step { not is_step(lines, corners, sets, step) }
+}
+
+// Whether each of these was a step when its turn came.
+pub spec fn are_steps_in_turn(
+  made: [Step],
+  at_first: [Line],
+  corners: Corners,
+  sets: [List<Size>],
+) -> Bool {
+  every at, step in made {
+    is_step(all_changed(at_first, changes_of_steps(made[..at])), corners, sets, step)
+  }
+}
+
 // What makes a step: it gives a new kind to one set or to two, none of whose lines is locked, and
 // leaves fewer strands. This counts them afresh, so it doesn't depend on the code's shortcuts.
 pub spec fn is_step(lines: [Line], corners: Corners, sets: [List<Size>], step: Step) -> Bool {
@@ -273,6 +335,15 @@ pub spec fn are_unmixed(lines: [Line], sets: [List<Size>]) -> Bool {
   every set in sets {
     every line in set {
       line < lines.size and set[0] < lines.size and lines[line].kind == lines[set[0]].kind
+    }
+  }
+}
+
+// Whether the lines differ from those at first only in the kinds of sets that have no locks.
+pub spec fn respects_sets(lines: [Line], at_first: [Line], sets: [List<Size>]) -> Bool {
+  respects_locks(lines, at_first) and every set in sets {
+    if any line in set { line < lines.size and at_first[line].is_locked } {
+      every line in set { lines.get(line) == at_first.get(line) }
     }
   }
 }

@@ -114,15 +114,6 @@ proof fn no_step_lowers(lines: [Line], corners: Corners, tracing: Tracing, optio
   }
 }
 
-// Whether the lines differ from those at first only in the kinds of sets that have no locks.
-pub spec fn respects_sets(lines: [Line], at_first: [Line], sets: [List<Size>]) -> Bool {
-  respects_locks(lines, at_first) and every set in sets {
-    if any line in set { line < lines.size and at_first[line].is_locked } {
-      every line in set { lines.get(line) == at_first.get(line) }
-    }
-  }
-}
-
 proof fn a_change_keeps_sets(at_first: [Line], lines: [Line], sets: [List<Size>], change: Change) {
   require are_sets(sets, lines.size)
     and are_unmixed(lines, sets)
@@ -133,7 +124,7 @@ proof fn a_change_keeps_sets(at_first: [Line], lines: [Line], sets: [List<Size>]
     and respects_sets(changed(lines, change), at_first, sets)
 }
 
-pub proof fn a_step_keeps_sets(
+proof fn a_step_keeps_sets(
   at_first: [Line],
   lines: [Line],
   corners: Corners,
@@ -171,21 +162,30 @@ proof fn a_merge_is_a_step(
   claim all_changed(lines, step.changes) == changed(lines, merge.as_change())
 }
 
-// So with no steps, no setting has fewer strands.
-pub proof fn none_has_fewer(lines: [Line], corners: Corners, tracing: Tracing, sets: [List<Size>]) {
-  require tracing.is_right(lines, corners) and tracing.has_paths_of(trace(lines, corners))
-  require are_sets(sets, lines.size) and every set in sets { set.size == 1 }
-  require every step: Step { not is_step(lines, corners, sets, step) }
-  claim every setting: List<Line> {
-    if respects_locks(setting, lines) { count(setting, corners) >= tracing.strands.size }
-  }
-
-  merges.refusals_are_right(lines, corners, tracing)
-  prove every merge: Merge { merges.refusal(lines, tracing, merge) is not none } by {
-    if merges.refusal(lines, tracing, merge) is none {
-      a_merge_is_a_step(lines, corners, sets, merge, Step { changes: [merge.as_change()] })
+// A step would be a setting of the unlocked lines that has fewer strands.
+proof fn the_fewest_leave_no_step(lines: [Line], corners: Corners, sets: [List<Size>]) {
+  require is_fewest(count(lines, corners), lines, corners)
+  claim every step: Step { not is_step(lines, corners, sets, step) } by {
+    if is_step(lines, corners, sets, step) {
+      prove respects_locks(all_changed(lines, step.changes), lines)
     }
   }
+}
 
-  merges.none_has_fewer(lines, corners, tracing)
+proof fn one_more_step(
+  at_first: [Line],
+  corners: Corners,
+  sets: [List<Size>],
+  made: [Step],
+  step: Step,
+) {
+  spec lines = all_changed(at_first, changes_of_steps(made))
+
+  require are_steps_in_turn(made, at_first, corners, sets) and is_step(lines, corners, sets, step)
+
+  claim are_steps_in_turn(made + [step], at_first, corners, sets)
+  claim all_changed(at_first, changes_of_steps(made + [step])) == all_changed(lines, step.changes)
+
+  prove changes_of_steps(made + [step]) == changes_of_steps(made) + step.changes
+  one_or_two_changes(lines, step.changes)
 }
