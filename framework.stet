@@ -71,22 +71,12 @@ pub fn Framework.mark(edit self, x: F64, y: F64, kind: Kind, is_locked: Bool? = 
   claim identical(@dots, old @dots)
   claim if succeeds {
     any at, line in old @lines {
-      @lines == (old @lines).with_item_at(at, Line {
-        ..line,
-        kind,
-        is_locked: is_locked else line.is_locked,
-      })
+      @lines == (old @lines).with_item_at(at, line.marked(kind, is_locked))
     }
   }
 
-  // No lock goes on or comes off unless the caller asked for just that.
-  claim every at, line in old @lines {
-    @lines[at].is_locked == line.is_locked or is_locked == @lines[at].is_locked
-  }
-
   nearest = @nearest_line(x, y)
-  @lines[nearest].kind = kind
-  if is_locked is some(given) { @lines[nearest].is_locked = given }
+  @lines[nearest].mark(kind, is_locked)
 }
 
 // Picks a line as `mark` does, and marks the whole of its set. Each line keeps its own lock, unless
@@ -105,19 +95,9 @@ pub fn Framework.mark_set(
   claim if succeeds {
     any set in (old self).sets(symmetry) {
       every at, line in old @lines {
-        @lines[at]
-          == if set.has(at) {
-            Line { ..line, kind, is_locked: is_locked else line.is_locked }
-          } else {
-            line
-          }
+        @lines[at] == if set.has(at) { line.marked(kind, is_locked) } else { line }
       }
     }
-  }
-
-  // No lock goes on or comes off unless the caller asked for just that.
-  claim every at, line in old @lines {
-    @lines[at].is_locked == line.is_locked or is_locked == @lines[at].is_locked
   }
 
   nearest = @nearest_line(x, y)
@@ -125,17 +105,16 @@ pub fn Framework.mark_set(
   set = sets.first_where(set => set.has(nearest)) else panic("every line is in a set")
   for done, line in set {
     invariant @lines.size == old @lines.size and every at, was in old @lines {
-      @lines[at]
-        == if set[..done].has(at) {
-          Line { ..was, kind, is_locked: is_locked else was.is_locked }
-        } else {
-          was
-        }
+      @lines[at] == if set[..done].has(at) { was.marked(kind, is_locked) } else { was }
     }
 
-    @lines[line].kind = kind
-    if is_locked is some(given) { @lines[line].is_locked = given }
+    @lines[line].mark(kind, is_locked)
   }
+}
+
+fn Line.mark(edit self, kind: Kind, is_locked: Bool?) {
+  @kind = kind
+  if is_locked is some(given) { @is_locked = given }
 }
 
 fn Framework.nearest_line(self, x: F64, y: F64) -> Size fails Flaw {
@@ -244,6 +223,11 @@ fn Framework.clash(self, first: Size, second: Size) -> Bool {
 
 fn Framework.between(self, from: Size, to: Size) -> Segment {
   Segment { from: @dots[from], to: @dots[to] }
+}
+
+// The line after it's marked. No lock goes on or comes off unless the caller asked for just that.
+pub spec fn Line.marked(self, kind: Kind, is_locked: Bool?) -> Line {
+  Line { ..self, kind, is_locked: is_locked else @is_locked }
 }
 
 // Whether each line is in exactly one set, and the lines of each set are in order.
