@@ -7,6 +7,9 @@
 // Line n has the arms from 4n to 4n + 3. Looking out from an arm's own dot, the even arms are on
 // the left and the odd arms are on the right. Each arm is tied to one other at the middle of its
 // line, and to one other around a corner at its dot. A strand follows those two ties by turns.
+//
+// Throughout the code, left and right are as seen with y upward. An SVG file has y downward, which
+// swaps them.
 
 part proofs/arms
 

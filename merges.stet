@@ -103,7 +103,7 @@ pub fn plan(lines: [Line], corners: Corners, tracing: Tracing, options: [Merge])
   // The strands aren't traced again after each merge. It's enough to know which have been joined.
   var joined = UnionFind(), chosen = List<Merge>()
   for at, merge in options {
-    invariant mirrors(joined, lines, corners, tracing, chosen)
+    invariant groups_are_strands(joined, lines, corners, tracing, chosen)
     invariant every made in chosen { made.line < lines.size and not lines[made.line].is_locked }
     invariant every made in chosen { has_one_label(roots(tracing, joined), made.line) }
     invariant every tried in options[..at] { has_one_label(roots(tracing, joined), tried.line) }

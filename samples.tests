@@ -7,11 +7,11 @@ import ./geometry/plane { Point }
 import ./knotwork { Knot }
 import ./symmetry { Symmetry }
 
-// Lattices have lines that are exactly in line, scattered dots make slivers, and a mix of scales
-// puts tiny lines beside long ones.
-pub type Layout = lattice | scattered | mixed_scales
+// Where the dots go. Lattices have lines that are exactly in line, scattered dots make slivers, and
+// a mix of scales puts tiny lines beside long ones.
+pub type Spread = lattice | scattered | mixed_scales
 
-pub data Recipe { seed: u32, layout: Layout, has_barriers: Bool, has_locks: Bool }
+pub data Recipe { seed: u32, spread: Spread, has_barriers: Bool, has_locks: Bool }
 
 // Tries lines between random dots, and keeps those that leave the framework planar. The result may
 // have loose ends, lone dots and several separate parts.
@@ -19,7 +19,7 @@ pub fn Recipe.framework(self) -> Framework {
   var rng = random.new(@seed), framework = Framework {}
   dot_count = 2 + rng.below(11)
   for _ in 0..dot_count {
-    (x, y) = match @layout {
+    (x, y) = match @spread {
       :lattice => (F64(rng.below(5)), F64(rng.below(4)))
       :scattered => (rng.float() * 10.0, rng.float() * 10.0)
       :mixed_scales => {
@@ -46,7 +46,7 @@ pub fn Recipe.framework(self) -> Framework {
 }
 
 // Weaves the framework, and turns over its first strand and some of the others.
-pub fn Recipe.turned_knot(self) -> Knot {
+pub fn Recipe.turned_over_knot(self) -> Knot {
   var knot = Knot(@framework()), rng = random.new(@seed)
   for number in 0..knot.strands().size {
     if number == 0 or rng.chance(0.25) { knot.turn_over(number) }

@@ -63,11 +63,11 @@ test "an end may miss by a thousandth of the shortest line, and no more" {
   expect triangle(0.866).sets(Symmetry { turns: 3 }) == [[0, 1, 2]]
   expect triangle(0.86).sets(Symmetry { turns: 3 }) fails Asymmetry.no_match(0)
 
-  // The long line's image misses by as much as it leans, at both ends.
-  for (lean, fits) in [(0.00199, true), (0.00201, false)] {
+  // The long line's image misses by as much as it tilts, at both ends.
+  for (tilt, fits) in [(0.00199, true), (0.00201, false)] {
     var shape = Framework {}
     add_line(edit shape, (-1.0, 50.0), (1.0, 50.0))
-    add_line(edit shape, (-lean / 2.0, -9.0), (lean / 2.0, 9.0))
+    add_line(edit shape, (-tilt / 2.0, -9.0), (tilt / 2.0, 9.0))
     mirror = Symmetry { turns: 1, mirror: 90.0 }
     if fits {
       expect shape.sets(mirror) == [[0], [1]]

@@ -23,9 +23,10 @@ pub data Place { strand: Size, pass: Size }
 
 pub data Tracing { strands: List<Strand>, places: List<Place> }
 
-// In the usual hand, the left arms cross on top. Going around a corner changes sides, and so does a
-// barrier, but a crossing doesn't. So a strand comes to each crossing on the other side from the
-// one before.
+// In the usual hand, the left arms cross on top. That's left with y upward, so in an SVG file,
+// whose y is downward, they're the ones on the right. Going around a corner changes sides, and so
+// does a barrier, but a crossing doesn't. So a strand comes to each crossing on the other side from
+// the one before.
 pub fn pass_from(lines: [Line], entry: Size) -> Pass {
   require entry < 4 * lines.size
   claim never panics

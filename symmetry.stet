@@ -81,8 +81,8 @@ fn Symmetry.each_image<E>(self, line: Segment, visit: fn(Segment) fails E) fails
   for level in reverse 0..63 {
     for multiple in 1..=(@turns - 1) >> level by 2 {
       degrees = 360.0 * F64(multiple << level) / F64(@turns)
-      visit(turned(line, degrees))
-      if reflection is some(image) { visit(turned(image, degrees)) }
+      visit(rotated(line, degrees))
+      if reflection is some(image) { visit(rotated(image, degrees)) }
     }
   }
 }
@@ -90,11 +90,11 @@ fn Symmetry.each_image<E>(self, line: Segment, visit: fn(Segment) fails E) fails
 fn reflected(line: Segment, degrees: F64) -> Segment {
   flip = Point { x: 1.0, y: -1.0 }
   flipped = Segment { from: line.from.times(flip), to: line.to.times(flip) }
-  turned(flipped, 2.0 * degrees.floor_mod(180.0))
+  rotated(flipped, 2.0 * degrees.floor_mod(180.0))
 }
 
 // The angle is from 0 to 360 degrees. Quarter turns are made without any rounding.
-fn turned(line: Segment, degrees: F64) -> Segment {
+fn rotated(line: Segment, degrees: F64) -> Segment {
   quarters = (degrees / 90.0).round()
   rest = (degrees - 90.0 * quarters).to_radians()
   var way = Point { x: rest.cos(), y: rest.sin() }

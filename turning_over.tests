@@ -18,7 +18,7 @@ fn trefoil() -> Framework {
   shape
 }
 
-fn turned(take knot: Knot, strand: Int) -> Knot {
+fn turned_over(take knot: Knot, strand: Int) -> Knot {
   knot.turn_over(strand)
   knot
 }
@@ -43,11 +43,11 @@ test "a trefoil is turned over, and back again" {
   plain = Knot(trefoil())
   expect plain.strands().map(levels) == ["over0 under1 over2 under0 over1 under2"]
 
-  once = turned(plain, 0)
+  once = turned_over(plain, 0)
   expect once.strands().map(levels) == ["under0 over1 under2 over0 under1 over2"]
   expect knotwork.svg(once.ribbons()) != knotwork.svg(plain.ribbons())
 
-  twice = turned(once, 0)
+  twice = turned_over(once, 0)
   expect twice.strands() == plain.strands() and twice.ribbons() == plain.ribbons()
   expect knotwork.svg(twice.ribbons()) == knotwork.svg(plain.ribbons())
 }
@@ -66,7 +66,7 @@ test "facing motifs are mirror images once one is turned over" {
   var pair = trefoil()
   add_triangle(edit pair, [(10.0, 0.0), (6.0, 0.0), (10.0, 3.0)])
   plain = Knot(pair)
-  knot = turned(plain, 1)
+  knot = turned_over(plain, 1)
   expect knot.strands()[0] == plain.strands()[0] and knot.ribbons().width == plain.ribbons().width
   expect knot.ribbons().pieces[..3] == plain.ribbons().pieces[..3]
 
@@ -96,7 +96,7 @@ test "turning over either of two rings swaps all four of their crossings" {
   plain = Knot(Framework.grid(1, 1))
   expect plain.strands().size == 2 and top_at_first_line(plain) == (0, false)
 
-  knot = turned(plain, each(0, 1))
+  knot = turned_over(plain, each(0, 1))
   expect swapped_lines(plain, knot) == [0, 1, 2, 3] and top_at_first_line(knot) == (1, true)
   expect knot.ribbons().pieces.size == 4
 }
@@ -104,7 +104,7 @@ test "turning over either of two rings swaps all four of their crossings" {
 test "a strand with no crossings stays the same" {
   var stick = Framework.grid(1, 0)
   stick.lines[0].kind = :wall
-  knot = turned(Knot(stick), 0)
+  knot = turned_over(Knot(stick), 0)
   expect knot.strands() == Knot(stick).strands() and knot.ribbons() == Knot(stick).ribbons()
   expect knot.ribbons().pieces.map(piece => piece.is_closed()) == [true]
 }
@@ -121,15 +121,15 @@ test "a number that no strand has is refused, and changes nothing" {
 test "strands that cross each other as well are turned over too, so that they still alternate" {
   plain = Knot(Framework.grid(2, 2))
   expect plain.strands().size == 3
-  expect swapped_lines(plain, turned(plain, each(0..3))).size == 12
+  expect swapped_lines(plain, turned_over(plain, each(0..3))).size == 12
 }
 
 test "strands that only meet at a barrier are turned over apart" {
   var row = Framework.grid(3, 0)
   row.lines[1].kind = :cut
   plain = Knot(row)
-  expect swapped_lines(plain, turned(plain, 0)) == [0]
-  expect swapped_lines(plain, turned(plain, 1)) == [2]
+  expect swapped_lines(plain, turned_over(plain, 0)) == [0]
+  expect swapped_lines(plain, turned_over(plain, 1)) == [2]
 }
 
 fn look_alike(a: Knot, b: Knot) -> Bool {
@@ -141,17 +141,17 @@ fn look_alike(a: Knot, b: Knot) -> Bool {
 
 test "turning over a second strand of one motif turns the motif back" {
   plain = Knot(Framework.grid(2, 2))
-  once = turned(plain, 0)
-  twice = turned(once, 1)
+  once = turned_over(plain, 0)
+  twice = turned_over(once, 1)
   expect once.strands() != plain.strands() and look_alike(twice, plain)
-  expect turned(twice, 2).strands() == once.strands()
+  expect turned_over(twice, 2).strands() == once.strands()
 }
 
 test "a finished tile stays turned over when there's nothing to join, or a call is refused" {
   quarters = Symmetry { turns: 4 }
   var tile = Knot(Framework.grid(4, 4))
   _ = tile.join_by_sets(quarters)
-  finished = turned(tile, 0)
+  finished = turned_over(tile, 0)
   expect finished.strands().size == 1 and finished.ribbons().pieces.size == 32
   expect swapped_lines(tile, finished).size == 32
   expect tile.framework.lines.count(line => line.kind == :wall) == 8
@@ -176,13 +176,13 @@ fn cut_strip() -> Knot {
 
 test "turning over one pair of rings leaves the other pair, and the merges, as they were" {
   plain = cut_strip()
-  knot = turned(plain, 0)
+  knot = turned_over(plain, 0)
   expect knot.strands().size == 4 and swapped_lines(plain, knot) == [0, 3, 4, 5]
   expect knot.merges() == plain.merges()
 }
 
 test "a merge or a step puts every crossing back to the usual hand" {
-  var fresh = cut_strip(), knot = turned(fresh, 0)
+  var fresh = cut_strip(), knot = turned_over(fresh, 0)
   merges: List<Merge> = [
     Merge { line: 1, kind: :crossing },
     Merge { line: 6, kind: :crossing },
@@ -203,7 +203,7 @@ test "a merge or a step puts every crossing back to the usual hand" {
 }
 
 test "turning over swaps a strand's crossings, and only the others that have to" (recipe: Recipe) {
-  for before in [Knot(recipe.framework()), recipe.turned_knot()] {
+  for before in [Knot(recipe.framework()), recipe.turned_over_knot()] {
     for number in 0..before.strands().size {
       swapped = model.swapped_lines(before.strands(), number)
       var expected = copy before.strands()
@@ -215,10 +215,10 @@ test "turning over swaps a strand's crossings, and only the others that have to"
         }
       }
 
-      knot = turned(before, number)
+      knot = turned_over(before, number)
       expect knot.strands() == expected and expected.all(strand => model.alternates(strand))
       expect knot.framework == before.framework and knot.merges() == before.merges()
-      expect turned(knot, number).strands() == before.strands()
+      expect turned_over(knot, number).strands() == before.strands()
     }
   }
 }
@@ -226,7 +226,7 @@ test "turning over swaps a strand's crossings, and only the others that have to"
 test "a knot that was turned over is joined as a fresh one is, if there's anything to join" (
   recipe: Recipe,
 ) {
-  before = recipe.turned_knot()
+  before = recipe.turned_over_knot()
   for is_by_sets in [false, true] {
     var knot = copy before, fresh = Knot(before.framework)
     if is_by_sets {

@@ -8,7 +8,7 @@ import ../arms { Corners, is_left }
 import ../geometry/box_tree { Bounds }
 import ../geometry/curves { Curve, Pose }
 import ../geometry/plane { Point, Segment }
-import ../geometry/ties { is_at_least, is_under }
+import ../geometry/near_equal { is_at_least, is_under }
 import ./layout { Arm, Layout }
 
 // A corner that's wider than this, in radians, needs two curves to get around its dot.
@@ -91,7 +91,7 @@ fn Corner.tucked_path(self, fullness: F64) -> List<Curve>? {
   is_outward = @first.half.span.length() < @second.half.span.length()
   (short, long) = if is_outward { (@first, @second) } else { (@second, @first) }
 
-  // Between lines of one length, there's no telling which way it should lean.
+  // Between lines of one length, there's no telling which of them to tuck in beside.
   if is_at_least(short.half.span.length(), short_share * long.half.span.length()) { return none }
 
   from_dot = short.gate().at - @dot()
@@ -153,9 +153,10 @@ fn Corner.keeps_off_own_lines(self, steps: [Segment]) -> Bool {
     and steps.all(step => is_clear_of(@first, step.to) and is_clear_of(@second, step.to))
 }
 
-// A step that heads straight toward the dot, or away from it, is a tie.
+// A step that heads straight toward the dot, or away from it, doesn't turn left, whichever way
+// rounding tips it.
 fn Corner.turns_left(self, step: Segment) -> Bool {
-  least_miss = ties.margin * min(@first.offset, @second.offset)
+  least_miss = near_equal.margin * min(@first.offset, @second.offset)
   (step.from - @dot()).cross(step.to - step.from) > least_miss * step.length()
 }
 
@@ -171,7 +172,7 @@ fn Corner.keeps_off_other_lines(self, steps: [Segment], layout: Layout) -> Bool 
   strays = steps.map(step => max(@distance_to(step.from), @distance_to(step.to)))
   var area = Bounds.of(steps[0])
   for i, step in steps {
-    area = area.joined(Bounds.of(step).grown(ties.bound(strays[i] / nearness)))
+    area = area.joined(Bounds.of(step).grown(near_equal.just_above(strays[i] / nearness)))
   }
 
   for other in layout.halves_near(area) {

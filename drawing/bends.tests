@@ -35,10 +35,10 @@ test "bends never cross each other or themselves, or any line" (recipe: Recipe) 
 }
 
 test "a long bend keeps clear of the loop around a short line's far dot" {
-  (seed, layout) =
-    each((1196, samples.Layout.scattered), (10075, :scattered), (19799, :mixed_scales))
+  (seed, spread) =
+    each((1196, samples.Spread.scattered), (10075, :scattered), (19799, :mixed_scales))
   sample =
-    Recipe { seed: u32(seed), layout, has_barriers: true, has_locks: seed == 1196 }.framework()
+    Recipe { seed: u32(seed), spread, has_barriers: true, has_locks: seed == 1196 }.framework()
   steps = bends_of(sample).paths.flat_map(inspection.fine_steps)
   expect not inspection.any_cross(steps, steps)
 }

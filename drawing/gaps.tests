@@ -113,18 +113,18 @@ test "after turning over, each gap is cut in the ribbon that's now underneath" (
   boldness: Boldness,
   gap: Sixteenths,
 ) {
-  knot = recipe.turned_knot()
+  knot = recipe.turned_over_knot()
   check_sizes(knot, sizes_for(knot, boldness, gap))
 }
 
 test "sizes aren't refused when there's only a short stretch for an end to fit in" {
-  (seed, layout, share, gap) = each(
-    (2, samples.Layout.mixed_scales, 5.0, 0.25),
+  (seed, spread, share, gap) = each(
+    (2, samples.Spread.mixed_scales, 5.0, 0.25),
     (532, :scattered, 12.0, 0.0),
     (1321, :scattered, 5.0, 0.25),
   )
   knot = Knot(
-    Recipe { seed: u32(seed), layout, has_barriers: seed % 2 == 0, has_locks: false }.framework()
+    Recipe { seed: u32(seed), spread, has_barriers: seed % 2 == 0, has_locks: false }.framework()
   )
   width = share * knot.ribbons().width
   check_sizes(knot, Sizes { width, gap: gap * width })

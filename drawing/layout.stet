@@ -16,7 +16,7 @@ import ../geometry/plane { Point, Segment }
 const offset_share = 0.38
 
 // A ribbon crosses its line at half a right angle, give or take this many radians.
-const greatest_lean = 0.35
+const greatest_extra_slant = 0.35
 
 // Half of a line, from its dot to its middle.
 pub data Half { line: Size, dot: Size, span: Segment }
@@ -92,7 +92,7 @@ pub fn Layout.arm(self, arm: Size) -> Arm {
     outward,
     sideways: if is_left(arm) { outward.perpendicular() } else { -outward.perpendicular() },
     offset: offset_share * @rooms[line_of(arm)],
-    slant: pi / 4.0 + (@lean(arm) + @lean(through(:crossing, arm))) / 2.0,
+    slant: pi / 4.0 + (@extra_slant(arm) + @extra_slant(through(:crossing, arm))) / 2.0,
   }
 }
 
@@ -105,14 +105,14 @@ fn Layout.along(self, arm: Size) -> Point {
 // How much more steeply an arm would like to leave its line, given that the next line is longer or
 // shorter. It's half the difference between the angles at the two ends of the chord that joins
 // their middles, by the law of tangents. Without it, a stretched grid would have wobbly diagonals.
-fn Layout.lean(self, arm: Size) -> F64 {
+fn Layout.extra_slant(self, arm: Size) -> F64 {
   (own, next) = (@along(arm), @along(@corners.partners[arm]))
   sine = if is_left(arm) { own.cross(next) } else { next.cross(own) }
   if sine <= 0.0 { return 0.0 }
 
   half_angle = sine.atan2(own.dot(next)) / 2.0
   unevenness = (next.length() - own.length()) / (next.length() + own.length())
-  (unevenness / half_angle.tan()).atan().clamp(-greatest_lean, greatest_lean)
+  (unevenness / half_angle.tan()).atan().clamp(-greatest_extra_slant, greatest_extra_slant)
 }
 
 // Where the arm starts, heading for its corner. The arm that it's tied to at the middle of the line

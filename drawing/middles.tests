@@ -35,7 +35,7 @@ test "no middles meet, at the default sizes or in a hairline with no gap" (recip
 }
 
 test "no middles meet after turning over" (recipe: Recipe) {
-  knot = recipe.turned_knot()
+  knot = recipe.turned_over_knot()
   expect meetings_in(knot.ribbons()).is_empty()
   expect meetings_in(hairline(knot)).is_empty()
 }

@@ -267,7 +267,7 @@ test "any framework's picture depends only on its shape, and on what's turned ov
   recipe: Recipe,
   seed: u64,
 ) {
-  check_redrawing(recipe.turned_knot(), seed)
+  check_redrawing(recipe.turned_over_knot(), seed)
 }
 
 fn picture_or_refusal(knot: Knot, width: F64) -> Ribbons? {
@@ -279,7 +279,7 @@ test "a given width is drawn alike in a moved mirror image, or is refused in bot
   seed: u64,
 ) {
   var rng = random.new(seed)
-  knot = recipe.turned_knot()
+  knot = recipe.turned_over_knot()
   width = knot.ribbons().width * [0.5, 1.5, 2.0, 4.0][rng.below(4)]
   motion = Motion {
     is_mirrored: true,

@@ -3,7 +3,7 @@
 import ../arms { is_left }
 import ../geometry/curves { Curve }
 import ../geometry/plane { Segment }
-import ../geometry/ties { is_at_least }
+import ../geometry/near_equal { is_at_least }
 import ../strands { Pass, Strand }
 import ./bends { Bends }
 import ./layout { Layout }

@@ -84,7 +84,7 @@ test "pieces are smooth, and each goes from underpass to underpass over one cros
 }
 
 test "a gap is longer where the two ribbons run side by side" {
-  recipe = Recipe { seed: 4922, layout: :scattered, has_barriers: false, has_locks: true }
+  recipe = Recipe { seed: 4922, spread: :scattered, has_barriers: false, has_locks: true }
   check_pieces(Knot(recipe.framework()))
 }
 
@@ -148,7 +148,9 @@ fn each_rotation(lines: [Size]) -> List<List<Size>> {
   List.filled_by(lines.size + 1, start => lines[start..] + lines[..start])
 }
 
-test "seen from either dot, the ribbon that starts on the left is on top" (recipe: Recipe) {
+test "seen from either dot with y upward, the ribbon that starts on the left is on top" (
+  recipe: Recipe,
+) {
   knot = Knot(recipe.framework())
   lines = knot.framework.segments()
   for stretch in stretches_of(knot, hairline(knot)) {
@@ -179,6 +181,7 @@ test "turning over draws the other hand at the crossings that swap, and at no ot
 }
 
 // Whether a ribbon with this heading goes from a line's left to its right, as it goes along it.
+// That's with y upward, as in arms.stet.
 fn veers_right(heading: Point, line: Segment) -> Bool {
   along = line.to - line.from
   along.dot(heading) * along.cross(heading) < 0.0
@@ -203,7 +206,7 @@ test "at the default width, there's clear space between any two pieces" (recipe:
 test "after turning over, the default sizes are the same, and pieces are smooth and apart" (
   recipe: Recipe,
 ) {
-  knot = recipe.turned_knot()
+  knot = recipe.turned_over_knot()
   (ribbons, usual) = (knot.ribbons(), Knot(knot.framework).ribbons())
   expect ribbons.width == usual.width and ribbons.gap == usual.gap and are_apart(ribbons)
   check_pieces(knot)
@@ -214,8 +217,8 @@ test "in either hand, a rosette's pieces are smooth and apart, and their middles
   pattern: Pattern,
 ) {
   var knot = Knot(pattern.ornament().framework)
-  for is_turned in [false, true] {
-    if is_turned and not knot.strands().is_empty() { knot.turn_over(0) }
+  for is_turned_over in [false, true] {
+    if is_turned_over and not knot.strands().is_empty() { knot.turn_over(0) }
 
     // A line may be aimed right at a dot, and miss it only by rounding. That has no picture.
     ribbons = knot.ribbons() catch :too_cramped(_) { return }
@@ -226,15 +229,15 @@ test "in either hand, a rosette's pieces are smooth and apart, and their middles
 }
 
 test "pieces are apart in the rare frameworks that once brought them too near" {
-  hairpin_by_a_gap = Recipe { seed: 2453, layout: :lattice, has_barriers: false, has_locks: true }
+  hairpin_by_a_gap = Recipe { seed: 2453, spread: :lattice, has_barriers: false, has_locks: true }
   long_curve_by_a_loop = Recipe {
     seed: 1304,
-    layout: :scattered,
+    spread: :scattered,
     has_barriers: true,
     has_locks: true,
   }
 
-  short_handle = Recipe { seed: 15, layout: :mixed_scales, has_barriers: false, has_locks: true }
+  short_handle = Recipe { seed: 15, spread: :mixed_scales, has_barriers: false, has_locks: true }
   recipe = each(hairpin_by_a_gap, long_curve_by_a_loop, short_handle)
   expect are_apart(Knot(recipe.framework()).ribbons())
 }

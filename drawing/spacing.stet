@@ -4,7 +4,7 @@ import ../arms { line_of, through }
 import ../geometry/box_tree { Bounds, BoxTree }
 import ../geometry/curves { Curve }
 import ../geometry/plane { Point, Segment }
-import ../geometry/ties { is_under }
+import ../geometry/near_equal { is_under }
 import ./bends { Bends }
 import ./layout { Layout }
 

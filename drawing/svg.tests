@@ -140,7 +140,7 @@ test "the whole ribbon is inside the picture" (recipe: Recipe, weight: Weight) {
 }
 
 test "a hairline on a long curve doesn't run off the edge" {
-  recipe = Recipe { seed: 0, layout: :mixed_scales, has_barriers: false, has_locks: false }
+  recipe = Recipe { seed: 0, spread: :mixed_scales, has_barriers: false, has_locks: false }
   check_is_inside(read_picture(knotwork.svg(woven(recipe, :hairline))))
 }
 
@@ -172,7 +172,7 @@ test "rounding doesn't skew a ribbon's ends or put a kink in it" (recipe: Recipe
 
 test "an end is still square when its gap leaves only a sliver of a curve" {
   knot = Knot(
-    Recipe { seed: 116, layout: :mixed_scales, has_barriers: true, has_locks: false }.framework()
+    Recipe { seed: 116, spread: :mixed_scales, has_barriers: true, has_locks: false }.framework()
   )
   ribbons = knot.ribbons(2.1 * knot.ribbons().width)
   expect ribbons.pieces.any(

@@ -2,7 +2,7 @@
 
 import ./box_tree { Bounds }
 import ./plane { Point, Segment }
-import ./ties { is_at_least, is_under }
+import ./near_equal { is_at_least, is_under }
 
 // The curve leaves `from` toward `first_control`, and comes to `to` from `second_control`.
 pub data Curve { from: Point, first_control: Point, second_control: Point, to: Point }
@@ -109,8 +109,8 @@ pub fn backward(path: [Curve]) -> List<Curve> { path.reversed().map(curve => cur
 pub fn chords(path: [Curve], tolerance: F64 = F64.infinity()) -> List<Segment> {
   var steps = List<Segment>()
   for curve in path {
-    count =
-      ties.ceil((curve.sag() / tolerance).sqrt()).to_int_clamped(chords_per_curve, most_chords)
+    count = near_equal.ceil((curve.sag() / tolerance).sqrt())
+      .to_int_clamped(chords_per_curve, most_chords)
     var from = curve.from
     for step in 1..=count {
       to = if step == count { curve.to } else { curve.point_at(F64(step) / F64(count)) }

@@ -239,8 +239,8 @@ spec fn roots(tracing: Tracing, joined: UnionFind) -> [Int] {
   tracing.places.map(place => joined.smallest_in_set(place.strand))
 }
 
-// Whether the plan's sets of strands are the strands that there are after making the plan.
-spec fn mirrors(
+// Whether the groups that have been joined are the strands that there are after making the plan.
+spec fn groups_are_strands(
   joined: UnionFind,
   lines: [Line],
   corners: Corners,
@@ -260,7 +260,7 @@ pub spec fn has_one_label(labels: [Int], line: Int) -> Bool {
     and labels[4 * line] == labels[4 * line + 1] == labels[4 * line + 2] == labels[4 * line + 3]
 }
 
-// Adding a merge of two different sets to the plan keeps the sets true to the strands.
+// Adding a merge of two different groups to the plan keeps the groups true to the strands.
 proof fn plan_grows(
   lines: [Line],
   corners: Corners,
@@ -271,7 +271,7 @@ proof fn plan_grows(
   after: UnionFind,
 ) {
   require tracing.is_right(lines, corners) and refusal(lines, tracing, merge) is none
-  require mirrors(before, lines, corners, tracing, plan)
+  require groups_are_strands(before, lines, corners, tracing, plan)
   require every made in plan { made.line != merge.line }
 
   spec first = before.smallest_in_set(strands_at(tracing, merge.line).0)
@@ -287,7 +287,7 @@ proof fn plan_grows(
       }
   }
 
-  claim mirrors(after, lines, corners, tracing, plan + [merge])
+  claim groups_are_strands(after, lines, corners, tracing, plan + [merge])
   claim count(all_changed(lines, changes_of_merges(plan + [merge])), corners)
     == count(all_changed(lines, changes_of_merges(plan)), corners) - 1
 

@@ -1,11 +1,11 @@
-test "measurements that only differ by rounding are tied, at any scale" {
+test "measurements that only differ by rounding count as equal, at any scale" {
   size = each(1e-100, 0.3, 1.0, 1e100)
   near = size * (1.0 + each(-1e-7, -F64.epsilon(), 0.0, F64.epsilon(), 1e-7))
-  expect not is_under(near, size) and is_at_least(near, size) and near < bound(size)
+  expect not is_under(near, size) and is_at_least(near, size) and near < just_above(size)
   expect ceil(9.0 * near / size) == 9.0
 }
 
-test "a difference of one part in ten thousand isn't a tie" {
+test "measurements that differ by one part in ten thousand aren't equal" {
   size = each(1e-100, 0.3, 1.0, 1e100)
   expect is_under(size, size * 1.0001) and not is_at_least(size, size * 1.0001)
   expect is_at_least(size * 1.0001, size) and ceil(9.001) == 10.0
