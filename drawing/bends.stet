@@ -21,6 +21,16 @@ const nearness = 0.85
 // allows for a regular figure whose coordinates were typed to a few places.
 const short_share = 0.997
 
+// A free curve from a crossing reaches past its dot by this share of half the line. A circle around
+// the dot that just touched the ribbon's heading would reach 0.71, so this is a slightly snugger
+// loop. It only sets the look, since each curve is then tested for room.
+const loop_share = 0.6
+
+// A hugging path gets around a corner of up to this many radians in one turn. The point of that
+// turn runs away from the dot as the corner widens, and here it's about one and a half offsets out.
+// It's a little over the outside of a right angle, so that such a common corner isn't on the edge.
+const widest_single_turn = 1.55 * pi
+
 // The space between two lines at a dot. Turning left by `angle` leads from the first to the second.
 type Corner { first: Arm, second: Arm, angle: F64 }
 
@@ -42,6 +52,7 @@ pub fn Bends.leaving(self, corners: Corners, arm: Size) -> List<Curve> {
 }
 
 fn Corner.new(first: Arm, second: Arm) -> Corner {
+  // Rounding may give a straight angle either sign, and both come to half a turn.
   turn = first.outward.cross(second.outward).atan2(first.outward.dot(second.outward))
   Corner { first, second, angle: if turn > 0.0 { turn } else { turn + tau } }
 }
@@ -88,6 +99,7 @@ fn Corner.free_path(self, fullness: F64) -> List<Curve> {
 // Between a short line and a long one, a free curve strays toward the short line's far half. This
 // path turns in beside the long line first, and then runs along it.
 fn Corner.tucked_path(self, fullness: F64) -> List<Curve>? {
+  // Rounding may decide this between lines of one length, but then the next test refuses both ways.
   is_outward = @first.half.span.length() < @second.half.span.length()
   (short, long) = if is_outward { (@first, @second) } else { (@second, @first) }
 
@@ -119,7 +131,7 @@ fn Corner.tucked_path(self, fullness: F64) -> List<Curve>? {
 // How far past its dot an arm would go, if nothing were in the way.
 fn loop_size(arm: Arm) -> F64 {
   match arm.kind {
-    :crossing => 0.6 * arm.half.span.length()
+    :crossing => loop_share * arm.half.span.length()
     :wall => arm.offset
     :cut => arm.half.span.length() - arm.offset
   }
@@ -128,8 +140,8 @@ fn loop_size(arm: Arm) -> F64 {
 fn Corner.hugging_path(self) -> List<Curve> {
   offset = min(@first.offset, @second.offset)
 
-  // The path's sides are all `offset` from the dot. One turn won't do for a very wide corner.
-  turn_count = if is_under(@angle, 1.55 * pi) { 1 } else { 2 }
+  // The path's sides are all `offset` from the dot.
+  turn_count = if is_under(@angle, widest_single_turn) { 1 } else { 2 }
   turn = (@angle - pi) / F64(turn_count)
   var points: List<Point> = [@first.gate().at, @first.shoulder()]
   for i in 0..turn_count {
@@ -168,31 +180,51 @@ fn is_clear_of(arm: Arm, p: Point) -> Bool {
   )
 }
 
+// Whether a path stays nearer to its own dot's halves than to any other dot's.
 fn Corner.keeps_off_other_lines(self, steps: [Segment], layout: Layout) -> Bool {
+  // How far each step gets from the corner's own two halves.
   strays = steps.map(step => max(@distance_to(step.from), @distance_to(step.to)))
+  for other in layout.halves_near(area_to_search(steps, strays)) {
+    if other.dot == @first.half.dot { continue }
+
+    is_far_half = other.line == @first.half.line or other.line == @second.half.line
+    is_too_near = if is_far_half {
+      @crowds_far_half(steps, other.span)
+    } else {
+      crowds_neighbor(steps, strays, other.span)
+    }
+
+    if is_too_near { return false }
+  }
+
+  true
+}
+
+// A box around every half that a path could be too near to. That includes one whose distance only
+// counts as equal to the limit. Otherwise, whether it was found would depend on how the box faces.
+fn area_to_search(steps: [Segment], strays: [F64]) -> Bounds {
   var area = Bounds.of(steps[0])
   for i, step in steps {
     area = area.joined(Bounds.of(step).grown(near_equal.just_above(strays[i] / nearness)))
   }
 
-  for other in layout.halves_near(area) {
-    if other.dot == @first.half.dot { continue }
+  area
+}
 
-    // The ribbon starts level with the far half of each of its own lines, so there's no margin.
-    is_own_line = other.line == @first.half.line or other.line == @second.half.line
-    for i, step in steps {
-      is_too_near = if is_own_line {
-        (i > 0 and is_at_least(@distance_to(step.from), other.span.distance_to(step.from)))
-          or @brushes_past(step, other.span.from)
-      } else {
-        is_at_least(strays[i], nearness * other.span.gap_to(step))
-      }
-
-      if is_too_near { return false }
-    }
+// Whether a path comes too near to half of a line that isn't one of the corner's two.
+fn crowds_neighbor(steps: [Segment], strays: [F64], neighbor: Segment) -> Bool {
+  for i, step in steps {
+    if is_at_least(strays[i], nearness * neighbor.gap_to(step)) { return true }
   }
 
-  true
+  false
+}
+
+// Whether a path comes too near to the far half of one of the corner's own lines. It starts level
+// with that half, so its start isn't tested, and the rest only has to be nearer to its own halves.
+fn Corner.crowds_far_half(self, steps: [Segment], far_half: Segment) -> Bool {
+  steps[1..].any(step => is_at_least(@distance_to(step.from), far_half.distance_to(step.from)))
+    or steps.any(step => @brushes_past(step, far_half.from))
 }
 
 // A long step can pass close by the far dot of a short line, though both of its ends are well

@@ -108,6 +108,9 @@ fn Layout.along(self, arm: Size) -> Point {
 fn Layout.extra_slant(self, arm: Size) -> F64 {
   (own, next) = (@along(arm), @along(@corners.partners[arm]))
   sine = if is_left(arm) { own.cross(next) } else { next.cross(own) }
+
+  // It's safe to let rounding decide this. Toward a straight angle, the answer goes to 0 anyway.
+  // And two lines whose angle is within rounding of 0 are too cramped to be drawn.
   if sine <= 0.0 { return 0.0 }
 
   half_angle = sine.atan2(own.dot(next)) / 2.0

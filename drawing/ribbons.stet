@@ -17,6 +17,14 @@ const least_room_share = 1e-9
 const quick_looks = 8
 const close_looks = 256
 
+// The end of a gap is found to within one part in this many of its clearance. It errs toward a
+// longer gap, by too little to see.
+const gap_precision = 200.0
+
+// A stub's end is found to within one part in this many of its reach. It errs toward a longer stub,
+// which only keeps the lower ribbon clear of a little more of the upper one, so it can be rough.
+const stub_precision = 10.0
+
 // The middle of a stretch of ribbon. Stroke it with square-cut ("butt") ends. It runs from one
 // underpass to the next, and goes over one crossing on the way, at `over_line`. A strand with no
 // crossings is one closed piece, whose `over_line` is none.
@@ -103,7 +111,7 @@ fn Cutter.clear_part(self, path: [Curve], under: Pass, looks: Size) -> List<Curv
   // The upper ribbon has the two arms that the lower one doesn't.
   arm = 4 * under.line + if is_left(under.entry) { 1 } else { 0 }
   upper = @stub(arm, 2.0 * clearance, looks) + @stub(arm + 2, 2.0 * clearance, looks)
-  (_, rest) = try curves.split_where(path, looks, clearance / 200.0, pose => {
+  (_, rest) = try curves.split_where(path, looks, clearance / gap_precision, pose => {
     to_edge = pose.heading.perpendicular() * (@width / 2.0)
     end = Segment { from: pose.at - to_edge, to: pose.at + to_edge }
 
@@ -122,7 +130,7 @@ fn Cutter.stub(self, arm: Size, reach: F64, looks: Size) -> List<Segment> {
   parts = curves.split_where(
     bend,
     looks,
-    reach / 10.0,
+    reach / stub_precision,
     pose => is_at_least((pose.at - bend[0].from).length(), reach),
   )
   if parts is some((near, _)) { curves.chords(near) } else { curves.chords(bend) }

@@ -27,9 +27,12 @@ const straight_widths = 1.5
 // ribbon that it goes around, however far away.
 const steps_per_track = 8
 
-// A stretch of a bend, as straight steps. `exits` has the gates at the bend's start and end, and
-// how far along the bend each is from the start of the track.
-type Track { bend: Size, steps: List<Segment>, bounds: Bounds, exits: [(Int, F64); 2] }
+// The gate at one end of a bend, and how far it is by ribbon from some point on that bend.
+type Exit { gate: Int, distance: F64 }
+
+// A stretch of a bend, as straight steps. `behind` is the bend's start and `ahead` is its end, and
+// both are measured from the start of the track.
+type Track { bend: Size, steps: List<Segment>, bounds: Bounds, behind: Exit, ahead: Exit }
 
 pub fn fitting_width(layout: Layout, bends: Bends) -> F64 {
   // With no lines there's nothing to fit, and any width will do.
@@ -79,14 +82,15 @@ fn add_tracks(edit tracks: List<Track>, layout: Layout, bends: Bends, bend: Size
   length = all_steps.sum(step => step.length())
   var along = 0.0
   for steps in all_steps.chunks(steps_per_track) {
-    exits = [(gate_number(layout, arm), along), (gate_number(layout, partner), length - along)]
+    behind = Exit { gate: gate_number(layout, arm), distance: along }
+    ahead = Exit { gate: gate_number(layout, partner), distance: length - along }
     var bounds = Bounds.of(steps[0])
     for step in steps {
       along += step.length()
       bounds = bounds.joined(Bounds.of(step))
     }
 
-    tracks.push(Track { bend, steps, bounds, exits })
+    tracks.push(Track { bend, steps, bounds, behind, ahead })
   }
 }
 
@@ -130,15 +134,19 @@ fn Track.approach_from(self, p: Point, along: F64, other: Track, limit: F64) -> 
 // How far it is by ribbon between two points, without going along any third bend.
 fn Track.way_to(self, along: F64, other: Track, other_along: F64) -> F64 {
   var way = F64.infinity()
-  for (gate, distance) in @ways_out(along) {
-    for (other_gate, other_distance) in other.ways_out(other_along) {
-      if gate == other_gate { way = min(way, distance + other_distance) }
+  for exit in @exits_from(along) {
+    for other_exit in other.exits_from(other_along) {
+      if exit.gate == other_exit.gate { way = min(way, exit.distance + other_exit.distance) }
     }
   }
 
   way
 }
 
-fn Track.ways_out(self, along: F64) -> [(Int, F64); 2] {
-  [(@exits[0].0, @exits[0].1 + along), (@exits[1].0, @exits[1].1 - along)]
+// The bend's two exits, measured from the point that's this far along the track.
+fn Track.exits_from(self, along: F64) -> [Exit; 2] {
+  [
+    Exit { ..@behind, distance: @behind.distance + along },
+    Exit { ..@ahead, distance: @ahead.distance - along },
+  ]
 }

@@ -14,6 +14,10 @@ pub data Pose { at: Point, heading: Point }
 const chords_per_curve = 8
 const most_chords = 48
 
+// A rounded corner takes a share of each leg, so at a half, nothing is left between two of them.
+// Past this share, what's left is too short to be worth a curve, and they meet in the middle.
+const most_rounded_share = 0.42
+
 // Halving a range more times than this doesn't narrow it.
 const float_bits = 53
 
@@ -177,7 +181,7 @@ pub fn rounded(points: [Point], radius: F64) -> List<Curve> {
   for i in 1..points.size - 2 {
     leg = Segment { from: points[i], to: points[i + 1] }
     share = radius / leg.length()
-    if is_under(0.42, share) {
+    if is_under(most_rounded_share, share) {
       path.push(Curve.rounding(from, leg.from, leg.middle()))
       from = leg.middle()
     } else {

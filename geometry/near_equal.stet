@@ -4,7 +4,8 @@
 // point that's just as far from two lines. Rounding makes one or the other larger, depending on
 // where the figure stands, its units and the way that it faces. So wherever the drawing chooses
 // between two shapes, it compares by these functions, to which positive numbers that are very close
-// are equal.
+// are equal. A plain comparison is safe where a close call gives the same shape either way, and
+// each that relies on that says why.
 
 // Two measurements count as equal if they differ by less than this share. That's far more than any
 // rounding error, and too little to see. Rounding still decides at the margin's own edge, so it's
