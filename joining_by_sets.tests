@@ -1,7 +1,9 @@
 import random
 import ./knotwork { Asymmetry, Change, Framework, Kind, Knot, Merge, Step, Symmetry }
+import ./lookups { lines_at }
 import ./model { after }
-import ./samples { Pattern, Recipe, lines_at, ring }
+import ./samples { Pattern, Recipe }
+import ./shapes { ring }
 
 const no_symmetry = Symmetry { turns: 1 }
 const halves = Symmetry { turns: 2 }

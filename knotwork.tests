@@ -1,3 +1,4 @@
+import ./lookups { line_at }
 import ./model
 import ./samples { Recipe }
 
@@ -117,11 +118,6 @@ test "a ring that's fenced off by a locked line stays apart" {
   row.mark(1.5, 0.0, :cut)
   var knot = Knot(row)
   expect knot.join() == [Merge { line: 1, kind: :crossing }] and knot.strands().size == 2
-}
-
-fn line_at(shape: Framework, x: F64, y: F64) -> Size {
-  shape.segments().find_where(segment => segment.middle() == Point { x, y })
-    else panic("no line has that middle")
 }
 
 test "joining leaves alone a locked line that was marked again" {

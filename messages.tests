@@ -1,6 +1,7 @@
 // Which failure a call reports when it has several to choose from, and in what words.
 
-import ./knotwork { Framework, Knot, Line, Merge, Point, Symmetry }
+import ./knotwork { Framework, Knot, Line, Merge, Symmetry }
+import ./shapes { chain, together, triangle }
 
 // Returns the words that a call fails with, or none if it works.
 fn message_of<E: Shown>(call: fn() fails E) -> Text? {
@@ -60,11 +61,11 @@ fn misfit_of(knot: Knot, width: F64? = none, gap: F64? = none) -> Text? {
 }
 
 test "a near miss is woven but not drawn, and a bad width or gap is reported before that" {
-  knot = Knot(Framework {
-    dots: [(0.0, 0.0), (3.0, 1.0), (0.3, 0.1), (0.3, 2.0)].map(((x, y)) => Point { x, y }),
-    lines: [Line { from: 0, to: 1 }, Line { from: 2, to: 3 }],
-  })
-
+  near_miss = together(
+    chain([(0.0, 0.0), (3.0, 1.0)], [:crossing]),
+    chain([(0.3, 0.1), (0.3, 2.0)], [:crossing]),
+  )
+  knot = Knot(near_miss)
   expect knot.strands().size == 2 and knot.merges().is_empty()
   expect misfit_of(knot) == "line 0 has too little room around it to draw a ribbon in"
   expect misfit_of(knot, 0.0, -1.0) == "the width has to be a finite number above 0"
@@ -72,11 +73,7 @@ test "a near miss is woven but not drawn, and a bad width or gap is reported bef
 }
 
 test "a width may be refused in one hand only, but the default fits both" {
-  var knot = Knot(Framework {
-    dots: [(0.0, 0.0), (4.0, 0.0), (1.0, 1.0)].map(((x, y)) => Point { x, y }),
-    lines: List.filled_by(3, from => Line { from, to: (from + 1) % 3 }),
-  })
-
+  var knot = Knot(triangle((0.0, 0.0), (4.0, 0.0), (1.0, 1.0)))
   usual = knot.ribbons()
   expect knot.ribbons(0.5).pieces.size == 3
 

@@ -133,7 +133,7 @@ pub fn after(take framework: Framework, changes: [Change]) -> Framework {
 
 // The lines whose crossings swap when a strand is turned over. Those are its own, and then all the
 // crossings of any strand that would otherwise stop going over and under by turns.
-pub fn swapped_lines(strands: [Strand], number: Size) -> List<Size> {
+pub fn lines_to_swap(strands: [Strand], number: Size) -> List<Size> {
   var swapped = Set.of(crossings(strands[number]).map(pass => pass.line))
   while strands.first_where(strand => not alternates(strand, swapped)) is some(broken) {
     swapped.extend(crossings(broken).map(pass => pass.line))

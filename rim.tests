@@ -1,5 +1,6 @@
 import ./model
-import ./samples { Pattern, Recipe, ring }
+import ./samples { Pattern, Recipe }
+import ./shapes { ring, together, triangle }
 
 fn rim_lines(shape: Framework) -> List<Int> {
   is_on_rim = of(shape, Corners.of(shape))
@@ -27,12 +28,7 @@ test "a line that pokes into a space counts once" {
 }
 
 test "a part inside another has its own outside, and doesn't make a hole of the space around it" {
-  var shape = ring(6)
-  for (x, y) in [(0.0, 0.0), (1.0, 0.0), (0.0, 1.0)] { _ = shape.add_dot(x, y) }
-  for i in 0..3 {
-    shape.lines.push(Line { from: 12 + i, to: 12 + (i + 1) % 3 })
-  }
-
+  shape = together(ring(6), triangle((0.0, 0.0), (1.0, 0.0), (0.0, 1.0)))
   expect rim_lines(shape) == [6, 7, 8, 9, 10, 11, 18, 19, 20]
 }
 

@@ -1,4 +1,4 @@
-// Planar frameworks for the other tests to weave.
+// Generated planar frameworks for the other tests to weave.
 
 import math { tau }
 import random
@@ -55,22 +55,6 @@ pub fn Recipe.turned_over_knot(self) -> Knot {
   knot
 }
 
-// Dots evenly round circles of radius 2 and 3. The inner circle's lines come first, then the outer
-// one's, and then the spokes.
-pub fn ring(spokes: Size) -> Framework {
-  var framework = Framework {}
-  for first, radius in [2.0, 3.0] {
-    for i in 0..spokes {
-      angle = tau * F64(i) / F64(spokes)
-      dot = framework.add_dot(radius * angle.cos(), radius * angle.sin())
-      framework.lines.push(Line { from: dot, to: first * spokes + (i + 1) % spokes })
-    }
-  }
-
-  for i in 0..spokes { framework.lines.push(Line { from: i, to: spokes + i }) }
-  framework
-}
-
 // A framework that's built to have a symmetry, with the sets that it was built from.
 pub data Ornament { framework: Framework, symmetry: Symmetry, sets: List<List<Size>> }
 
@@ -124,17 +108,4 @@ pub fn Pattern.ornament(self) -> Ornament {
     symmetry: Symmetry { turns, mirror: if @has_mirror { tilt } else { none } },
     sets,
   }
-}
-
-// The numbers of the lines that have these middles, in order.
-pub fn lines_at(framework: Framework, middles: [(F64, F64)]) -> List<Size> {
-  segments = framework.segments()
-  middles
-    .map(
-      ((x, y)) => Size(
-        segments.find_where(segment => segment.middle() == Point { x, y })
-          else panic("no line has that middle")
-      )
-    )
-    .sorted()
 }

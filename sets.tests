@@ -1,17 +1,12 @@
 import random
 import ./framework { Flaw, Framework, Kind, Line }
 import ./geometry/plane { Point }
+import ./lookups { lines_at }
+import ./samples { Pattern, Recipe }
+import ./shapes { ring, triangle }
 import ./symmetry { Asymmetry, Symmetry }
-import ./samples { Pattern, Recipe, lines_at, ring }
 
 const quarters = Symmetry { turns: 4 }
-
-fn triangle(height: F64) -> Framework {
-  Framework {
-    dots: [Point { x: 0.0, y: 0.0 }, Point { x: 1.0, y: 0.0 }, Point { x: 0.5, y: height }],
-    lines: List.filled_by(3, from => Line { from, to: (from + 1) % 3 }),
-  }
-}
 
 fn add_line(edit shape: Framework, from: (F64, F64), to: (F64, F64)) {
   line = Line { from: shape.add_dot(from.0, from.1), to: shape.add_dot(to.0, to.1) }
@@ -60,8 +55,9 @@ test "the first line with no match is named, whichever turn it is that loses it"
 }
 
 test "an end may miss by a thousandth of the shortest line, and no more" {
-  expect triangle(0.866).sets(Symmetry { turns: 3 }) == [[0, 1, 2]]
-  expect triangle(0.86).sets(Symmetry { turns: 3 }) fails Asymmetry.no_match(0)
+  expect triangle((0.0, 0.0), (1.0, 0.0), (0.5, 0.866)).sets(Symmetry { turns: 3 }) == [[0, 1, 2]]
+  expect triangle((0.0, 0.0), (1.0, 0.0), (0.5, 0.86))
+    .sets(Symmetry { turns: 3 }) fails Asymmetry.no_match(0)
 
   // The long line's image misses by as much as it tilts, at both ends.
   for (tilt, fits) in [(0.00199, true), (0.00201, false)] {

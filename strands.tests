@@ -1,18 +1,14 @@
 import ./framework { Framework }
+import ./lookups { levels }
+import ./shapes { triangle }
 
 fn strands_of(framework: Framework) -> List<Strand> {
   trace(framework.lines, Corners.of(framework)).strands
 }
 
-fn levels(strand: Strand) -> Text {
-  strand.passes.map(pass => "{pass.level}{pass.line}").join(" ")
-}
-
 test "a triangle makes a trefoil" {
-  var triangle = Framework {}
-  for (x, y) in [(0.0, 0.0), (2.0, 0.0), (1.0, 2.0)] { _ = triangle.add_dot(x, y) }
-  triangle.lines = List.filled_by(3, from => Line { from, to: (from + 1) % 3 })
-  expect strands_of(triangle).map(levels) == ["over0 under1 over2 under0 over1 under2"]
+  shape = triangle((0.0, 0.0), (2.0, 0.0), (1.0, 2.0))
+  expect strands_of(shape).map(levels) == ["over0 under1 over2 under0 over1 under2"]
 }
 
 test "one line makes a figure of eight, a loop around it or a ring around each dot" {

@@ -2,41 +2,16 @@ import ./geometry/curves { backward }
 import ./knotwork {
   Curve, Framework, Knot, Level, Line, Merge, NoSuchStrand, Point, Strand, Symmetry,
 }
+import ./lookups { levels, swapped_lines }
 import ./model
 import ./samples { Recipe }
+import ./shapes { together, triangle }
 
-fn add_triangle(edit shape: Framework, corners: [(F64, F64); 3]) {
-  first = shape.dots.size
-  for i, (x, y) in corners {
-    shape.lines.push(Line { from: shape.add_dot(x, y), to: first + (i + 1) % 3 })
-  }
-}
-
-fn trefoil() -> Framework {
-  var shape = Framework {}
-  add_triangle(edit shape, [(0.0, 0.0), (4.0, 0.0), (0.0, 3.0)])
-  shape
-}
+fn trefoil() -> Framework { triangle((0.0, 0.0), (4.0, 0.0), (0.0, 3.0)) }
 
 fn turned_over(take knot: Knot, strand: Int) -> Knot {
   knot.turn_over(strand)
   knot
-}
-
-fn levels(strand: Strand) -> Text {
-  strand.passes.map(pass => "{pass.level}{pass.line}").join(" ")
-}
-
-// The lines at which any pass has another level than it had.
-fn swapped_lines(before: Knot, after: Knot) -> List<Size> {
-  var lines = Set<Size>()
-  for number, strand in before.strands() {
-    for i, pass in strand.passes {
-      if after.strands()[number].passes[i].level != pass.level { lines.add(pass.line) }
-    }
-  }
-
-  lines.keys().sorted()
 }
 
 test "a trefoil is turned over, and back again" {
@@ -63,9 +38,7 @@ fn faces(left: [Curve], right: [Curve]) -> Bool {
 }
 
 test "facing motifs are mirror images once one is turned over" {
-  var pair = trefoil()
-  add_triangle(edit pair, [(10.0, 0.0), (6.0, 0.0), (10.0, 3.0)])
-  plain = Knot(pair)
+  plain = Knot(together(trefoil(), triangle((10.0, 0.0), (6.0, 0.0), (10.0, 3.0))))
   knot = turned_over(plain, 1)
   expect knot.strands()[0] == plain.strands()[0] and knot.ribbons().width == plain.ribbons().width
   expect knot.ribbons().pieces[..3] == plain.ribbons().pieces[..3]
@@ -205,7 +178,7 @@ test "a merge or a step puts every crossing back to the usual hand" {
 test "turning over swaps a strand's crossings, and only the others that have to" (recipe: Recipe) {
   for before in [Knot(recipe.framework()), recipe.turned_over_knot()] {
     for number in 0..before.strands().size {
-      swapped = model.swapped_lines(before.strands(), number)
+      swapped = model.lines_to_swap(before.strands(), number)
       var expected = copy before.strands()
       for edit strand in expected {
         for edit pass in strand.passes {

@@ -1,11 +1,11 @@
 // Ribbons' middles meet only at crossings. The lower one has its gap there, so the middles of the
 // pieces that are drawn don't meet at all.
 
-import ../framework { Framework, Line }
 import ../geometry/curves { Curve }
 import ../geometry/plane { Point, point }
 import ../knotwork { Knot }
 import ../samples { Recipe }
+import ../shapes { triangle }
 import ./inspection { Meeting }
 import ./ribbons { Ribbons }
 import ./stretches { hairline }
@@ -50,16 +50,9 @@ test "where a gap is too small for floats to hold, middles meet only at crossing
   expect meetings_in(drawn).all(meeting => crossings.any(place => meeting.is_near(place, 1e-12)))
 }
 
-fn triangle(a: Point, b: Point, c: Point) -> Knot {
-  Knot(Framework {
-    dots: [a, b, c],
-    lines: [Line { from: 0, to: 1 }, Line { from: 1, to: 2 }, Line { from: 2, to: 0 }],
-  })
-}
-
 // The width and the pieces' lengths are the ones that this triangle has always been drawn with.
 test "in a sliver, a hairpin's edges may overlap, but its middle doesn't meet itself" {
-  knot = triangle(point(5.0, 2.0), point(6.0, 0.0), point(3.0, 5.0))
+  knot = Knot(triangle((5.0, 2.0), (6.0, 0.0), (3.0, 5.0)))
   expect knot.strands().size == 1 and knot.ribbons().width.is_near(0.020314349316, 1e-12)
   for (drawn, lengths) in [
     (knot.ribbons(), [12.073824518, 8.735514333, 5.340384878]),
@@ -77,7 +70,7 @@ test "in a sliver, a hairpin's edges may overlap, but its middle doesn't meet it
 
 // This is a stated limit, in README.md.
 test "where a hairpin is too narrow for floats to hold, middles meet only at its tip" {
-  drawn = triangle(point(0.0, 0.0), point(3.0, 3.0), point(1.0, 1.00000001)).ribbons()
+  drawn = Knot(triangle((0.0, 0.0), (3.0, 3.0), (1.0, 1.00000001))).ribbons()
   tips = drawn.pieces
     .flat_map(piece => piece.curves)
     .filter(curve => (curve.to - curve.from).length() < 1e-15)

@@ -1,12 +1,13 @@
 // The same shape is drawn the same way, wherever it stands and however it's listed.
 
-import math { tau }
 import random
 import ../framework { Framework, Kind, Line }
 import ../geometry/curves { Curve }
 import ../geometry/plane { Point, point }
 import ../knotwork { Knot }
+import ../lookups { swapped_lines }
 import ../samples { Pattern, Recipe }
+import ../shapes { chain, hook, nested_squares, pinwheel, together, triangle, wheel }
 import ./matching { are_alike }
 import ./ribbons { Ribbons }
 
@@ -45,26 +46,9 @@ fn Motion.picture(self, take drawn: Ribbons) -> Ribbons {
   drawn
 }
 
-// Joins each dot to the next. With as many kinds as dots, the last is joined to the first.
-fn chain(dots: [(F64, F64)], kinds: [Kind]) -> Framework {
-  Framework {
-    dots: dots.map(((x, y)) => point(x, y)),
-    lines: List.filled_by(kinds.size, i => Line {
-      from: i,
-      to: (i + 1) % dots.size,
-      kind: kinds[i],
-    }),
-  }
-}
-
 // The framework, and after it a copy that has been moved.
 fn with_copy(shape: Framework, motion: Motion) -> Framework {
-  count = shape.dots.size
-  Framework {
-    dots: shape.dots + motion.framework(shape).dots,
-    lines: shape.lines
-      + shape.lines.map(line => Line { ..line, from: line.from + count, to: line.to + count }),
-  }
+  together(shape, motion.framework(shape))
 }
 
 // Whether the motion sends the first half of the pieces onto the second half.
@@ -79,13 +63,6 @@ fn has_matching_halves(drawn: Ribbons, motion: Motion) -> Bool {
 // Whether moving a framework and then drawing it is the same as drawing it and then moving that.
 fn is_drawn_alike(shape: Framework, motion: Motion) -> Bool {
   are_alike(motion.picture(Knot(shape).ribbons()), Knot(motion.framework(shape)).ribbons())
-}
-
-fn hook() -> Framework {
-  chain(
-    [(0.0, 0.0), (10.0, 0.0), (0.0, 10.0), (10.0, 20.0), (10.0, 10.0)],
-    [:crossing, :cut, :cut, :cut],
-  )
 }
 
 test "two copies of a motif match, side by side or drawn alone" {
@@ -106,19 +83,19 @@ test "a motif matches itself in other units" {
   expect is_drawn_alike(fork, Motion { scale: each(10.0, 25.4) })
 }
 
-fn facing_trefoils(dots: [(F64, F64)], mirror: Motion) -> Knot {
-  var knot = Knot(with_copy(chain(dots, [:crossing, :crossing, :crossing]), mirror))
+fn facing_trefoils(left: Framework, mirror: Motion) -> Knot {
+  var knot = Knot(with_copy(left, mirror))
   knot.turn_over(1)
   knot
 }
 
 test "facing trefoils match once one is turned over" {
-  drawn = facing_trefoils([(0.0, 0.0), (5.0, 5.0), (1.0, 4.0)], mirror_in(7.0)).ribbons(0.2)
+  drawn = facing_trefoils(triangle((0.0, 0.0), (5.0, 5.0), (1.0, 4.0)), mirror_in(7.0)).ribbons(0.2)
   expect drawn.pieces.size == 6 and has_matching_halves(drawn, mirror_in(7.0))
 }
 
 test "facing trefoils with two equal sides match at the default width" {
-  drawn = facing_trefoils([(0.0, 0.0), (6.0, 0.0), (3.0, 2.0)], mirror_in(8.0)).ribbons()
+  drawn = facing_trefoils(triangle((0.0, 0.0), (6.0, 0.0), (3.0, 2.0)), mirror_in(8.0)).ribbons()
   expect drawn.pieces.size == 6 and has_matching_halves(drawn, mirror_in(8.0))
 }
 
@@ -150,19 +127,6 @@ fn has_turns(drawn: Ribbons, turns: Int) -> Bool {
   are_alike(Motion { degrees: 360.0 / F64(turns) }.picture(drawn), drawn)
 }
 
-fn wheel(spokes: Size, rim: Kind = :crossing, spoke: Kind = :crossing) -> Framework {
-  var shape = Framework {}
-  hub = shape.add_dot(0.0, 0.0)
-  for i in 0..spokes {
-    angle = tau * F64(i) / F64(spokes)
-    dot = shape.add_dot(angle.sin(), angle.cos())
-    shape.lines.push(Line { from: hub, to: dot, kind: spoke })
-    shape.lines.push(Line { from: dot, to: dot % spokes + 1, kind: rim })
-  }
-
-  shape
-}
-
 test "a wheel of three spokes matches itself after a third of a turn" {
   expect has_turns(Knot(wheel(3)).ribbons(), 3)
 }
@@ -174,51 +138,20 @@ test "that wheel still matches itself if it's typed to three places" {
 }
 
 test "a pinwheel matches itself after a fifth of a turn" {
-  var pinwheel = Framework {}
-  for i in 0..5 {
-    angle = tau * F64(i) / 5.0
-    inner = pinwheel.add_dot(4.0 * angle.cos(), 4.0 * angle.sin())
-    outer = pinwheel.add_dot(5.0 * angle.cos(), 5.0 * angle.sin())
-    pinwheel.lines.push(Line { from: inner, to: (inner + 2) % 10 })
-    pinwheel.lines.push(Line { from: inner, to: (outer + 8) % 10 })
-  }
-
-  expect has_turns(Knot(pinwheel).ribbons(), 5)
+  expect has_turns(Knot(pinwheel()).ribbons(), 5)
 }
 
 test "a hundred nested squares match themselves after a quarter turn" {
-  var squares = Framework {}
-  for i in 1..=100 {
-    first = squares.dots.size
-    for corner, (x, y) in [(i, i), (-i, i), (-i, -i), (i, -i)] {
-      squares.lines.push(Line {
-        from: squares.add_dot(F64(x), F64(y)),
-        to: first + (corner + 1) % 4,
-      })
-    }
-  }
-
-  knot = Knot(squares)
+  knot = Knot(nested_squares(100))
   drawn = knot.ribbons()
   expect knot.strands().size == 200 and drawn.pieces.size == 400 and has_turns(drawn, 4)
-}
-
-// Whether each line is a crossing that doesn't have the usual hand.
-fn turned_lines(knot: Knot) -> List<Bool> {
-  var turned = List.filled(knot.framework.lines.size, false)
-  for number, strand in Knot(knot.framework).strands() {
-    for i, pass in strand.passes {
-      if pass.level != knot.strands()[number].passes[i].level { turned[pass.line] = true }
-    }
-  }
-
-  turned
 }
 
 // Moves a knot, and lists its dots, its lines and their ends in a new order. The same motifs are
 // turned over as before, or in a mirror image, all the others.
 fn remade(knot: Knot, motion: Motion, edit rng: random.Rng) -> Knot {
-  (shape, was_turned) = (knot.framework, turned_lines(knot))
+  shape = knot.framework
+  swapped = swapped_lines(Knot(shape), knot)
   var new_dots = List.filled_by(shape.dots.size, i => Size(i))
   var old_lines = List.filled_by(shape.lines.size, i => Size(i))
   rng.shuffle(edit new_dots)
@@ -236,7 +169,7 @@ fn remade(knot: Knot, motion: Motion, edit rng: random.Rng) -> Knot {
   var made = copy fresh
   for number, strand in fresh.strands() {
     crossing = strand.passes.first_where(pass => pass.level != :turned) else continue
-    should_turn = was_turned[old_lines[crossing.line]] != motion.is_mirrored
+    should_turn = swapped.has(old_lines[crossing.line]) != motion.is_mirrored
     if should_turn and made.strands()[number] == strand { made.turn_over(number) }
   }
 

@@ -168,7 +168,7 @@ test "turning over draws the other hand at the crossings that swap, and at no ot
   if knot.strands().is_empty() { return }
 
   number = Int(pick) % knot.strands().size
-  swapped = model.swapped_lines(knot.strands(), number)
+  swapped = model.lines_to_swap(knot.strands(), number)
   knot.turn_over(number)
   lines = knot.framework.segments()
   for stretch in stretches_of(knot, hairline(knot)) {
