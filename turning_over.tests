@@ -1,7 +1,6 @@
-import ./geometry/curves { backward }
-import ./knotwork {
-  Curve, Framework, Knot, Level, Line, Merge, NoSuchStrand, Point, Strand, Symmetry,
-}
+import ./drawing/matching { are_alike }
+import ./drawing/motions { mirror_in }
+import ./knotwork { Framework, Knot, Merge, NoSuchStrand, Piece, Point, Ribbons, Symmetry }
 import ./lookups { levels, swapped_lines }
 import ./model
 import ./samples { Recipe }
@@ -27,14 +26,9 @@ test "a trefoil is turned over, and back again" {
   expect knotwork.svg(twice.ribbons()) == knotwork.svg(plain.ribbons())
 }
 
-// Whether one path is the other's mirror image in the line x = 5.
-fn faces(left: [Curve], right: [Curve]) -> Bool {
-  left.size == right.size and List.filled_by(left.size, i => i).all(i => {
-    [0.0, 0.25, 0.5, 0.75, 1.0].all(t => {
-      (a, b) = (left[i].point_at(t), right[i].point_at(t))
-      (Point { x: 10.0 - a.x, y: a.y } - b).length() <= 0.01
-    })
-  })
+// Makes each of a piece's curves a piece of its own, so that a match has to be curve for curve.
+fn curve_by_curve(drawn: Ribbons, piece: Piece) -> Ribbons {
+  Ribbons { ..drawn, pieces: piece.curves.map(curve => Piece { ..piece, curves: [curve] }) }
 }
 
 test "facing motifs are mirror images once one is turned over" {
@@ -43,11 +37,16 @@ test "facing motifs are mirror images once one is turned over" {
   expect knot.strands()[0] == plain.strands()[0] and knot.ribbons().width == plain.ribbons().width
   expect knot.ribbons().pieces[..3] == plain.ribbons().pieces[..3]
 
-  for (drawn, is_mirrored) in [(plain.ribbons(0.2), false), (knot.ribbons(0.2), true)] {
+  for (drawn, is_mirrored) in [
+    (plain.ribbons(0.2), false),
+    (knot.ribbons(0.2), true),
+    (knot.ribbons(), true),
+  ] {
     expect drawn.pieces.map(piece => piece.strand) == [0, 0, 0, 1, 1, 1]
     for left in drawn.pieces[..3] {
+      image = mirror_in(5.0).picture(curve_by_curve(drawn, left))
       expect is_mirrored == drawn.pieces[3..].any(
-        right => faces(left.curves, right.curves) or faces(left.curves, backward(right.curves))
+        right => are_alike(image, curve_by_curve(drawn, right), limit: 0.01)
       )
     }
   }

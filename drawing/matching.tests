@@ -8,13 +8,15 @@ import ./ribbons { Piece, Ribbons }
 import ./svg_reader
 
 // Whether the widths agree to 1%, and each piece, ends included, is within a twentieth of the width
-// of its counterpart. The pieces may be in any order, and run either way.
-pub fn are_alike(a: Ribbons, b: Ribbons) -> Bool {
+// of its counterpart. The pieces may be in any order, and run either way. A `limit` is a distance
+// that they have to be within as well.
+pub fn are_alike(a: Ribbons, b: Ribbons, limit: F64 = F64.infinity()) -> Bool {
   if not (a.width / b.width).is_near(1.0, 0.01) { return false }
 
+  miss = min(a.width / 20.0, limit)
   var unmatched = copy b.pieces
   for piece in a.pieces {
-    at = unmatched.find_where(other => is_within(piece, other, a.width / 20.0)) else return false
+    at = unmatched.find_where(other => is_within(piece, other, miss)) else return false
     _ = unmatched.swap_remove(at)
   }
 
@@ -81,4 +83,10 @@ test "a match allows a small miss and either direction, but no dent, short end o
     Ribbons { ..plain, pieces: plain.pieces + plain.pieces },
   )
   expect not are_alike(plain, unlike) and not are_alike(unlike, plain)
+}
+
+test "a limit refuses a miss that the width would allow" {
+  (start, end) = (point(0.0, 0.0), point(9.0, 0.0))
+  (plain, dented) = (bar([start, end]), bar([start, point(2.0, 0.02), end]))
+  expect are_alike(plain, dented) and not are_alike(plain, dented, limit: 0.01)
 }

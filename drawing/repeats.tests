@@ -2,68 +2,16 @@
 
 import random
 import ../framework { Framework, Kind, Line }
-import ../geometry/curves { Curve }
-import ../geometry/plane { Point, point }
+import ../geometry/plane { point }
 import ../knotwork { Knot }
-import ../lookups { swapped_lines }
 import ../samples { Pattern, Recipe }
-import ../shapes { chain, hook, nested_squares, pinwheel, together, triangle, wheel }
+import ../shapes { chain, hook, nested_squares, pinwheel, triangle, wheel }
 import ./matching { are_alike }
+import ./motions {
+  Motion, check_redrawing, has_matching_halves, has_turns, is_drawn_alike, mirror_in, remade,
+  with_copy,
+}
 import ./ribbons { Ribbons }
-
-// Mirrors in the y axis if asked to, and then turns, scales and shifts.
-data Motion {
-  is_mirrored: Bool = false,
-  degrees: F64 = 0.0,
-  scale: F64 = 1.0,
-  shift: Point = Point.zero(),
-}
-
-fn mirror_in(x: F64) -> Motion { Motion { is_mirrored: true, shift: point(2.0 * x, 0.0) } }
-
-fn Motion.move(self, p: Point) -> Point {
-  angle = @degrees.to_radians()
-  flipped = point(if @is_mirrored { -p.x } else { p.x }, p.y)
-  flipped.rotate(point(angle.cos(), angle.sin())) * @scale + @shift
-}
-
-fn Motion.framework(self, take shape: Framework) -> Framework {
-  for edit dot in shape.dots { dot = @move(dot) }
-  shape
-}
-
-fn Motion.picture(self, take drawn: Ribbons) -> Ribbons {
-  drawn.width *= @scale
-  for edit piece in drawn.pieces {
-    piece.curves = piece.curves.map(curve => Curve {
-      from: @move(curve.from),
-      first_control: @move(curve.first_control),
-      second_control: @move(curve.second_control),
-      to: @move(curve.to),
-    })
-  }
-
-  drawn
-}
-
-// The framework, and after it a copy that has been moved.
-fn with_copy(shape: Framework, motion: Motion) -> Framework {
-  together(shape, motion.framework(shape))
-}
-
-// Whether the motion sends the first half of the pieces onto the second half.
-fn has_matching_halves(drawn: Ribbons, motion: Motion) -> Bool {
-  half = drawn.pieces.size / 2
-  are_alike(motion.picture(Ribbons { ..drawn, pieces: drawn.pieces[..half] }), Ribbons {
-    ..drawn,
-    pieces: drawn.pieces[half..],
-  })
-}
-
-// Whether moving a framework and then drawing it is the same as drawing it and then moving that.
-fn is_drawn_alike(shape: Framework, motion: Motion) -> Bool {
-  are_alike(motion.picture(Knot(shape).ribbons()), Knot(motion.framework(shape)).ribbons())
-}
 
 test "two copies of a motif match, side by side or drawn alone" {
   along = Motion { shift: point(30.0, 0.0) }
@@ -123,10 +71,6 @@ test "facing sides of two strands each match once both of one side's are turned 
   expect knot.strands().size == 4 and has_matching_halves(knot.ribbons(), mirror_in(6.0))
 }
 
-fn has_turns(drawn: Ribbons, turns: Int) -> Bool {
-  are_alike(Motion { degrees: 360.0 / F64(turns) }.picture(drawn), drawn)
-}
-
 test "a wheel of three spokes matches itself after a third of a turn" {
   expect has_turns(Knot(wheel(3)).ribbons(), 3)
 }
@@ -145,55 +89,6 @@ test "a hundred nested squares match themselves after a quarter turn" {
   knot = Knot(nested_squares(100))
   drawn = knot.ribbons()
   expect knot.strands().size == 200 and drawn.pieces.size == 400 and has_turns(drawn, 4)
-}
-
-// Moves a knot, and lists its dots, its lines and their ends in a new order. The same motifs are
-// turned over as before, or in a mirror image, all the others.
-fn remade(knot: Knot, motion: Motion, edit rng: random.Rng) -> Knot {
-  shape = knot.framework
-  swapped = swapped_lines(Knot(shape), knot)
-  var new_dots = List.filled_by(shape.dots.size, i => Size(i))
-  var old_lines = List.filled_by(shape.lines.size, i => Size(i))
-  rng.shuffle(edit new_dots)
-  rng.shuffle(edit old_lines)
-
-  var moved = copy shape
-  for i, dot in shape.dots { moved.dots[new_dots[i]] = motion.move(dot) }
-  for i, edit line in moved.lines {
-    was = shape.lines[old_lines[i]]
-    line = Line { ..was, from: new_dots[was.from], to: new_dots[was.to] }
-    if rng.chance(0.5) { swap(edit line.from, edit line.to) }
-  }
-
-  fresh = Knot(moved)
-  var made = copy fresh
-  for number, strand in fresh.strands() {
-    crossing = strand.passes.first_where(pass => pass.level != :turned) else continue
-    should_turn = swapped.has(old_lines[crossing.line]) != motion.is_mirrored
-    if should_turn and made.strands()[number] == strand { made.turn_over(number) }
-  }
-
-  made
-}
-
-// Draws a knot again in some other place, units, facing and order, and then its mirror image too.
-fn check_redrawing(knot: Knot, seed: u64) {
-  var rng = random.new(seed)
-  drawn = knot.ribbons()
-  for is_mirrored in [false, true] {
-    scale = [1.0, 0.1, 25.4, 1e-60, 3e70][rng.below(5)]
-    distance = [0.0, 30.0, 1e6 * drawn.width][rng.below(3)]
-    motion = Motion {
-      is_mirrored,
-      degrees: if rng.chance(0.5) { 45.0 * F64(rng.below(8)) } else { 360.0 * rng.float() },
-      scale,
-      shift: point(rng.float() - 0.5, rng.float() - 0.5) * (distance * scale),
-    }
-
-    // With no lines there's nothing for the width to scale with.
-    expected = if knot.framework.lines.is_empty() { drawn } else { motion.picture(drawn) }
-    expect are_alike(expected, remade(knot, motion, edit rng).ribbons())
-  }
 }
 
 test "any framework's picture depends only on its shape, and on what's turned over" (
