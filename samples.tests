@@ -55,6 +55,9 @@ pub fn Recipe.turned_over_knot(self) -> Knot {
   knot
 }
 
+// The knot as it's woven, and then with some of its strands turned over.
+pub fn Recipe.both_knots(self) -> [Knot; 2] { [Knot(@framework()), @turned_over_knot()] }
+
 // A framework that's built to have a symmetry, with the sets that it was built from.
 pub data Ornament { framework: Framework, symmetry: Symmetry, sets: List<List<Size>> }
 

@@ -175,7 +175,7 @@ test "a merge or a step puts every crossing back to the usual hand" {
 }
 
 test "turning over swaps a strand's crossings, and only the others that have to" (recipe: Recipe) {
-  for before in [Knot(recipe.framework()), recipe.turned_over_knot()] {
+  for before in recipe.both_knots() {
     for number in 0..before.strands().size {
       swapped = model.lines_to_swap(before.strands(), number)
       var expected = copy before.strands()

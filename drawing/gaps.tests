@@ -104,17 +104,7 @@ test "given sizes only cut gaps in the same curves, and are refused only if an e
   boldness: Boldness,
   gap: Sixteenths,
 ) {
-  knot = Knot(recipe.framework())
-  check_sizes(knot, sizes_for(knot, boldness, gap))
-}
-
-test "after turning over, each gap is cut in the ribbon that's now underneath" (
-  recipe: Recipe,
-  boldness: Boldness,
-  gap: Sixteenths,
-) {
-  knot = recipe.turned_over_knot()
-  check_sizes(knot, sizes_for(knot, boldness, gap))
+  for knot in recipe.both_knots() { check_sizes(knot, sizes_for(knot, boldness, gap)) }
 }
 
 test "sizes aren't refused when there's only a short stretch for an end to fit in" {

@@ -29,15 +29,10 @@ test "a meeting is seen between two paths, or within one, but not where a loop c
 
 // Other sizes only cut longer gaps in a hairline's curves, so it has the most chances to meet.
 test "no middles meet, at the default sizes or in a hairline with no gap" (recipe: Recipe) {
-  knot = Knot(recipe.framework())
-  expect meetings_in(knot.ribbons()).is_empty()
-  expect meetings_in(hairline(knot)).is_empty()
-}
-
-test "no middles meet after turning over" (recipe: Recipe) {
-  knot = recipe.turned_over_knot()
-  expect meetings_in(knot.ribbons()).is_empty()
-  expect meetings_in(hairline(knot)).is_empty()
+  for knot in recipe.both_knots() {
+    expect meetings_in(knot.ribbons()).is_empty()
+    expect meetings_in(hairline(knot)).is_empty()
+  }
 }
 
 test "where a gap is too small for floats to hold, middles meet only at crossings" (

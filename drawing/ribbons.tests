@@ -1,4 +1,3 @@
-import ../arms { Corners }
 import ../framework { Framework, Kind, Line }
 import ../geometry/plane { Point, Segment }
 import ../knotwork { Knot }
@@ -12,27 +11,18 @@ fn ends(piece: Piece) -> List<Point> {
 }
 
 test "at a square crossing, the lower ribbon stops one gap short of the upper one's edge" {
-  ribbons = Knot(Framework.grid(3, 2)).ribbons(width: 0.2, gap: 0.05)
+  var knot = Knot(Framework.grid(3, 2))
+  is_turned_over: Bool = each(false, true)
+  if is_turned_over { knot.turn_over(0) }
+  ribbons = knot.ribbons(width: 0.2, gap: 0.05)
   expect ribbons.pieces.size == 17 and ribbons.width == 0.2 and ribbons.gap == 0.05
 
   middle = Point { x: 1.5, y: 1.0 }
-  near = ribbons.pieces.flat_map(ends).filter(end => (end - middle).length() < 0.3)
-  expect near.size == 2 and near.all(end => (end - middle).length().is_near(0.15, 1e-3))
-}
-
-test "the gap is the same if the other ribbon is underneath" {
-  grid = Framework.grid(3, 2)
-  var passes = copy Knot(grid).strands()[0].passes
-  for edit pass in passes {
-    pass.level = if pass.level == :over { :under } else { :over }
-  }
-
-  ribbons = draw(Layout(grid, Corners.of(grid)), [Strand { passes }], 0.2, 0.05)
-
-  middle = Point { x: 1.5, y: 1.0 }
   near = ribbons.pieces.flat_map(ends).map(end => end - middle).filter(way => way.length() < 0.3)
-  expect near.size == 2
-    and near.all(way => way.length().is_near(0.15, 1e-3) and way.x * way.y < 0.0)
+  expect near.size == 2 and near.all(way => way.length().is_near(0.15, 1e-3))
+
+  // The hand says which diagonal is underneath.
+  expect near.all(way => (way.x * way.y < 0.0) == is_turned_over)
 }
 
 test "a strand with no crossings is one closed piece" {
@@ -80,7 +70,7 @@ test "a line is too cramped when its clear space is under a billionth of its coo
 test "pieces are smooth, and each goes from underpass to underpass over one crossing" (
   recipe: Recipe,
 ) {
-  check_pieces(Knot(recipe.framework()))
+  for knot in recipe.both_knots() { check_pieces(knot) }
 }
 
 test "a gap is longer where the two ribbons run side by side" {
@@ -97,20 +87,14 @@ fn check_pieces(knot: Knot) {
   middles = knot.framework.segments().map(segment => segment.middle())
   expect ribbons.pieces.all(piece => inspection.is_smooth(piece.curves))
   for number, strand in knot.strands() {
-    pieces = ribbons.pieces.filter(piece => piece.strand == number)
-    crossings = strand.passes.filter(pass => pass.level != :turned)
-    expect pieces.size == max(crossings.size / 2, 1)
-    for i, pass in crossings {
-      if pass.level != :over { continue }
-      piece =
-        pieces.first_where(piece => piece.over_line == pass.line) else panic("no piece goes over")
-      before = crossings[(i + crossings.size - 1) % crossings.size]
-      after = crossings[(i + 1) % crossings.size]
-      expect piece.curves.any(curve => curve.to == middles[pass.line])
-      expect (ends(piece)[0] - middles[before.line]).length()
-        < longest_gap_in_widths * ribbons.width
-      expect (ends(piece)[1] - middles[after.line]).length() < longest_gap_in_widths * ribbons.width
-    }
+    crossing_count = strand.passes.count(pass => pass.level != :turned)
+    expect ribbons.pieces.count(piece => piece.strand == number) == max(crossing_count / 2, 1)
+  }
+
+  for stretch in stretches_of(knot, ribbons) {
+    expect stretch.path[stretch.path.size - 1].to == middles[stretch.over]
+    expect (stretch.path[0].from - middles[stretch.under]).length()
+      < longest_gap_in_widths * ribbons.width
   }
 }
 
@@ -148,28 +132,23 @@ fn each_rotation(lines: [Size]) -> List<List<Size>> {
   List.filled_by(lines.size + 1, start => lines[start..] + lines[..start])
 }
 
-test "seen from either dot with y upward, the ribbon that starts on the left is on top" (
-  recipe: Recipe,
-) {
-  knot = Knot(recipe.framework())
-  lines = knot.framework.segments()
-  for stretch in stretches_of(knot, hairline(knot)) {
-    (first, last) = (stretch.path[0], stretch.path[stretch.path.size - 1])
-    expect veers_right(last.to - last.second_control, lines[stretch.over])
-    expect not veers_right(first.first_control - first.from, lines[stretch.under])
-  }
-}
-
-test "turning over draws the other hand at the crossings that swap, and at no others" (
+test "the usual hand is drawn at every crossing, except those that turning over swaps" (
   recipe: Recipe,
   pick: u8,
 ) {
   var knot = Knot(recipe.framework())
+  check_hands(knot, swapped: [])
   if knot.strands().is_empty() { return }
 
   number = Int(pick) % knot.strands().size
   swapped = model.lines_to_swap(knot.strands(), number)
   knot.turn_over(number)
+  check_hands(knot, swapped)
+}
+
+// Seen from either dot with y upward, the ribbon that starts on the left is on top, except at the
+// lines that are swapped.
+fn check_hands(knot: Knot, swapped: [Size]) {
   lines = knot.framework.segments()
   for stretch in stretches_of(knot, hairline(knot)) {
     (first, last) = (stretch.path[0], stretch.path[stretch.path.size - 1])
@@ -200,16 +179,12 @@ fn are_apart(ribbons: Ribbons) -> Bool {
 }
 
 test "at the default width, there's clear space between any two pieces" (recipe: Recipe) {
-  expect are_apart(Knot(recipe.framework()).ribbons())
+  expect recipe.both_knots().all(knot => are_apart(knot.ribbons()))
 }
 
-test "after turning over, the default sizes are the same, and pieces are smooth and apart" (
-  recipe: Recipe,
-) {
-  knot = recipe.turned_over_knot()
-  (ribbons, usual) = (knot.ribbons(), Knot(knot.framework).ribbons())
-  expect ribbons.width == usual.width and ribbons.gap == usual.gap and are_apart(ribbons)
-  check_pieces(knot)
+test "turning over doesn't change the default sizes" (recipe: Recipe) {
+  (usual, other) = (Knot(recipe.framework()).ribbons(), recipe.turned_over_knot().ribbons())
+  expect other.width == usual.width and other.gap == usual.gap
 }
 
 // Rosettes have many corners between lines of one length, which the other samples seldom do.

@@ -11,12 +11,13 @@ pub data Stretch { under: Size, over: Size, path: List<Curve> }
 pub fn stretches_of(knot: Knot, ribbons: Ribbons) -> List<Stretch> {
   middles = knot.framework.segments().map(segment => segment.middle())
   var found = List<Stretch>()
-  for strand in knot.strands() {
+  for number, strand in knot.strands() {
     crossings = strand.passes.filter(pass => pass.level != :turned)
     for i, pass in crossings {
       if pass.level != :over { continue }
-      piece = ribbons.pieces.first_where(piece => piece.over_line == pass.line)
-        else panic("no piece goes over")
+      piece = ribbons.pieces.first_where(
+        piece => piece.strand == number and piece.over_line == pass.line
+      ) else panic("no piece of the strand goes over")
       top = piece.curves.find_where(curve => curve.from == middles[pass.line])
         else panic("the piece misses its crossing")
       before = crossings[(i + crossings.size - 1) % crossings.size]
