@@ -17,7 +17,7 @@ fn large_grid() -> Framework {
   grid
 }
 
-// Every spoke is near every other, which is the slowest shape for its size.
+// Every spoke is near every other, so the time grows with the square of their number.
 fn wheel(spokes: Size) -> Framework {
   var framework = Framework {}
   hub = framework.add_dot(0.0, 0.0)
@@ -30,7 +30,8 @@ fn wheel(spokes: Size) -> Framework {
   framework
 }
 
-// Squares around one center, with a corner of the nth at n times (x, y).
+// Squares around one center, with a corner of the nth at n times (x, y). They're much slower than a
+// wheel with as many lines, and most of all when they stand on their corners.
 fn nested_squares(count: Size, x: F64, y: F64) -> Framework {
   var framework = Framework {}
   for n in 1..=count {
