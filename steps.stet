@@ -39,12 +39,7 @@ pub fn join_by_search(
 
   var made = List<Step>()
   loop {
-    invariant tracing.is_right(lines, corners) and tracing.has_paths_of(trace(lines, corners))
-    invariant tracing == if made.is_empty() { old tracing } else { trace(lines, corners) }
     invariant lines == all_changed(old lines, changes_of_steps(made))
-    invariant are_unmixed(lines, sets) and respects_sets(lines, old lines, sets)
-    invariant are_steps_in_turn(made, old lines, corners, sets)
-    invariant tracing.strands.size <= (old tracing).strands.size - made.size
     decreases tracing.strands.size
 
     step = next(lines, corners, tracing, sets, is_on_rim) else break
@@ -164,9 +159,7 @@ fn best_step(lines: [Line], corners: Corners, tracing: Tracing, options: [Change
   }
 
   if best_change(lines, corners, tracing, options, []) is some(choice) {
-    step = Step { changes: [options[choice.option]] }
-    proof one_or_two_changes(lines, step.changes)
-    return step
+    return Step { changes: [options[choice.option]] }
   }
 
   (earlier, later) = best_pair(lines, corners, tracing, options) else {
@@ -174,9 +167,7 @@ fn best_step(lines: [Line], corners: Corners, tracing: Tracing, options: [Change
     return none
   }
 
-  step = Step { changes: [options[earlier], options[later]] }
-  proof one_or_two_changes(lines, step.changes)
-  step
+  Step { changes: [options[earlier], options[later]] }
 }
 
 // Returns the first of the options that leave the fewest strands, if that's fewer than there are.
@@ -203,18 +194,6 @@ fn best_change(
 
   var best: Choice? = none
   for option, change in options {
-    invariant if best is some(choice) {
-      choice.option < options.size
-        and options[choice.option].lines != just_changed
-        and choice.count == count(changed(lines, options[choice.option]), corners)
-        and choice.count < tracing.strands.size
-    }
-
-    invariant every tried in options[..option] {
-      tried.lines == just_changed
-        or count(changed(lines, tried), corners) >= (best?.count else tracing.strands.size)
-    }
-
     if not may_lower(tracing, change) {
       proof one_change_needs_two_strands(lines, corners, tracing, change)
     } else if change.lines != just_changed {

@@ -84,7 +84,6 @@ fn Tracing.add_strand(
   var passes = List<Pass>(), entry = start
   loop {
     invariant @places.size == is_used.size == corners.partners.size
-    invariant entry < is_used.size and not is_used[entry]
     invariant if passes.is_empty() {
       entry == start
     } else {
@@ -93,14 +92,6 @@ fn Tracing.add_strand(
 
     invariant every arm in 0..is_used.size {
       if (old is_used)[arm] { is_used[arm] and @places[arm] == (old @places)[arm] }
-    }
-
-    invariant every arm in 0..is_used.size {
-      if is_used[arm] and not (old is_used)[arm] {
-        @places[arm].strand == @strands.size
-          and @places[arm].pass < passes.size
-          and passes[@places[arm].pass].uses(arm)
-      }
     }
 
     invariant every i, pass in passes {
@@ -118,7 +109,6 @@ fn Tracing.add_strand(
       if is_used[arm] and not is_used[partner] { arm == start or partner == entry }
     }
 
-    invariant is_used[start] == (passes.size > 0)
     invariant passes.size <= is_used.count(used => used)
     decreases is_used.count(used => not used)
 

@@ -26,7 +26,5 @@ pub proof fn one_label_for_each_dot(
   claim labels[a] == labels[b]
 
   spec fan = corners.fans[dot_of(lines, a)]
-  prove every i in 1..fan.size { labels[fan[i]] == labels[fan[i - 1]] }
-
   prove every i in 0..fan.size { labels[fan[i]] == labels[fan[0]] }
 }

@@ -173,8 +173,6 @@ pub proof fn two_strands_at_most(lines: [Line], corners: Corners, tracing: Traci
 
   claim strands_at(tracing, line).0 < tracing.strands.size
     and strands_at(tracing, line).1 < tracing.strands.size
-
-  numbers_fit(lines, corners, tracing)
 }
 
 pub proof fn one_strand_fewer(
@@ -296,7 +294,6 @@ proof fn plan_grows(
   prove all_changed(lines, changes_of_merges(plan + [merge])) == changed(now, merge.as_change())
   two_strands_at_most(lines, corners, tracing, merge.line)
   two_strands_at_most(now, corners, traced, merge.line)
-  prove not has_one_label(roots(tracing, before), merge.line)
   prove not has_one_label(numbers(traced), merge.line)
   prove refusal(now, traced, merge) is none
   one_strand_fewer(now, corners, traced, merge, trace(changed(now, merge.as_change()), corners))
@@ -318,6 +315,4 @@ pub proof fn one_more_merge(lines: [Line], plan: [Merge], done: Size) {
   require done < plan.size
   claim all_changed(lines, changes_of_merges(plan[..done + 1]))
     == changed(all_changed(lines, changes_of_merges(plan[..done])), plan[done].as_change())
-
-  prove changes_of_merges(plan[..done + 1])[..done] == changes_of_merges(plan[..done])
 }

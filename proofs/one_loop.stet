@@ -15,7 +15,6 @@ pub proof fn one_loop(before: [Line], lines: [Line], corners: Corners, tracing: 
   spec labels = numbers(tracing)
   numbers_fit(lines, corners, tracing)
   unlocked_lines_have_one_strand(lines, corners, tracing)
-  prove every line in 0..lines.size { has_one_label(labels, line) }
   prove every walk: List<Size> {
     if is_walk(before, walk) { labels[4 * walk[walk.size - 1]] == labels[4 * walk[0]] }
   } by {
@@ -78,7 +77,6 @@ proof fn a_chain_reaches(lines: [Line], last: Size) {
   claim reaches(lines, last)
 
   spec walk = List.filled_by(last + 1, line => line)
-  prove every i, line in walk { line == i }
 
   // The lines in their own order are the walk that's needed.
   prove is_walk(lines, walk) and walk[0] == 0 and walk[walk.size - 1] == last

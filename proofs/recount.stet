@@ -98,7 +98,6 @@ proof fn carried_between_snips(
     carried_between_snips(lines, corners, tracing, snips, change, labels, strand, from, to - 1)
     spec pass = tracing.strands[strand].passes[to - 1]
     prove tracing.holds(lines, pass, strand, to - 1)
-    prove corners.partners[pass.exit] == entry_at(tracing, strand, to)
   }
 }
 

@@ -50,9 +50,7 @@ proof fn changed_lines_have_one_label(
   change: Change,
 ) {
   require tracing.is_right(lines, corners) and has_one_strand_per_line(tracing, change)
-  claim every line in change.lines { merges.has_one_label(numbers(tracing), line) } by {
-    merges.two_strands_at_most(lines, corners, tracing, line)
-  }
+  claim every line in change.lines { merges.has_one_label(numbers(tracing), line) }
 }
 
 proof fn one_change_needs_two_strands(
@@ -66,7 +64,6 @@ proof fn one_change_needs_two_strands(
 
   merges.numbers_fit(lines, corners, tracing)
   changed_lines_have_one_label(lines, corners, tracing, change)
-  merges.still_fit(numbers(tracing), lines, corners, change)
   merges.no_fewer_strands(lines, corners, tracing, changed(lines, change))
 }
 
@@ -83,11 +80,11 @@ proof fn two_changes_need_two_strands(
   claim count(changed(changed(lines, a), b), corners) >= tracing.strands.size
 
   merges.numbers_fit(lines, corners, tracing)
+  changed_lines_have_one_label(lines, corners, tracing, a)
+  changed_lines_have_one_label(lines, corners, tracing, b)
 
   // The old strands' numbers fit after each of the two changes.
-  changed_lines_have_one_label(lines, corners, tracing, a)
   merges.still_fit(numbers(tracing), lines, corners, a)
-  changed_lines_have_one_label(lines, corners, tracing, b)
   merges.still_fit(numbers(tracing), changed(lines, a), corners, b)
   merges.no_fewer_strands(lines, corners, tracing, changed(changed(lines, a), b))
 }
@@ -165,11 +162,7 @@ proof fn a_merge_is_a_step(
 // A step would be a setting of the unlocked lines that has fewer strands.
 proof fn the_fewest_leave_no_step(lines: [Line], corners: Corners, sets: [List<Size>]) {
   require is_fewest(count(lines, corners), lines, corners)
-  claim every step: Step { not is_step(lines, corners, sets, step) } by {
-    if is_step(lines, corners, sets, step) {
-      prove respects_locks(all_changed(lines, step.changes), lines)
-    }
-  }
+  claim every step: Step { not is_step(lines, corners, sets, step) }
 }
 
 proof fn one_more_step(
@@ -185,7 +178,4 @@ proof fn one_more_step(
 
   claim are_steps_in_turn(made + [step], at_first, corners, sets)
   claim all_changed(at_first, changes_of_steps(made + [step])) == all_changed(lines, step.changes)
-
-  prove changes_of_steps(made + [step]) == changes_of_steps(made) + step.changes
-  one_or_two_changes(lines, step.changes)
 }
