@@ -1,10 +1,24 @@
 # knotwork
 
-Weaves over-and-under ribbons around any planar framework of dots and straight lines. It follows
-each strand, suggests changes that merge separate loops, and returns smooth ribbon pieces with a gap
-at each underpass. It uses no files, clock or network.
+This Stet package weaves over-and-under ribbons for borders, logos and cord diagrams. It returns
+them as smooth curves or an SVG file, and it can join separate loops into one. It uses no files,
+clock or network.
 
-Add it to a Stet program with `stet add PATH/TO/knotwork local/knotwork`, and then:
+You give it a *framework*, which is a flat figure of dots and straight lines. Ribbons wind around
+the dots, and two of them come to the middle of each line. A *strand* is one ribbon, followed all
+the way round until it closes. The two ribbons usually cross, but a *barrier* is a line that
+turns them back. A line's `kind` says which it is:
+- At a `:crossing`, one ribbon goes over the other. This is the default.
+- A `:wall` is a barrier that they can't get through, so one runs along each side of it.
+- A `:cut` is a barrier whose middle they can't get past, so each turns back around its own dot.
+
+## From an empty folder to an SVG file
+In an empty folder, create a program and add this package to it:
+
+    stet new . tool empty
+    stet add PATH/TO/knotwork local/knotwork
+
+Put this in src/main.stet:
 
 ```stet
 import local/knotwork { Framework, Knot }
@@ -20,66 +34,102 @@ fn main() {
 }
 ```
 
+Then run `stet run > knot.svg`. It writes a picture of 1000 by 688.1 pixels, and prints this:
+
+    line 1 becomes a wall
+
+The grid started with two strands, and `join` made them one by a *merge*, which is a change of one
+line's kind. A merge may add a barrier, change one or take one away, so *lock* the lines that you
+want kept.
+
 For any other shape, start from `Framework {}`, call `add_dot(x, y)`, and push a `Line { from, to }`
-for each line. demo/main.stet does that for a wreath and a rosette:
+for each line. Lines may only touch at a dot that they share. demo/main.stet has five designs, which
+you can draw from this package's folder:
 
     stet build demo/main.stet -o tmp/demo
     tmp/demo wreath > tmp/wreath.svg     # or panel, tile, rosette or pair
 
-## Lines
-Two ribbons come to the middle of each line. Its `kind` says what they do there.
+## What's proved
+The proofs are about the strands that `strands()` returns, whether or not they've been turned over.
+The claims are in laws.stet, knotwork.stet and framework.stet.
 
-| Kind | The ribbons |
-|-|-|
-| `:crossing` | Cross, one over the other. This is the default. |
-| `:wall` | Can't get through the line, so one runs along each side of it. |
-| `:cut` | Can't get past its middle, so each turns back around its own dot. |
+**Weaving**
+- Every strand closes, and no stretch of ribbon is left out or used twice.
+- A strand only goes from a line to one that shares a dot with it.
+- A strand never gets through a wall, or past the middle of a cut. At a crossing, it does both.
+- Every strand goes over and under by turns, all the way round.
+- Each crossing has exactly one upper and one lower pass, and a barrier has neither.
 
-Lines may only touch at a dot that they share, and that's judged exactly. A dot that misses a line,
-however narrowly, doesn't touch it. So (0.3, 0.1), which floats can't hold, isn't on the line from
-(0, 0) to (3, 1). To make lines meet, end them at one dot.
+**Merging**
+- `merges` returns every change of one unlocked line that would leave fewer strands, and no others.
+  `apply` accepts just those.
+- Each merge that `apply` or `join` makes lowers the number of strands by exactly one, and changes
+  only the kind of one unlocked line.
+- `join` leaves as few strands as any choice of kinds for the unlocked lines could. If there are
+  lines, and they're all connected and unlocked, that's exactly one loop.
 
-## Pictures
-`svg` draws x to the right and **y downward**, so a framework that was planned with y upward comes
-out flipped. Every crossing starts with the *usual hand*. In the picture, where a line is level, the
-ribbon on top rises to the right, like `/`. Where it's upright, the one on top falls, like `\`. That
-is, seen from either of a line's dots, the ribbon that starts on the right is on top. If you draw
-the curves yourself with y upward, it's the one that starts on the left.
+**Joining by sets.** A *set* is the lines that a [symmetry](#symmetric-designs) sends onto each
+other, and `join_by_sets` changes whole sets.
+- Each *step* gives a new kind to one whole set or two, and lowers the number of strands. Nothing
+  else in the framework changes, and every set ends up all of one kind.
+- It never changes a locked line, another line of that line's set, or any lock.
+- It stops only when no change of one unlocked set or two would lower the number of strands. With
+  one turn and no mirror, that's as few as the locks allow.
+- It fails just when `sets` does, or when a set has mixed kinds.
 
-Strands take the colors in turn. There are six by default, so strands 0 and 6 share one. For more,
-give a `Paint` with as many `colors` as you like. It also has an `edge` color and a `background`.
+**Turning over.** A strand's *motif* is itself, the strands that it crosses, those that they cross,
+and so on.
+- `turn_over` swaps over and under all through a strand's motif, and changes nothing else. Doing it
+  twice gives back the knot as it was.
+- It fails just when no strand has the number.
+- In a new knot, nothing is turned over. A merge or a step undoes all turning over, but a join that
+  has nothing to do changes nothing.
 
-```stet
-paint = knotwork.Paint {
-  colors: [0xb5483a, 0xd9a441, 0x7f9c3f, 0x2f7f6f, 0x3f6fae, 0x8a5a9e, 0xd98ab0, 0x8c8c8c],
-}
-Console.print(knotwork.svg(knot.ribbons(), paint))
-```
+**Marking, listing sets and failing**
+- `mark` sets the kind of one line, sets its lock only if `is_locked` is given, and changes nothing
+  else. `mark_set` does the same to every line of one set.
+- `sets` puts each line in exactly one set, and lists each set's lines in order. With one turn and
+  no mirror, each line is alone. Fewer than one turn, or an angle that isn't finite, is refused.
+- If `mark`, `mark_set`, `apply`, `join_by_sets` or `turn_over` fails, it changes nothing.
 
-Ribbons have no kinks, but a bend in a narrow corner may come almost to a point, even at 23 degrees.
+The proofs are about calls that return. Indexes and sums that aren't proved safe are checked at run
+time. So are the rules on records that you build: a `Paint` has a color, a `Piece` has a curve and
+`Ribbons` have a width above 0. Breaking one of those stops the program.
 
-### The same shape is drawn the same way
-A picture depends only on the framework's shape and kinds, and on what's turned over. If you move,
-scale or turn a framework, or list its dots, its lines or their ends in another order, its picture
-*matches*: every piece, ends included, is within a twentieth of the ribbon's width of its
-counterpart, and the default widths agree to 1%, allowing for scale. So does its mirror image, once
-every motif is turned over.
+## What's only tested
+The proofs say how the ribbon is tied together, and not where anything lies on the page. They take
+the sets as `sets` finds them. These things are only tested:
+- Planar frameworks are accepted, and others are refused. `mark` accepts a good request and picks
+  the nearest line. Both are compared with whole-number arithmetic.
+- A strand goes on to the *next* line around each dot. Strand counts are compared with a model that
+  uses linear algebra.
+- Merges are listed in their order, even after turning over, and `join` leaves one loop for each
+  separate part of an unlocked framework.
+- The right symmetries fit, with the right sets in the right order, and a refusal names the right
+  line. Sets are compared with generated ornaments that were built from them. `mark_set` accepts a
+  good request, and picks the set of the line that `mark` would.
+- The rim is found, and the preferred step is chosen. Both are compared with a slow model.
 
-So the repeats of a border match, and so do the turns of a rosette. But a ribbon makes way for lines
-that are near it, so a copy with closer neighbors may be drawn tighter.
-
-**Where that stops.** It covers frameworks on whole numbers up to 100, and regular rosettes whose
-dots are worked out with `sin` and `cos`. They may be in any units and face any way, as long as the
-coordinates keep a float's full precision, and are within a million default widths of the origin.
-- Coordinates that have been rounded, as by typing them or saving them to a few places, make a
-  slightly different shape. That nearly always matches too, but it may not, even if `sets` accepts
-  its symmetry. At four places, about one small rosette in a hundred has a bend that differs.
-- Any other shape matches too, unless it happens to be within a rounding error of where a bend
-  changes from one form to another. None has been found that is.
+Nothing is proved of `ribbons` or `svg`. They're tested on generated frameworks of up to 12 dots,
+and a few hand-made ones:
+- Pieces are smooth, go through the lines that their strand was traced through, cross with the usual
+  hand unless they're turned over, end beside their underpasses, and don't touch each other at the
+  default sizes.
+- Pictures [match](#the-same-shape-is-drawn-the-same-way) when they should. That's also tried on
+  rosettes, wheels, and small corners and triangles. The two trefoils below are mirror images to
+  within 0.01, and the demo's designs and a plain grid match saved pictures.
+- Other sizes, from a sixteenth of the default width to 16 times it, leave the curves where they
+  were. Each end leaves its gap from the part of the upper ribbon that's near the crossing and
+  before any barrier, and `too_wide` names a line where an end has no room. Both hold to within 5%
+  of half the width plus the gap.
+- No piece's middle crosses or touches another's, or its own, at any of those sizes or in a hairline
+  with no gap, within the [limits](#limits) below. Each curve is followed in 20 straight steps.
+- An SVG file, when it's read back, has the curves that `ribbons` returned, with square ends, and
+  all of the ribbon is inside the picture. No test shows it in a browser.
 
 ## Symmetric designs
 `join` takes the first lines that will do, so it spoils a symmetry. To keep one, mark and join whole
-*sets*: the lines that the symmetry sends onto each other. This is the demo's tile:
+sets. This is the demo's tile:
 
 ```stet
 import local/knotwork { Framework, Knot, Symmetry }
@@ -101,44 +151,29 @@ fn main() {
 A `Symmetry` has a number of equal `turns`, and may have a `mirror`, whose angle is in degrees from
 the x axis toward the y axis, as in `Symmetry { turns: 1, mirror: 90.0 }`. Its center is the average
 of the dots that have lines. It fits if every turn, with and without the mirror, sends each line
-onto exactly one line. Each end may miss by a thousandth of the shortest line's length. Crossings
-keep their hand, so a mirror matches barriers, and not overs and unders. For those, see
-[Turning a strand over](#turning-a-strand-over).
+onto exactly one line. Each end may miss by a thousandth of the shortest line's length. One turn
+with no mirror always fits. A mirror matches barriers, and not overs and unders.
 
-A step gives a new kind to one set, or to two at once, and leaves fewer strands. A set with any
-locked line is never changed. Each step is chosen by these preferences, in order:
-1. It makes no line on the rim a wall or a cut. Taking each separate part alone, the rim is the
+Each step is chosen by these preferences, in order:
+1. It makes no line on the *rim* a wall or a cut. Taking each separate part alone, the rim is the
    lines beside its outside, or beside a space with more than six lines around it.
 2. It changes one set, and not two.
 3. It leaves the fewest strands.
-4. It's first in the order of merges: crossings, walls and then cuts, each by the set's first line.
-   A pair is ranked by its earlier change, and then by its later one.
+4. It's first in the order that `merges` uses, going by the set's first line. A pair is ranked by
+   its earlier change, and then by its later one.
 
-**Symmetry can leave several loops,** when no change of one set or two would lower their number.
-Join again with less symmetry to finish. A 5 by 5 grid stops at two loops with 4 turns, and joining
-it again with `Symmetry { turns: 1 }` adds one wall and leaves one. One turn with no mirror always
-fits, leaves as few loops as `join` does, and still spares the rim where it can.
-
-With 1 turn and no mirror, joining by sets is about as quick as `join`, whatever the barriers: 100
-by 100 takes 0.01 s, and 300 by 300 about 0.1 s. With any more symmetry it's much slower, since a
-step may have to try every pair of sets. A plain square grid with 2 turns does that at each step, so
-doubling its side takes about 30 times as long:
-
-| Plain grid | 2 turns | 4 turns |
-|-|-|-|
-| 21 by 21 | 1 s | 0.5 s |
-| 31 by 31 | 6 s | 4 s |
-| 41 by 41 | 30 s | 20 s |
-| 51 by 51 | 1 to 2 minutes | 40 s |
-
-A design with thousands of strands is slow too, since each step goes through every line. With 2
-turns, a 100 by 100 grid of walls takes about 10 s. Each of the three calls first checks every line
-against every turn. That takes 0.6 s for 180,000 lines with 4 turns and a mirror, and 2 s for a
-wheel of 1,500 spokes with as many turns and a mirror.
+**Symmetry can leave several loops.** Join again with less symmetry to finish. A 5 by 5 grid stops
+at two loops with 4 turns, and joining it again with `Symmetry { turns: 1 }` adds one wall and
+leaves one. Unlike `join`, that still spares the rim where it can.
 
 ## Turning a strand over
-Every crossing starts with the same hand, so two motifs that face each other aren't mirror images
-until one is turned over. This is the demo's pair of trefoils:
+Every crossing starts with the *usual hand*. In an SVG file, where a line is level, the ribbon on
+top rises to the right, like `/`. Where it's upright, the one on top falls, like `\`. That is, seen
+from either of a line's dots, the ribbon that starts on the right is on top. If you draw the curves
+yourself with y upward, it's the one that starts on the left.
+
+So two motifs that face each other aren't mirror images until one is turned over. This is the demo's
+pair of trefoils:
 
 ```stet
 import local/knotwork { Framework, Knot, Line }
@@ -158,133 +193,121 @@ fn main() {
 }
 ```
 
-**The strand's whole motif is turned over:** that's the strand, those that it crosses, those that
-they cross, and so on. Anything less would leave a strand going over or under twice running. So turn
-over just one strand of each motif, since a second would turn it back. To reverse part of a design,
-keep it apart from the rest, or fence it off with barriers so that none of its strands crosses out.
+**Turn over just one strand of each motif,** since a second would turn it back. The whole motif has
+to turn, or a strand would go over or under twice running. Strands that only meet at a barrier are
+in different motifs, so to reverse part of a design, keep it apart or fence it off with barriers.
 
-**Turn over last.** A merge, or a step of joining by sets, renumbers the strands, and puts every
-crossing back to the usual hand. A call that's refused, or a join that has nothing to do, leaves the
-crossings as they are. The framework doesn't record a hand, so `Knot(knot.framework)` has the usual
-one too.
+**Turn over last,** since a merge or a step renumbers the strands and puts back the usual hand. The
+framework doesn't record a hand, so `Knot(knot.framework)` has the usual one too.
+
+## Pictures
+`svg` draws x to the right and **y downward**, so a framework that was planned with y upward comes
+out flipped. Strands take the colors in turn. There are six by default, so strands 0 and 6 share
+one. A `Paint` can have as many `colors` as you like, an `edge` color and a `background`:
+
+```stet
+paint = knotwork.Paint {
+  colors: [0xb5483a, 0xd9a441, 0x7f9c3f, 0x2f7f6f, 0x3f6fae, 0x8a5a9e, 0xd98ab0, 0x8c8c8c],
+}
+Console.print(knotwork.svg(knot.ribbons(), paint))
+```
+
+The ribbon has one width throughout, and the default fits the tightest place, so one sliver or near
+miss makes the whole ribbon thin. A width that you give is used even if ribbons then overlap, and an
+end may then touch the ribbon that it goes under. Sizes up to the defaults are never `too_wide`.
+Larger ones may fit one hand only, since turning over cuts the gaps in the other ribbons.
+
+### The same shape is drawn the same way
+A picture depends only on the framework's shape and kinds, and on what's turned over. If you move,
+scale or turn a framework, or list its dots, its lines or their ends in another order, its picture
+*matches*: every piece, ends included, is within a twentieth of the ribbon's width of its
+counterpart, and the default widths agree to 1%, allowing for scale. So does its mirror image, once
+every motif is turned over.
+
+So the repeats of a border match, and so do the turns of a rosette. But a ribbon makes way for lines
+that are near it, so a copy with closer neighbors may be drawn tighter.
 
 ## Calls
-| Call | What it does |
+**On a framework**
+- `mark(x, y, kind, is_locked)` marks the line whose middle is nearest, even if it's locked.
+  `is_locked` is optional. It fails with a `Flaw` if there are no lines, `x` or `y` isn't finite, a
+  dot is out of range or a line's dot is missing.
+- `sets(symmetry)` returns the sets as lists of line numbers, in the order of their first lines.
+  Kinds and locks don't matter. It fails with a `Flaw` if a dot or line is malformed, or with an
+  `Asymmetry`. If the symmetry doesn't fit, that's `:no_match`, with the first line that has none.
+- `mark_set(x, y, kind, symmetry, is_locked)` picks a line as `mark` does, and marks its whole set.
+  It fails as `mark` and `sets` do.
+- `Knot(framework)` weaves a knot. It fails with a `Flaw` if lines touch anywhere but at a dot that
+  they share, or a dot or line is malformed.
+
+**On a knot**
+- `framework` is the framework, with the merges and steps that have been made.
+- `strands()` returns the loops. Each has a list of passes, and a pass has a `line` and a `level`,
+  which is `:over`, `:under` or, at a barrier, `:turned`.
+- `merges()` lists the changes to crossings, then to walls and then to cuts, each in the order of
+  the lines. They're alternatives, so ask again after making one.
+- `apply(merge)` makes one merge, or fails with a `Refusal` if that isn't a merge now.
+- `join()` makes merges in that order until there are none left, and returns them.
+- `join_by_sets(symmetry)` makes steps until there are none left, and returns them in order. A step
+  has one or two `changes`, each with a set's `lines` and their new `kind`. If sets have mixed
+  kinds, it fails with `:mixed_kinds` and the first line of the first such set.
+- `turn_over(strand)` takes a strand's number in `strands()`, from 0, or fails with `NoSuchStrand`.
+  Numbers, paths, default sizes and merges stay the same.
+- `ribbons(width, gap)` returns `pieces`, with the `width` and `gap` that it used, or fails with a
+  `Misfit`. Both sizes are optional. A piece is a list of cubic Bézier `curves`, and you can stroke
+  the pieces with butt ends in any order.
+
+`knotwork.svg(ribbons, paint)` returns the text of an SVG file, and `paint` is optional.
+
+## Limits
+- Touching is judged exactly, so a dot that misses a line, however narrowly, doesn't touch it.
+  Floats can't hold (0.3, 0.1), so it isn't on the line from (0, 0) to (3, 1). To make lines meet,
+  end them at one dot.
+- A symmetry's fit is worked out in floats, so it may be wrongly refused if the shortest line is
+  under about a trillionth of the framework's size.
+- Ribbons have no kinks, but a bend in a narrow corner may come almost to a point, even at 23
+  degrees.
+- Rounding can make middles meet in two places. A gap that's too small for floats to hold closes up
+  at its crossing. In a sliver of about a ten-millionth of a radian or less, the two sides of a
+  hairpin can meet at its tip, as in the triangle (0, 0), (3, 3), (1, 1.00000001).
+- The promise that pictures match covers frameworks on whole numbers up to 100, and regular rosettes
+  whose dots are worked out with `sin` and `cos`. They may be in any units and face any way, as long
+  as the coordinates keep a float's full precision, and are within a million default widths of the
+  origin. Any other shape matches too, unless it's within a rounding error of where a bend changes
+  from one form to another. None has been found that is.
+- Rounded coordinates make a slightly different shape. Its copies nearly always match too, but they
+  may not, even if `sets` accepts its symmetry. At four places, about one small rosette in a hundred
+  has a bend that differs.
+
+## Times
+These were measured on one machine. A 300 by 300 grid has about 180,000 lines.
+
+| Job | Time |
 |-|-|
-| `framework.mark(x, y, kind, is_locked)` | Sets the kind of the line whose middle is nearest, even if it's locked. `is_locked` is optional: `true` or `false` sets the lock, and without it the line keeps the lock that it had. It fails with a `Flaw`, and changes nothing, if there are no lines, `x` or `y` isn't finite, a dot is out of range or a line's dot is missing. |
-| `framework.sets(symmetry)` | Returns the sets, each as the numbers of its lines in order, and in the order of their first lines. Kinds and locks don't matter. It fails with a `Flaw` if a dot or line is malformed. It fails with an `Asymmetry` if there are no turns, the angle isn't finite or the symmetry doesn't fit, and then `:no_match` names the first line with no match. |
-| `framework.mark_set(x, y, kind, symmetry, is_locked)` | Picks a line as `mark` does, and marks its whole set. Each line keeps its own lock unless `is_locked` is given. It fails as `mark` and `sets` do, and then changes nothing. |
-| `Knot(framework)` | Weaves a knot. It fails with a `Flaw` if lines touch anywhere but at a dot that they share, or a dot or line is malformed. |
-| `knot.strands()` | Returns the loops. Each is a list of passes, and a pass has a `line` and a `level`: `:over`, `:under` or `:turned`. |
-| `knot.merges()` | Returns every change of one unlocked line that merges two strands. They're alternatives, so ask again after making one. |
-| `knot.apply(merge)` | Makes one merge. It fails with a `Refusal` if that isn't a merge now. |
-| `knot.join()` | Makes merges until there are none left, and returns them. That leaves one loop, unless the framework is in separate parts or locks keep strands apart. Lock the lines that you want kept. |
-| `knot.join_by_sets(symmetry)` | Makes steps until there are none left, and returns them in order. A step has one or two `changes`, each with a set's `lines` and their new `kind`. It fails as `sets` does, or with `:mixed_kinds` and the first line of the first set whose kinds differ, and then changes nothing. |
-| `knot.turn_over(strand)` | Swaps over and under at every crossing of a strand, and of the rest of its motif. It takes the strand's number in `strands()`, from 0. Numbers, paths, default sizes and merges stay the same. It fails with `NoSuchStrand`, and changes nothing, if no strand has that number. |
-| `knot.framework` | The framework, with the merges and steps that have been made. |
-| `knot.ribbons(width, gap)` | Returns `pieces`, with the `width` and `gap` that it used. Both sizes are optional. A piece is a list of cubic Bézier `curves`, to stroke with butt ends in any order. It fails with a `Misfit`. |
-| `knotwork.svg(ribbons, paint)` | Returns an SVG file, with y downward, whose strands take `paint`'s colors in turn. `paint` is optional. |
+| Weave and `join` a 300 by 300 grid | A third of a second |
+| Turn that whole grid over | 5 ms |
+| Draw that grid | 5 s, in 350 MB |
+| Draw a wheel with 1,500 spokes | 1 s |
+| Draw 250 nested squares | Under 1 s |
+| Draw 1,000 nested squares | 4 s, or 15 s on their corners |
+| Join 100 by 100 with 1 turn and no mirror | 0.01 s, with any barriers |
+| Join 300 by 300 with 1 turn and no mirror | 0.1 s, with any barriers |
+| Join 100 by 100 walls with 2 turns | 10 s |
+| Fit 4 turns and a mirror to 300 by 300 | 0.6 s |
+| Fit 1,500 turns and a mirror to that wheel | 2 s |
 
-The ribbon has one width throughout, and by default that's a width which fits the tightest place.
-So one sliver or near miss in a framework makes the whole ribbon thin. Give a width to override it.
-A wider ribbon may overlap its neighbors, and an end may then touch the ribbon that it goes under.
-The default sizes are never `too_wide`. A width or gap that you give may fit one hand only, and be
-refused once a motif is turned over, since the gaps are then cut in the other ribbons.
+The time to draw grows with the square of the number of long lines that lie close together, and is
+longer when they slant. Each `mark` or `apply` goes through the whole framework, so to change many
+lines, edit `lines` or call `join`. `turn_over` only goes through its motif.
 
-A grid of 180,000 lines is woven and joined in a third of a second, and drawn in about 5 s and
-350 MB. The time grows with the square of the number of long lines that lie close together. So a
-wheel with 1,500 spokes takes about 1 s to draw, 250 nested squares take under 1 s, and 1,000 take
-4 s. Long lines are slower when they slant: those 1,000 take 15 s if they stand on their corners.
-Each `mark` or `apply` goes through the whole framework, so to change many lines, edit `lines` or
-call `join`. `turn_over` only goes through its motif, and takes about 5 ms for that whole grid.
+Each call that takes a symmetry first fits it, by checking every line against every turn. With more
+than 1 turn, or with a mirror, each step of joining goes through every line, so thousands of strands
+are slow. A step may also have to try every pair of sets. A plain square grid with 2 turns does that
+at each step, so doubling its side takes about 30 times as long:
 
-## What's proved
-The proofs are about the strands that `strands()` returns, whether or not they've been turned over.
-Nothing is proved of `ribbons` or `svg`. The claims are in laws.stet, knotwork.stet and
-framework.stet.
-
-Weaving:
-- Every strand closes, and no stretch of ribbon is left out or used twice.
-- A strand only goes from a line to one that shares a dot with it.
-- A strand never gets through a wall, or past the middle of a cut. At a crossing, it goes through
-  the line and on past its middle.
-- Every strand goes over and under by turns, all the way round.
-- Each crossing has exactly one upper and one lower pass, and a barrier has neither.
-
-Merging:
-- `merges` returns every change of one unlocked line that would leave fewer strands, and no others.
-- `apply` accepts just those. Each lowers the number of strands by exactly one, and changes only the
-  kind of that line. A refused one changes nothing.
-- Each of `join`'s merges lowers the number by exactly one, and locked lines stay as they were.
-- `join` leaves as few strands as the locks allow: no other choice of kinds for the unlocked lines
-  has fewer. If there are lines, and they're all connected and unlocked, that's exactly one loop.
-- Neither `apply` nor `join` puts a lock on or takes one off.
-
-Joining by sets:
-- Each step gives a new kind to one whole set or two, and lowers the number of strands. Nothing else
-  in the framework changes, and every set ends up all of one kind.
-- It never changes a locked line, another line of that line's set, or any lock.
-- It stops only when no change of one unlocked set or two would lower the number of strands. With
-  one turn and no mirror, that's as few as the locks allow.
-- It fails only if `sets` does, or if a set has mixed kinds. It always fails then, and changes
-  nothing.
-
-Turning over:
-- `turn_over` makes each of the strand's overs an under, and each under an over. It does the same to
-  the rest of the strand's motif, and changes nothing else.
-- It fails if no strand has the number, and only then. A call that fails changes nothing.
-- Turning the same strand over twice gives back the knot as it was.
-- In a new knot, nothing is turned over. A merge, or a step of joining by sets, undoes all turning
-  over. A join that has nothing to do changes nothing.
-
-Marking, and listing sets:
-- A `mark` that succeeds sets the kind of one line, sets its lock only if `is_locked` is given, and
-  changes nothing else. `mark_set` does the same to every line of one set. If either fails, it
-  changes nothing.
-- `sets` puts each line in exactly one set, and lists each set's lines in order. With one turn and
-  no mirror, each line is alone. Fewer than one turn, or an angle that isn't finite, is refused.
-
-Where the proofs stop:
-- They say how the ribbon is tied together, and not where it lies on the page. That a strand goes on
-  to the *next* line around a dot is only tested. So is the hand that a crossing is drawn with.
-- They don't show that a picture is symmetric, that repeats match, or that two facing motifs are
-  mirror images.
-- They don't say which frameworks, marks or symmetries are accepted, or which line a mark picks.
-- They take the sets as `sets` finds them. That those are the symmetry's sets is only tested.
-- They're about calls that return. Indexes and sums that aren't proved safe are checked at run time.
-  So are the rules on records that you build: a `Paint` has a color, a `Piece` has a curve and
-  `Ribbons` have a width above 0. Breaking one of those stops the program.
-
-## What's only tested
-- That planar frameworks are accepted and others refused, compared with whole-number arithmetic.
-- That lines are taken in the right order around each dot. Strand counts are compared with a model
-  that works them out by linear algebra.
-- The order that merges are listed in, that turning over keeps that order, and that `join` leaves
-  one loop for each part of an unlocked framework that's in several.
-- That `mark` accepts a good request, even for a locked line, and picks the nearest line, compared
-  with whole numbers.
-- Which symmetries fit, which lines make a set, the order of the sets and the line that a refusal
-  names. Sets are compared with generated ornaments that were built from them. The fit is worked out
-  in floats, so it may be wrongly refused if the shortest line is under about a trillionth of the
-  framework's size.
-- That `mark_set` accepts a good request, and picks the set of the line that `mark` would.
-- Which lines are on the rim, and which step is preferred, compared with a model that tries every
-  change of one set or two.
-- All of the drawing, on generated frameworks of up to 12 dots and a few hand-made ones:
-  - Pieces are smooth, go through the lines that their strand was traced through, cross with the
-    usual hand unless they're turned over, end beside their underpasses, and don't touch each other
-    at the default sizes. Turning over doesn't change those sizes, and the facing trefoils above
-    are mirror images to within 0.01.
-  - Pictures match when a framework is moved, scaled, turned, renumbered or mirrored. That's also
-    tried on generated rosettes, regular wheels, and corners and triangles on small whole numbers.
-    The demo's designs and a plain grid match saved pictures.
-  - Other sizes, from a sixteenth of the default width to 16 times it, leave the curves where they
-    were. Each end leaves its gap from the part of the upper ribbon that's near the crossing and
-    before any barrier, and `too_wide` names a line where an end has no room, both to within 5% of
-    half the width plus the gap. Sizes up to the defaults are never refused.
-  - No piece's middle crosses or touches another's, or its own, at any of those sizes or in a
-    hairline with no gap. Curves are followed in 20 straight steps each. Rounding makes two
-    exceptions: a gap that's too small for floats to hold closes up at its crossing, and the two
-    sides of a hairpin can meet at its tip in a sliver of about a ten-millionth of a radian or less.
-  - An SVG file, when it's read back, has the curves that `ribbons` returned, with square ends, and
-    all of the ribbon is inside the picture. No test shows it in a browser.
+| Plain grid | 2 turns | 4 turns |
+|-|-|-|
+| 21 by 21 | 1 s | 0.5 s |
+| 31 by 31 | 6 s | 4 s |
+| 41 by 41 | 30 s | 20 s |
+| 51 by 51 | 1 to 2 minutes | 40 s |

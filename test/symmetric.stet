@@ -4,7 +4,7 @@ import knotwork { Framework, Kind, Knot, Symmetry }
 import random
 
 // With 2 turns, every step on a plain square grid has to search the pairs of sets. This is the
-// first size in README.md's table.
+// first size in README.md's last table.
 fn joins_a_grid_in_time() -> Bool {
   started = Clock.monotonic()
   var knot = Knot(Framework.grid(21, 21))
