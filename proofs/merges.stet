@@ -292,9 +292,7 @@ proof fn plan_grows(
   spec now = all_changed(lines, changes_of_merges(plan))
   spec traced = trace(now, corners)
   prove all_changed(lines, changes_of_merges(plan + [merge])) == changed(now, merge.as_change())
-  two_strands_at_most(lines, corners, tracing, merge.line)
   two_strands_at_most(now, corners, traced, merge.line)
-  prove not has_one_label(numbers(traced), merge.line)
   prove refusal(now, traced, merge) is none
   one_strand_fewer(now, corners, traced, merge, trace(changed(now, merge.as_change()), corners))
   spec kept = strands_at(traced, merge.line).0

@@ -80,8 +80,6 @@ proof fn two_changes_need_two_strands(
   claim count(changed(changed(lines, a), b), corners) >= tracing.strands.size
 
   merges.numbers_fit(lines, corners, tracing)
-  changed_lines_have_one_label(lines, corners, tracing, a)
-  changed_lines_have_one_label(lines, corners, tracing, b)
 
   // The old strands' numbers fit after each of the two changes.
   merges.still_fit(numbers(tracing), lines, corners, a)
